@@ -1,0 +1,22 @@
+# Notes
+
+## Open questions about the spec
+- **Does "removing" a profile or a group remove the people too?** Taken as no. A cleanup deletes
+  their files, and the profiles and groups stay. Forgetting a profile or a group is a call of its own.
+- **What if the volume changes between a promise and the cleanup?** A plan names the files that were
+  there when it was made. If one has gone, or they would now free more or less than was promised,
+  the cleanup is refused and the app has to ask again.
+- **Can a group hold another group?** Taken as no. A group is any set of profiles, so a larger
+  group can simply list the members of a smaller one.
+- **Who notices that two downloads are the same film?** The app does, and says which blocks to
+  share. The simulated blocks have no contents to compare.
+
+## Rules that must always hold
+1. A block counts once in a total, however many files or members share it.
+2. A block is exclusive to a profile or a group exactly when it's in use and nobody outside refers
+   to it.
+3. A cleanup returns exactly the space that it promised.
+4. Nobody loses a block that one of their files still needs, and no block is lost to the volume:
+   each is either free or in use.
+5. An update touches only the runs that it affects, however much else is on the volume.
+6. A call that's refused changes nothing.
