@@ -3,6 +3,7 @@
 // A file refers to an extent, which is a range of whole runs. Two runs stay apart only while some
 // extent begins or ends between them. So all the blocks of a run have the same references, and
 // there are never more runs than the extents need.
+import sorted { SortedMap }
 import ./free_runs { FreeRuns }
 
 // A back reference: how many extents in this profile's files cover the run.
@@ -13,7 +14,8 @@ type Run {
   size: Size,
   previous: u32,
   next: u32,
-  edges: u32,                  // How many extents begin or end at `start`.
+  edges: u32,  // How many extents begin or end at `start`.
+  is_indexed: Bool = false,
   holders: List<Holder> = [],  // This is empty if the run is free.
 }
 
@@ -26,6 +28,10 @@ pub type Runs {
   runs: List<Run>,
   vacant: List<u32> = [],  // The ids of runs that were merged away, for reuse.
   free: FreeRuns,
+
+  // Finds a run in the middle of an extent by its start, without walking the runs before it. Only
+  // sharing puts a boundary inside an extent, so runs that were never shared in part aren't here.
+  index: SortedMap<Int, u32> = SortedMap.new(),
 }
 
 pub fn Runs.new(capacity: Size) -> Runs {
@@ -54,6 +60,42 @@ pub fn Runs.allocate(edit self, profile: u32, wanted: Size) -> Extent {
   @runs[id].edges += 1
   @runs[@runs[id].next].edges += 1
   Extent { start: @runs[id].start, size, first: id }
+}
+
+// Gives a profile a reference to `size` blocks of an extent, after its first `skip`. For each run
+// that the profile didn't hold yet, it calls `on_gain` with the other holders and the size.
+pub fn Runs.share(
+  edit self,
+  profile: u32,
+  source: Extent,
+  skip: Size,
+  size: Size,
+  on_gain: fn([Holder], Size),
+) -> Extent {
+  require 0 < size <= source.size - skip
+
+  start = source.start + skip
+  var first = @run_at(source, start)
+  if @runs[first].start < start { first = @cut(first, start - @runs[first].start) }
+
+  var id = first, left = size
+  while left > 0 {
+    if @runs[id].size > left { _ = @cut(id, left) }
+    edit run = @runs[id]
+    if edit run.holders.first_where(holder => holder.profile == profile) is some(holder) {
+      holder.references += 1
+    } else {
+      on_gain(run.holders, run.size)
+      run.holders.push(Holder { profile, references: 1 })
+    }
+
+    left -= run.size
+    id = run.next
+  }
+
+  @runs[first].edges += 1
+  @runs[id].edges += 1
+  Extent { start, size, first }
 }
 
 // Drops a profile's reference to an extent, and frees the runs that nobody else holds. For each run
@@ -88,7 +130,26 @@ pub fn Runs.join(edit self, front: Extent, back: Extent) -> Extent {
 
   @drop_edge(back.first)  // The end of the front one.
   @drop_edge(back.first)  // The start of the back one.
+  if @runs[back.first].edges > 0 { @add_to_index(back.first) }
   Extent { ..front, size: front.size + back.size }
+}
+
+// Returns the run that has this block of an extent.
+fn Runs.run_at(self, extent: Extent, block: Size) -> u32 {
+  if block < extent.start + @runs[extent.first].size { return extent.first }
+  var earlier = @index.iter().at_most(block).descending()
+  earlier.next()?.value else panic("a run that starts inside an extent is in the index")
+}
+
+// Splits a run that's in use, and returns the new run.
+fn Runs.cut(edit self, id: u32, kept: Size) -> u32 {
+  rest = @split(id, kept)
+  @add_to_index(rest)
+  rest
+}
+
+fn Runs.add_to_index(edit self, id: u32) {
+  if not replace(edit @runs[id].is_indexed, true) { _ = @index.put(@runs[id].start, id) }
 }
 
 // Leaves a run with its first `kept` blocks, and returns a new run that has the rest.
@@ -130,6 +191,7 @@ fn Runs.drop_edge(edit self, id: u32) {
   @runs[previous].size += size
   @runs[previous].next = next
   @runs[next].previous = previous
+  if replace(edit @runs[id].is_indexed, false) { _ = @index.remove(@runs[id].start) }
   @runs[id].holders.clear()
   @vacant.push(id)
 }
