@@ -1,0 +1,169 @@
+// Runs the package beside a plain model, which numbers every block that's ever downloaded and works
+// out each answer from nothing, in the spec's words.
+import random
+import space { FileId, ProfileId, Usage, Volume }
+
+data PlainFile { id: FileId, owner: ProfileId, blocks: List<Int> = [] }
+
+type Model {
+  capacity: Size,
+  downloaded: Int = 0,
+  profiles: List<ProfileId> = [],
+  files: List<PlainFile> = [],
+}
+
+fn blocks_in(files: [PlainFile]) -> Set<Int> { Set.of(files.flat_map(file => copy file.blocks)) }
+
+fn Model.free_blocks(self) -> Int { @capacity - blocks_in(@files).size }
+
+fn Model.usage(self, members: [ProfileId]) -> Usage {
+  inside = blocks_in(@files.filter(file => members.has(file.owner)))
+  outside = blocks_in(@files.filter(file => not members.has(file.owner)))
+  Usage { referenced: inside.size, exclusive: inside.count(block => not outside.has(block)) }
+}
+
+// Deletes the files that match, and returns how much more is free.
+fn Model.delete(edit self, matches: fn(PlainFile) -> Bool) -> Int {
+  before = @free_blocks()
+  @files.retain(file => not matches(file))
+  @free_blocks() - before
+}
+
+// A pick chooses among the things that exist, so that most steps do something.
+type Pick = Int where 0 <= it < 16
+
+type Step =
+  | add_profile
+  | remove_profile(Pick)
+  | add_file(Pick)
+  | download(Pick, Pick)
+  | share(Pick, Pick)
+  | share_part(Pick, Pick, Pick, Pick)
+  | remove_file(Pick)
+
+type Pair { volume: Volume, model: Model }
+
+// Starts with three profiles that each have a file.
+fn Pair.new(capacity: Size) -> Pair {
+  var pair = Pair { volume: Volume.new(capacity), model: Model { capacity } }
+  for n in 0..3 {
+    pair.step(:add_profile)
+    pair.step(:add_file(n))
+    pair.step(:download(n, 6))
+  }
+
+  pair
+}
+
+fn position<T: Any>(items: [T], pick: Pick) -> Int? {
+  if items.is_empty() { none } else { pick % items.size }
+}
+
+fn Pair.step(edit self, step: Step) {
+  edit volume = @volume
+  edit model = @model
+  match step {
+    :add_profile => model.profiles.push(volume.add_profile())
+    :remove_profile(pick) => {
+      profile = model.profiles.remove(position(model.profiles, pick) else return)
+      expect volume.remove_profile(profile) == model.delete(file => file.owner == profile)
+    }
+    :add_file(pick) => {
+      owner = model.profiles[position(model.profiles, pick) else return]
+      model.files.push(PlainFile { id: volume.add_file(owner), owner })
+    }
+    :download(pick, blocks) => {
+      to = position(model.files, pick) else return
+      if blocks > model.free_blocks() {
+        expect volume.download(model.files[to].id, blocks) fails :no_room
+        return
+      }
+
+      volume.download(model.files[to].id, blocks)
+      model.files[to].blocks.append(List.filled_by(blocks, n => model.downloaded + n))
+      model.downloaded += blocks
+    }
+    :share(pick, source_pick) => {
+      to = position(model.files, pick) else return
+      source = copy model.files[source_pick % model.files.size]
+      if source.blocks.size > 60 { return }  // Files would double until the model couldn't keep up.
+      volume.share(model.files[to].id, source.id)
+      model.files[to].blocks.extend(source.blocks)
+    }
+    :share_part(pick, source_pick, offset_pick, blocks) => {
+      to = position(model.files, pick) else return
+      source = copy model.files[source_pick % model.files.size]
+      offset = offset_pick * source.blocks.size / 15
+      if offset + blocks > source.blocks.size {
+        expect volume.share_part(model.files[to].id, source.id, offset, blocks) fails :outside_file
+        return
+      }
+
+      volume.share_part(model.files[to].id, source.id, offset, blocks)
+      model.files[to].blocks.extend(source.blocks[offset..offset + blocks])
+    }
+    :remove_file(pick) => {
+      id = model.files[position(model.files, pick) else return].id
+      expect volume.remove_file(id) == model.delete(file => file.id == id)
+    }
+  }
+}
+
+fn Pair.expect_agreement(self) {
+  expect @volume.free_blocks() == @model.free_blocks()
+  for profile in @model.profiles {
+    expect @volume.profile_usage(profile) == @model.usage([profile])
+    owned = @model.files.filter(file => file.owner == profile).map(file => file.id)
+    expect Set.of(@volume.files_of(profile)) == Set.of(owned)
+  }
+
+  // Each downloaded block has one place on the volume, which no other block has.
+  var places = Map<Int, Int>()
+  for file in @model.files {
+    layout =
+      @volume.layout(file.id).flat_map(range => List.filled_by(range.size, n => range.start + n))
+    expect layout.size == file.blocks.size and @volume.file_size(file.id) == file.blocks.size
+    for at, block in file.blocks {
+      expect places.get_or_insert(block, layout[at]) == layout[at] and layout[at] < @model.capacity
+    }
+  }
+
+  expect Set.of(places.values()).size == places.size
+}
+
+test "the volume agrees with the model after any steps" (steps: List<Step>) {
+  var pair = Pair.new(40)
+  for step in steps {
+    pair.step(step)
+    pair.expect_agreement()
+  }
+}
+
+fn random_step(edit rng: random.Rng) -> Step {
+  [a, b, c, d]: [Pick; 4] = [rng.below(16), rng.below(16), rng.below(16), rng.below(16)]
+  match rng.below(40) {
+    0..=1 => :add_profile
+    2 => :remove_profile(a)
+    3..=9 => :add_file(a)
+    10..=17 => :download(a, b)
+    18..=21 => :share(a, b)
+    22..=34 => :share_part(a, b, c, d / 2)
+    else => :remove_file(a)
+  }
+}
+
+// Generated lists are short, and a volume takes a while to get full and fragmented.
+test "the volume agrees with the model through a long history" (seed: u32) {
+  set_time_limit(120s)
+  var pair = Pair.new(80), rng = random.new(seed)
+  for _ in 0..250 {
+    pair.step(random_step(edit rng))
+    pair.expect_agreement()
+  }
+
+  // Nothing has leaked, and the free space is in one piece again.
+  for profile in pair.model.profiles { _ = pair.volume.remove_profile(profile) }
+  file = pair.volume.add_file(pair.volume.add_profile())
+  pair.volume.download(file, 80)
+  expect pair.volume.layout(file).size == 1
+}
