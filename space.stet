@@ -12,9 +12,11 @@ pub type Usage = ledger.Usage
 
 // An id belongs to the volume that gave it out. Once what it names is removed, it's refused.
 pub type ProfileId = Id<Profile>
+pub type GroupId = Id<Group>
 pub type FileId = Id<File>
 
 pub type Profile { account: u32 }
+pub type Group { account: u32 }
 pub type File { account: u32, size: Size = 0, pieces: List<Piece> = [] }
 
 // An extent, and where it begins in its file.
@@ -24,6 +26,7 @@ pub data BlockRange { start: Size, size: Size }
 
 pub table Problem | message: Str {
   unknown_profile | "there's no such profile"
+  unknown_group   | "there's no such group"
   unknown_file    | "there's no such file"
   no_room         | "the volume doesn't have that many free blocks"
   outside_file    | "those blocks are past the end of the file"
@@ -39,6 +42,7 @@ pub type Volume {
   runs: Runs,
   ledger: Ledger = Ledger.new(),
   profiles: IdMap<Profile> = IdMap.new(),
+  groups: IdMap<Group> = IdMap.new(),
   files: IdMap<File> = IdMap.new(),
   folders: Groups<Profile, File> = Groups.new(),
 }
@@ -54,9 +58,10 @@ pub fn Volume.add_profile(edit self) -> ProfileId {
   @profiles.add(Profile { account: @ledger.add_profile() })
 }
 
-// Deletes a profile and its files, and returns how many blocks that freed.
+// Deletes a profile and its files, takes it out of its groups, and returns how many blocks that
+// freed.
 pub fn Volume.remove_profile(edit self, profile: ProfileId) -> Size fails Problem {
-  account = @account_of(profile)
+  account = @profile_account(profile)
   freed = @delete_files(copy @folders.members_of(profile))
   _ = @folders.remove_owner(profile)
   _ = @profiles.remove(profile)
@@ -65,24 +70,80 @@ pub fn Volume.remove_profile(edit self, profile: ProfileId) -> Size fails Proble
 }
 
 pub fn Volume.profile_usage(self, profile: ProfileId) -> Usage fails Problem {
-  @ledger.profile_usage(@account_of(profile))
+  @ledger.profile_usage(@profile_account(profile))
 }
 
 // Lists a profile's folder, in no particular order.
 pub fn Volume.files_of(self, profile: ProfileId) -> List<FileId> fails Problem {
-  _ = @account_of(profile)
+  _ = @profile_account(profile)
   copy @folders.members_of(profile)
 }
 
-fn Volume.account_of(self, profile: ProfileId) -> u32 {
+fn Volume.profile_account(self, profile: ProfileId) -> u32 {
   @profiles.get(profile)?.account else fail Problem.unknown_profile
+}
+
+// Groups
+
+// A profile can be in any number of groups.
+pub fn Volume.add_group(edit self, members: [ProfileId]) -> GroupId fails Problem {
+  if not members.all(member => @profiles.has(member)) { fail :unknown_profile }
+  group = @groups.add(Group { account: @ledger.add_group() })
+  for member in members { @join(group, member) }
+  group
+}
+
+// Forgets a group. Its members keep their files.
+pub fn Volume.disband(edit self, group: GroupId) fails Problem {
+  @ledger.remove_group(@group_account(group))
+  _ = @groups.remove(group)
+}
+
+// Does nothing if the profile is already a member.
+pub fn Volume.join(edit self, group: GroupId, profile: ProfileId) fails Problem {
+  @set_member(group, profile, true)
+}
+
+// Does nothing if the profile isn't a member.
+pub fn Volume.leave(edit self, group: GroupId, profile: ProfileId) fails Problem {
+  @set_member(group, profile, false)
+}
+
+// Lists a group's members, in no particular order.
+pub fn Volume.members_of(self, group: GroupId) -> List<ProfileId> fails Problem {
+  account = @group_account(group)
+  @profiles.ids().filter(profile => @ledger.is_member(account, @profiles.at(profile).account))
+}
+
+pub fn Volume.group_usage(self, group: GroupId) -> Usage fails Problem {
+  @ledger.group_usage(@group_account(group))
+}
+
+fn Volume.group_account(self, group: GroupId) -> u32 {
+  @groups.get(group)?.account else fail Problem.unknown_group
+}
+
+// Only the runs that this profile holds can change the group's totals.
+fn Volume.set_member(edit self, group: GroupId, profile: ProfileId, is_member: Bool) {
+  account = @group_account(group)
+  member = @profile_account(profile)
+  if @ledger.is_member(account, member) == is_member { return }
+
+  var total = Usage {}
+  @runs.each_covered(@extents_of(@folders.members_of(profile)), (holders, size, _) => {
+    part = @ledger.contribution(account, member, holders, size)
+    total.referenced += part.referenced
+    total.exclusive += part.exclusive
+  })
+
+  @ledger.set_member(account, member, is_member, total)
 }
 
 // Files
 
 // Makes an empty file in a profile's folder.
 pub fn Volume.add_file(edit self, owner: ProfileId) -> FileId fails Problem {
-  file = @files.add(File { account: @account_of(owner) })
+  file = @files.add(File { account: @profile_account(owner) })
   @folders.put(owner, file)
   file
 }
@@ -150,6 +211,15 @@ pub fn Volume.layout(self, file: FileId) -> List<BlockRange> fails Problem {
 // Sharing lets a file grow longer than the volume.
 fn Volume.check_growth(self, file: FileId, blocks: Size) {
   if Size.of(@file_size(file) + blocks) is none { fail Problem.file_too_large }
+}
+
+fn Volume.extents_of(self, files: [FileId]) -> List<Extent> {
+  var extents = List<Extent>()
+  for file in files {
+    for piece in @files.at(file).pieces { extents.push(piece.extent) }
+  }
+
+  extents
 }
 
 fn Volume.delete_files(edit self, files: [FileId]) -> Size {

@@ -134,6 +134,24 @@ pub fn Runs.join(edit self, front: Extent, back: Extent) -> Extent {
   Extent { ..front, size: front.size + back.size }
 }
 
+// Visits each run that any of the extents covers, once. It passes the run's holders, its size and
+// how many of the extents cover it.
+pub fn Runs.each_covered(self, take extents: List<Extent>, visit: fn([Holder], Size, Size)) {
+  extents.sort_by_int(extent => extent.start)
+  var ends = extents.map(extent => extent.start + extent.size)
+  ends.sort_by_int(end => end)
+
+  var begun = 0, ended = 0, id: u32 = 0
+  while ended < ends.size {
+    if begun == ended { id = extents[begun].first }  // Jump over the runs that none of them covers.
+    run = @runs[id]
+    while begun < extents.size and extents[begun].start == run.start { begun += 1 }
+    visit(run.holders, run.size, begun - ended)
+    while ended < ends.size and ends[ended] == run.start + run.size { ended += 1 }
+    id = run.next
+  }
+}
+
 // Returns the run that has this block of an extent.
 fn Runs.run_at(self, extent: Extent, block: Size) -> u32 {
   if block < extent.start + @runs[extent.first].size { return extent.first }

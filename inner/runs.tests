@@ -106,6 +106,15 @@ test "an update deep in a much-divided film changes only the runs at that place"
   expect runs.runs[..before.size] == before
 }
 
+test "overlapping extents are visited a run at a time, and the gaps between them aren't" {
+  var runs = Runs.new(100), visits = List<(Int, Int)>()
+  film = runs.allocate(0, 100)
+  _ = runs.part(2, film, 40, 10)
+  extents = [runs.part(1, film, 90, 10), runs.part(1, film, 5, 8), runs.part(1, film, 0, 7)]
+  runs.each_covered(copy extents[..], (_, size, depth) => visits.push((size, depth)))
+  expect visits == [(5, 1), (2, 2), (6, 1), (10, 1)]
+}
+
 type Pick = Int where 0 <= it < 12
 type Step = allocate(Pick, Pick) | share(Pick, Pick, Pick, Pick) | release(Pick) | join(Pick)
 

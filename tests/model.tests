@@ -1,14 +1,16 @@
 // Runs the package beside a plain model, which numbers every block that's ever downloaded and works
 // out each answer from nothing, in the spec's words.
 import random
-import space { FileId, ProfileId, Usage, Volume }
+import space { FileId, GroupId, ProfileId, Usage, Volume }
 
 data PlainFile { id: FileId, owner: ProfileId, blocks: List<Int> = [] }
+data PlainGroup { id: GroupId, members: List<ProfileId> }
 
 type Model {
   capacity: Size,
   downloaded: Int = 0,
   profiles: List<ProfileId> = [],
+  groups: List<PlainGroup> = [],
   files: List<PlainFile> = [],
 }
 
@@ -35,6 +37,10 @@ type Pick = Int where 0 <= it < 16
 type Step =
   | add_profile
   | remove_profile(Pick)
+  | add_group(Pick, Pick)
+  | disband(Pick)
+  | join(Pick, Pick)
+  | leave(Pick, Pick)
   | add_file(Pick)
   | download(Pick, Pick)
   | share(Pick, Pick)
@@ -43,7 +49,7 @@ type Step =
 
 type Pair { volume: Volume, model: Model }
 
-// Starts with three profiles that each have a file.
+// Starts with three profiles that each have a file, and two groups that overlap.
 fn Pair.new(capacity: Size) -> Pair {
   var pair = Pair { volume: Volume.new(capacity), model: Model { capacity } }
   for n in 0..3 {
@@ -52,6 +58,8 @@ fn Pair.new(capacity: Size) -> Pair {
     pair.step(:download(n, 6))
   }
 
+  pair.step(:add_group(0, 1))
+  pair.step(:add_group(1, 2))
   pair
 }
 
@@ -67,6 +75,25 @@ fn Pair.step(edit self, step: Step) {
     :remove_profile(pick) => {
       profile = model.profiles.remove(position(model.profiles, pick) else return)
       expect volume.remove_profile(profile) == model.delete(file => file.owner == profile)
+      for edit group in model.groups { group.members.retain(member => member != profile) }
+    }
+    :add_group(pick, other_pick) => {
+      members = [pick, other_pick].filter_map(n => model.profiles[try position(model.profiles, n)])
+      model.groups.push(PlainGroup { id: volume.add_group(members), members })
+    }
+    :disband(pick) =>
+      volume.disband(model.groups.remove(position(model.groups, pick) else return).id)
+    :join(pick, profile_pick) => {
+      profile = model.profiles[position(model.profiles, profile_pick) else return]
+      edit group = model.groups[position(model.groups, pick) else return]
+      volume.join(group.id, profile)
+      group.members.push(profile)
+    }
+    :leave(pick, profile_pick) => {
+      profile = model.profiles[position(model.profiles, profile_pick) else return]
+      edit group = model.groups[position(model.groups, pick) else return]
+      volume.leave(group.id, profile)
+      group.members.retain(member => member != profile)
     }
     :add_file(pick) => {
       owner = model.profiles[position(model.profiles, pick) else return]
@@ -117,6 +144,11 @@ fn Pair.expect_agreement(self) {
     expect Set.of(@volume.files_of(profile)) == Set.of(owned)
   }
 
+  for group in @model.groups {
+    expect @volume.group_usage(group.id) == @model.usage(group.members)
+    expect Set.of(@volume.members_of(group.id)) == Set.of(group.members)
+  }
+
   // Each downloaded block has one place on the volume, which no other block has.
   var places = Map<Int, Int>()
   for file in @model.files {
@@ -141,13 +173,17 @@ test "the volume agrees with the model after any steps" (steps: List<Step>) {
 
 fn random_step(edit rng: random.Rng) -> Step {
   [a, b, c, d]: [Pick; 4] = [rng.below(16), rng.below(16), rng.below(16), rng.below(16)]
-  match rng.below(40) {
+  match rng.below(50) {
     0..=1 => :add_profile
     2 => :remove_profile(a)
     3..=9 => :add_file(a)
     10..=17 => :download(a, b)
     18..=21 => :share(a, b)
     22..=34 => :share_part(a, b, c, d / 2)
+    35..=36 => :add_group(a, b)
+    37 => :disband(a)
+    38..=42 => :join(a, b)
+    43..=44 => :leave(a, b)
     else => :remove_file(a)
   }
 }
@@ -166,4 +202,15 @@ test "the volume agrees with the model through a long history" (seed: u32) {
   file = pair.volume.add_file(pair.volume.add_profile())
   pair.volume.download(file, 80)
   expect pair.volume.layout(file).size == 1
+}
+
+// A profile's groups are bits, 64 to a word, and profiles differ in how many words they have.
+test "the volume agrees with the model when there are many groups" (seed: u32) {
+  set_time_limit(120s)
+  var pair = Pair.new(40), rng = random.new(seed)
+  for n in 0..140 { pair.step(:add_group(n / 64, rng.between(n / 64, 2))) }
+  for _ in 0..30 {
+    pair.step(random_step(edit rng))
+    pair.expect_agreement()
+  }
 }
