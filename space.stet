@@ -24,6 +24,12 @@ type Piece { offset: Size, extent: Extent }
 
 pub data BlockRange { start: Size, size: Size }
 
+// Something to clean up: one file, a profile's whole folder, or the folders of a group's members.
+pub type Target = file(FileId) | profile(ProfileId) | group(GroupId)
+
+// A proposed cleanup: the files that it would delete, and how many blocks that would free.
+pub type Plan { pub readonly files: List<FileId>, pub readonly frees: Size }
+
 pub table Problem | message: Str {
   unknown_profile | "there's no such profile"
   unknown_group   | "there's no such group"
@@ -31,6 +37,7 @@ pub table Problem | message: Str {
   no_room         | "the volume doesn't have that many free blocks"
   outside_file    | "those blocks are past the end of the file"
   file_too_large  | "a file can't have more than 2^56 blocks"
+  stale_plan      | "the volume has changed, so the plan can't free what it promised"
 }
 
 Problem is Shown {
@@ -248,3 +255,48 @@ fn File.append(edit self, extent: Extent, edit volume_runs: Runs) {
 }
 
 fn Piece.end(self) -> Int { @offset + @extent.size }
+
+// Cleanups
+
+// Says what deleting all of these together would free. The targets may overlap.
+pub fn Volume.plan_cleanup(self, targets: [Target]) -> Plan fails Problem {
+  var files = Set<FileId>(), owners = Set<ProfileId>()
+  for target in targets {
+    match target {
+      :file(file) => if @files.has(file) { files.add(file) } else { fail :unknown_file }
+      :profile(profile) => if @profiles.has(profile) {
+        owners.add(profile)
+      } else {
+        fail :unknown_profile
+      }
+      :group(group) => owners.extend(@members_of(group))
+    }
+  }
+
+  for owner in owners { files.extend(@folders.members_of(owner)) }
+  frees = @would_free(files.keys())
+  Plan { files: files.into_list(), frees }
+}
+
+// Deletes a plan's files, and returns how many blocks that freed, which is always `plan.frees`. If
+// the volume has changed so that it wouldn't be, or one of the files has gone, it fails with
+// :stale_plan. Files that were added since the plan was made are never deleted.
+pub fn Volume.clean_up(edit self, plan: Plan) -> Size fails Problem {
+  tested claim if succeeds { result == plan.frees }
+
+  if not plan.files.all(file => @files.has(file)) or @would_free(plan.files) != plan.frees {
+    fail :stale_plan
+  }
+
+  @delete_files(plan.files)
+}
+
+// A run is freed when the files account for every reference to it. No file may be listed twice.
+fn Volume.would_free(self, files: [FileId]) -> Size {
+  var freed = 0
+  @runs.each_covered(@extents_of(files), (holders, size, references) => {
+    if references == holders.sum(holder => Int(holder.references)) { freed += size }
+  })
+
+  freed
+}

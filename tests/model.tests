@@ -1,7 +1,7 @@
 // Runs the package beside a plain model, which numbers every block that's ever downloaded and works
 // out each answer from nothing, in the spec's words.
 import random
-import space { FileId, GroupId, ProfileId, Usage, Volume }
+import space { FileId, GroupId, Plan, ProfileId, Target, Usage, Volume }
 
 data PlainFile { id: FileId, owner: ProfileId, blocks: List<Int> = [] }
 data PlainGroup { id: GroupId, members: List<ProfileId> }
@@ -31,6 +31,20 @@ fn Model.delete(edit self, matches: fn(PlainFile) -> Bool) -> Int {
   @free_blocks() - before
 }
 
+fn Model.is_target(self, file: PlainFile, target: Target) -> Bool {
+  match target {
+    :file(id) => file.id == id
+    :profile(id) => file.owner == id
+    :group(id) => @groups.any(group => group.id == id and group.members.has(file.owner))
+  }
+}
+
+// Finds out by doing it to a copy.
+fn Model.would_free(self, files: [FileId]) -> Int {
+  var trial = copy self
+  trial.delete(file => files.has(file.id))
+}
+
 // A pick chooses among the things that exist, so that most steps do something.
 type Pick = Int where 0 <= it < 16
 
@@ -46,8 +60,10 @@ type Step =
   | share(Pick, Pick)
   | share_part(Pick, Pick, Pick, Pick)
   | remove_file(Pick)
+  | plan(List<Pick>)
+  | clean_up
 
-type Pair { volume: Volume, model: Model }
+type Pair { volume: Volume, model: Model, plan: Plan? = none }
 
 // Starts with three profiles that each have a file, and two groups that overlap.
 fn Pair.new(capacity: Size) -> Pair {
@@ -133,6 +149,32 @@ fn Pair.step(edit self, step: Step) {
       id = model.files[position(model.files, pick) else return].id
       expect volume.remove_file(id) == model.delete(file => file.id == id)
     }
+    :plan(picks) => {
+      targets = picks.filter_map(pick => model.target(pick))
+      plan = volume.plan_cleanup(targets)
+      doomed = model.files.filter(file => targets.any(target => model.is_target(file, target)))
+      expect Set.of(plan.files) == Set.of(doomed.map(file => file.id))
+      expect plan.files.size == doomed.size and plan.frees == model.would_free(plan.files)
+      @plan = plan
+    }
+    // Any steps may have come since the plan, including this one.
+    :clean_up => {
+      plan = @plan else return
+      if plan.files.all(id => model.files.any(file => file.id == id))
+          and model.would_free(plan.files) == plan.frees {
+        expect volume.clean_up(plan) == model.delete(file => plan.files.has(file.id))
+      } else {
+        expect volume.clean_up(plan) fails :stale_plan
+      }
+    }
+  }
+}
+
+fn Model.target(self, pick: Pick) -> Target? {
+  match pick {
+    0..=9 => :file(@files[try position(@files, pick)].id)
+    10..=12 => :profile(@profiles[try position(@profiles, pick)])
+    else => :group(@groups[try position(@groups, pick)].id)
   }
 }
 
@@ -140,12 +182,14 @@ fn Pair.expect_agreement(self) {
   expect @volume.free_blocks() == @model.free_blocks()
   for profile in @model.profiles {
     expect @volume.profile_usage(profile) == @model.usage([profile])
+    expect @volume.plan_cleanup([:profile(profile)]).frees == @model.usage([profile]).exclusive
     owned = @model.files.filter(file => file.owner == profile).map(file => file.id)
     expect Set.of(@volume.files_of(profile)) == Set.of(owned)
   }
 
   for group in @model.groups {
     expect @volume.group_usage(group.id) == @model.usage(group.members)
+    expect @volume.plan_cleanup([:group(group.id)]).frees == @model.usage(group.members).exclusive
     expect Set.of(@volume.members_of(group.id)) == Set.of(group.members)
   }
 
@@ -173,7 +217,7 @@ test "the volume agrees with the model after any steps" (steps: List<Step>) {
 
 fn random_step(edit rng: random.Rng) -> Step {
   [a, b, c, d]: [Pick; 4] = [rng.below(16), rng.below(16), rng.below(16), rng.below(16)]
-  match rng.below(50) {
+  match rng.below(56) {
     0..=1 => :add_profile
     2 => :remove_profile(a)
     3..=9 => :add_file(a)
@@ -184,6 +228,8 @@ fn random_step(edit rng: random.Rng) -> Step {
     37 => :disband(a)
     38..=42 => :join(a, b)
     43..=44 => :leave(a, b)
+    45..=48 => :plan(copy [a, b, c][..1 + d % 3])
+    49..=50 => :clean_up
     else => :remove_file(a)
   }
 }
