@@ -24,6 +24,9 @@ type Piece { offset: Size, extent: Extent }
 
 pub data BlockRange { start: Size, size: Size }
 
+// Another profile that refers to some of a file's blocks, and how many of them.
+pub data Sharer { profile: ProfileId, blocks: Size }
+
 // Something to clean up: one file, a profile's whole folder, or the folders of a group's members.
 pub type Target = file(FileId) | profile(ProfileId) | group(GroupId)
 
@@ -213,6 +216,23 @@ pub fn Volume.file_size(self, file: FileId) -> Size fails Problem {
 pub fn Volume.layout(self, file: FileId) -> List<BlockRange> fails Problem {
   found = @files.get(file) else fail :unknown_file
   found.pieces.map(piece => BlockRange { start: piece.extent.start, size: piece.extent.size })
+}
+
+// Says who besides its owner refers to a file's blocks, starting with whoever shares the most.
+pub fn Volume.sharers_of(self, file: FileId) -> List<Sharer> fails Problem {
+  owner = @files.get(file)?.account else fail :unknown_file
+  var shared = Map<u32, Size>()
+  @runs.each_covered(@extents_of([file]), (holders, size, _) => {
+    for holder in holders {
+      if holder.profile != owner { shared.get_or_insert(holder.profile, 0) += size }
+    }
+  })
+
+  sharers = @profiles.ids().filter_map(profile => {
+    Sharer { profile, blocks: try shared.get(@profiles.at(profile).account) }
+  })
+
+  sharers.sorted_by(sharer => -sharer.blocks)
 }
 
 // Sharing lets a file grow longer than the volume.

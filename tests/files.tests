@@ -1,4 +1,4 @@
-import space { BlockRange, Usage, Volume }
+import space { BlockRange, Sharer, Usage, Volume }
 
 test "two audio tracks share one picture" {
   var volume = Volume.new(1000)
@@ -60,6 +60,7 @@ test "a removed id doesn't name whatever comes next" {
   expect volume.share(film, other) fails :unknown_file
   expect volume.share(other, film) fails :unknown_file
   expect volume.layout(film) fails :unknown_file
+  expect volume.sharers_of(film) fails :unknown_file
   expect volume.remove_file(film) fails :unknown_file
 }
 
@@ -86,4 +87,19 @@ test "the largest volume can be filled and shared, but no file grows past it" {
   expect volume.profile_usage(ann) == Usage { referenced: largest, exclusive: largest - 1 }
   expect volume.share(ending, film) fails :file_too_large
   expect volume.share_part(ending, film, largest, 1) fails :outside_file
+}
+
+test "a file's sharers are listed by how many of its blocks they have" {
+  var volume = Volume.new(100)
+  [ann, bo, cy] = [volume.add_profile(), volume.add_profile(), volume.add_profile()]
+  film = volume.add_file(ann)
+  volume.download(film, 100)
+  expect volume.sharers_of(film).is_empty()
+  clips = volume.add_file(bo)
+  volume.share_part(clips, film, 0, 30)
+  volume.share_part(clips, film, 10, 30)
+  volume.share_part(volume.add_file(cy), film, 20, 50)
+
+  expect volume.sharers_of(film)
+    == [Sharer { profile: cy, blocks: 50 }, Sharer { profile: bo, blocks: 40 }]
 }

@@ -193,6 +193,17 @@ fn Pair.expect_agreement(self) {
     expect Set.of(@volume.members_of(group.id)) == Set.of(group.members)
   }
 
+  if @model.files.last() is some(file) {
+    var expected = Map<ProfileId, Int>()
+    for other in @model.profiles {
+      theirs = blocks_in(@model.files.filter(each => each.owner == other))
+      blocks = Set.of(file.blocks).count(block => theirs.has(block))
+      if other != file.owner and blocks > 0 { expected[other] = blocks }
+    }
+
+    expect Map.of(@volume.sharers_of(file.id), each => (each.profile, Int(each.blocks))) == expected
+  }
+
   // Each downloaded block has one place on the volume, which no other block has.
   var places = Map<Int, Int>()
   for file in @model.files {
