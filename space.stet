@@ -4,9 +4,9 @@
 
 pub module
 
-import idmap { Groups, Id, IdMap }
 import ./inner/ledger { Ledger }
 import ./inner/runs { Extent, Runs }
+import ./inner/slots { Id, Slots }
 
 pub type Usage = ledger.Usage
 
@@ -15,9 +15,15 @@ pub type ProfileId = Id<Profile>
 pub type GroupId = Id<Group>
 pub type FileId = Id<File>
 
-pub type Profile { account: u32 }
-pub type Group { account: u32 }
-pub type File { account: u32, size: Size = 0, pieces: List<Piece> = [] }
+pub type Profile { folder: List<FileId> = [] }
+pub type Group {}
+
+pub type File {
+  owner: ProfileId,
+  position: Size,  // Where it is in its owner's folder.
+  size: Size = 0,
+  pieces: List<Piece> = [],
+}
 
 // An extent, and where it begins in its file.
 type Piece { offset: Size, extent: Extent }
@@ -51,10 +57,9 @@ pub type Volume {
   pub readonly capacity: Size,
   runs: Runs,
   ledger: Ledger = Ledger.new(),
-  profiles: IdMap<Profile> = IdMap.new(),
-  groups: IdMap<Group> = IdMap.new(),
-  files: IdMap<File> = IdMap.new(),
-  folders: Groups<Profile, File> = Groups.new(),
+  profiles: Slots<Profile> = Slots.new(),
+  groups: Slots<Group> = Slots.new(),
+  files: Slots<File> = Slots.new(),
 }
 
 // Memory depends on the number of runs, and not on the capacity.
@@ -65,96 +70,104 @@ pub fn Volume.free_blocks(self) -> Size { @runs.free_blocks }
 // Profiles
 
 pub fn Volume.add_profile(edit self) -> ProfileId {
-  @profiles.add(Profile { account: @ledger.add_profile() })
+  profile = @profiles.add(Profile {})
+  @ledger.add_profile(profile.slot)
+  profile
 }
 
 // Deletes a profile and its files, takes it out of its groups, and returns how many blocks that
 // freed.
 pub fn Volume.remove_profile(edit self, profile: ProfileId) -> Size fails Problem {
-  account = @profile_account(profile)
-  freed = @delete_files(copy @folders.members_of(profile))
-  _ = @folders.remove_owner(profile)
+  freed = @delete_files(@files_of(profile))
   _ = @profiles.remove(profile)
-  @ledger.remove_profile(account)
+  @ledger.remove_profile(profile.slot)
   freed
 }
 
 pub fn Volume.profile_usage(self, profile: ProfileId) -> Usage fails Problem {
-  @ledger.profile_usage(@profile_account(profile))
+  @check_profile(profile)
+  @ledger.profile_usage(profile.slot)
 }
 
 // Lists a profile's folder, in no particular order.
 pub fn Volume.files_of(self, profile: ProfileId) -> List<FileId> fails Problem {
-  _ = @profile_account(profile)
-  copy @folders.members_of(profile)
+  @check_profile(profile)
+  @profiles.at(profile).folder
 }
 
-fn Volume.profile_account(self, profile: ProfileId) -> u32 {
-  @profiles.get(profile)?.account else fail Problem.unknown_profile
+fn Volume.check_profile(self, profile: ProfileId) {
+  if not @profiles.has(profile) { fail Problem.unknown_profile }
 }
 
 // Groups
 
 // A profile can be in any number of groups.
 pub fn Volume.add_group(edit self, members: [ProfileId]) -> GroupId fails Problem {
-  if not members.all(member => @profiles.has(member)) { fail :unknown_profile }
-  group = @groups.add(Group { account: @ledger.add_group() })
-  for member in members { @join(group, member) }
+  for member in members { @check_profile(member) }
+  group = @groups.add(Group {})
+  @ledger.add_group(group.slot)
+  for member in members { @set_member(group, member, true) }
   group
 }
 
 // Forgets a group. Its members keep their files.
 pub fn Volume.disband(edit self, group: GroupId) fails Problem {
-  @ledger.remove_group(@group_account(group))
+  @check_group(group)
   _ = @groups.remove(group)
+  @ledger.remove_group(group.slot)
 }
 
 // Does nothing if the profile is already a member.
 pub fn Volume.join(edit self, group: GroupId, profile: ProfileId) fails Problem {
+  @check_group(group)
+  @check_profile(profile)
   @set_member(group, profile, true)
 }
 
 // Does nothing if the profile isn't a member.
 pub fn Volume.leave(edit self, group: GroupId, profile: ProfileId) fails Problem {
+  @check_group(group)
+  @check_profile(profile)
   @set_member(group, profile, false)
 }
 
 // Lists a group's members, in no particular order.
 pub fn Volume.members_of(self, group: GroupId) -> List<ProfileId> fails Problem {
-  account = @group_account(group)
-  @profiles.ids().filter(profile => @ledger.is_member(account, @profiles.at(profile).account))
+  @check_group(group)
+  @profiles.ids().filter(profile => @ledger.is_member(group.slot, profile.slot))
 }
 
 pub fn Volume.group_usage(self, group: GroupId) -> Usage fails Problem {
-  @ledger.group_usage(@group_account(group))
+  @check_group(group)
+  @ledger.group_usage(group.slot)
 }
 
-fn Volume.group_account(self, group: GroupId) -> u32 {
-  @groups.get(group)?.account else fail Problem.unknown_group
+fn Volume.check_group(self, group: GroupId) {
+  if not @groups.has(group) { fail Problem.unknown_group }
 }
 
 // Only the runs that this profile holds can change the group's totals.
 fn Volume.set_member(edit self, group: GroupId, profile: ProfileId, is_member: Bool) {
-  account = @group_account(group)
-  member = @profile_account(profile)
-  if @ledger.is_member(account, member) == is_member { return }
+  if @ledger.is_member(group.slot, profile.slot) == is_member { return }
 
   var total = Usage {}
-  @runs.each_covered(@extents_of(@folders.members_of(profile)), (holders, size, _) => {
-    part = @ledger.contribution(account, member, holders, size)
+  @runs.each_covered(@extents_of(@profiles.at(profile).folder), (holders, size, _) => {
+    part = @ledger.contribution(group.slot, profile.slot, holders, size)
     total.referenced += part.referenced
     total.exclusive += part.exclusive
   })
 
-  @ledger.set_member(account, member, is_member, total)
+  @ledger.set_member(group.slot, profile.slot, is_member, total)
 }
 
 // Files
 
 // Makes an empty file in a profile's folder.
 pub fn Volume.add_file(edit self, owner: ProfileId) -> FileId fails Problem {
-  file = @files.add(File { account: @profile_account(owner) })
-  @folders.put(owner, file)
+  @check_profile(owner)
+  edit folder = @profiles.at(owner).folder
+  file = @files.add(File { owner, position: folder.size })
+  folder.push(file)
   file
 }
 
@@ -166,12 +179,12 @@ pub fn Volume.download(edit self, file: FileId, blocks: Size) fails Problem {
   edit target = @files.at(file)
   var left = blocks
   while left > 0 {
-    extent = @runs.allocate(target.account, left)
+    extent = @runs.allocate(target.owner.slot, left)
     target.append(extent, edit @runs)
     left -= extent.size
   }
 
-  @ledger.record(target.account, [], blocks)
+  @ledger.record(target.owner.slot, [], blocks)
 }
 
 // Adds all of `source` to the end of a file, without using any more space.
@@ -185,14 +198,14 @@ pub fn Volume.share_part(edit self, file: FileId, source: FileId, offset: Size, 
   @check_growth(file, blocks)
   if blocks > @file_size(source) - offset { fail :outside_file }
 
-  account = @files.at(file).account
+  owner = @files.at(file).owner.slot
   end = offset + blocks
   var at = offset, next = @files.at(source).pieces.partition_point(piece => piece.end() <= offset)
   while at < end {
     piece = @files.at(source).pieces[next]
     size = min(end, piece.end()) - at
-    extent = @runs.share(account, piece.extent, at - piece.offset, size, (others, gained) => {
-      @ledger.record(account, others, gained)
+    extent = @runs.share(owner, piece.extent, at - piece.offset, size, (others, gained) => {
+      @ledger.record(owner, others, gained)
     })
 
     @files.at(file).append(extent, edit @runs)
@@ -220,16 +233,16 @@ pub fn Volume.layout(self, file: FileId) -> List<BlockRange> fails Problem {
 
 // Says who besides its owner refers to a file's blocks, starting with whoever shares the most.
 pub fn Volume.sharers_of(self, file: FileId) -> List<Sharer> fails Problem {
-  owner = @files.get(file)?.account else fail :unknown_file
+  owner = @files.get(file)?.owner else fail :unknown_file
   var shared = Map<u32, Size>()
   @runs.each_covered(@extents_of([file]), (holders, size, _) => {
     for holder in holders {
-      if holder.profile != owner { shared.get_or_insert(holder.profile, 0) += size }
+      if holder.profile != owner.slot { shared.get_or_insert(holder.profile, 0) += size }
     }
   })
 
-  sharers = @profiles.ids().filter_map(profile => {
-    Sharer { profile, blocks: try shared.get(@profiles.at(profile).account) }
+  sharers = shared.map((slot, blocks) => {
+    Sharer { profile: @profiles.id_at(slot) else panic("a removed profile holds nothing"), blocks }
   })
 
   sharers.sorted_by(sharer => -sharer.blocks)
@@ -252,11 +265,13 @@ fn Volume.extents_of(self, files: [FileId]) -> List<Extent> {
 fn Volume.delete_files(edit self, files: [FileId]) -> Size {
   free_before = @free_blocks()
   for id in files {
-    file = @files.remove(id) else panic("the caller checked that each file exists")
-    _ = @folders.remove_member(id)
+    file = @files.remove(id)
+    edit folder = @profiles.at(file.owner).folder
+    folder.swap_remove(file.position)
+    if folder.get(file.position) is some(moved) { @files.at(moved).position = file.position }
     for piece in file.pieces {
-      @runs.release(file.account, piece.extent, (others, lost) => {
-        @ledger.record(file.account, others, -lost)
+      @runs.release(file.owner.slot, piece.extent, (others, lost) => {
+        @ledger.record(file.owner.slot, others, -lost)
       })
     }
   }
@@ -284,16 +299,12 @@ pub fn Volume.plan_cleanup(self, targets: [Target]) -> Plan fails Problem {
   for target in targets {
     match target {
       :file(file) => if @files.has(file) { files.add(file) } else { fail :unknown_file }
-      :profile(profile) => if @profiles.has(profile) {
-        owners.add(profile)
-      } else {
-        fail :unknown_profile
-      }
+      :profile(profile) => owners.add(profile)
       :group(group) => owners.extend(@members_of(group))
     }
   }
 
-  for owner in owners { files.extend(@folders.members_of(owner)) }
+  for owner in owners { files.extend(@files_of(owner)) }
   frees = @would_free(files.keys())
   Plan { files: files.into_list(), frees }
 }

@@ -1,5 +1,5 @@
-// Keeps the totals up to date, one changed run at a time. It knows profiles and groups by small
-// numbers, which it gives out and reuses.
+// Keeps the totals up to date, one changed run at a time. It knows profiles and groups by the
+// numbers of their slots.
 import bitset { BitSet }
 import ./runs { Holder }
 
@@ -11,40 +11,27 @@ pub data Usage {
 
 type Account { usage: Usage = Usage {}, groups: BitSet = BitSet.new() }
 
-pub type Ledger {
-  profiles: List<Account> = [],
-  vacant_profiles: List<u32> = [],
-  groups: List<Usage> = [],
-  vacant_groups: List<u32> = [],
-}
+pub type Ledger { profiles: List<Account> = [], groups: List<Usage> = [] }
 
 pub fn Ledger.new() -> Ledger { Ledger {} }
 
-pub fn Ledger.add_profile(edit self) -> u32 {
-  if @vacant_profiles.pop() is some(profile) { return profile }
-  @profiles.push(Account {})
-  u32(@profiles.size - 1)
+pub fn Ledger.add_profile(edit self, profile: u32) {
+  @profiles.grow_to(Int(profile) + 1, Account {})
 }
 
 pub fn Ledger.remove_profile(edit self, profile: u32) {
   require @profiles[profile].usage == Usage {}
 
   @profiles[profile].groups.clear()
-  @vacant_profiles.push(profile)
 }
 
 pub fn Ledger.profile_usage(self, profile: u32) -> Usage { @profiles[profile].usage }
 
-pub fn Ledger.add_group(edit self) -> u32 {
-  if @vacant_groups.pop() is some(group) { return group }
-  @groups.push(Usage {})
-  u32(@groups.size - 1)
-}
+pub fn Ledger.add_group(edit self, group: u32) { @groups.grow_to(Int(group) + 1, Usage {}) }
 
 pub fn Ledger.remove_group(edit self, group: u32) {
   for edit account in @profiles { account.groups.remove(group) }
   @groups[group] = Usage {}
-  @vacant_groups.push(group)
 }
 
 pub fn Ledger.group_usage(self, group: u32) -> Usage { @groups[group] }
