@@ -1,0 +1,111 @@
+// Times each kind of call on a small volume and on one of over a million runs, and checks the
+// answers. If an update did work for the runs that it doesn't affect, this would run for hours.
+import random
+import space { FileId, ProfileId, Usage, Volume }
+
+const picture = 1000
+const audio = 50
+
+data WrongAnswer { what: Text }
+
+fn check(what: Str, is_right: Bool) {
+  if not is_right { fail WrongAnswer { what } }
+}
+
+fn report(what: Str, count: Int, start: MonotonicTime) {
+  nanoseconds = (Clock.monotonic() - start).micros() * 1000 / count
+  Console.print("  {what.pad_end(42)}{nanoseconds.with_commas().pad_start(7)} ns")
+}
+
+// Eight profiles in twelve groups. Each film has a second copy with other audio, and a clip.
+fn many_films(count: Int) {
+  Console.print("{count.with_commas()} films, in {(3 * count).with_commas()} files")
+  capacity = count * (picture + 2 * audio)
+  var volume = Volume.new(capacity), rng = random.new(1)
+  profiles = List.filled_by(8, _ => volume.add_profile())
+  groups = List.filled_by(12, n => volume.add_group(rng.sample(profiles, 2 + n % 5)))
+
+  var start = Clock.monotonic(), films = List<FileId>()
+  for _ in 0..count {
+    film = volume.add_file(profiles[rng.below(8)])
+    volume.download(film, picture + audio)
+    films.push(film)
+  }
+
+  report("download a film", count, start)
+  rng.shuffle(edit films)
+  start = Clock.monotonic()
+  for film in films {
+    dubbed = volume.add_file(profiles[rng.below(8)])
+    volume.share_part(dubbed, film, 0, picture)
+    volume.download(dubbed, audio)
+  }
+
+  report("share its picture, and download audio", count, start)
+  check("the volume is full", volume.free_blocks() == 0)
+  rng.shuffle(edit films)
+  start = Clock.monotonic()
+  for film in films {
+    volume.share_part(volume.add_file(profiles[rng.below(8)]), film, rng.below(900), 100)
+  }
+
+  report("share a clip of it", count, start)
+  start = Clock.monotonic()
+  everyone = volume.add_group(profiles)
+  report("make a group of everyone, for each file", 3 * count, start)
+  check(
+    "a block counts once",
+    volume.group_usage(everyone) == Usage { referenced: capacity, exclusive: capacity },
+  )
+
+  start = Clock.monotonic()
+  for film in films[..count / 2] {
+    plan = volume.plan_cleanup([:file(film)])
+    check("a file frees what was promised", volume.clean_up(plan) == plan.frees)
+  }
+
+  report("plan and delete one file", count / 2, start)
+  start = Clock.monotonic()
+  plan = volume.plan_cleanup([:group(groups[3])])
+  report("plan a group's cleanup, for each file", plan.files.size, start)
+  check(
+    "a group is promised its exclusive space",
+    plan.frees == volume.group_usage(groups[3]).exclusive,
+  )
+  start = Clock.monotonic()
+  check("a group frees what was promised", volume.clean_up(plan) == plan.frees)
+  report("do that cleanup, for each file", plan.files.size, start)
+
+  for profile in profiles { check_removal(edit volume, profile) }
+  check("all of the space comes back", volume.free_blocks() == capacity)
+}
+
+// One extent is cut into many runs, and each clip has to find its place among them.
+fn many_clips(count: Int) {
+  Console.print("{count.with_commas()} clips of one film")
+  var volume = Volume.new(10 * count), rng = random.new(2)
+  [ann, bo] = [volume.add_profile(), volume.add_profile()]
+  [film, clips] = [volume.add_file(ann), volume.add_file(bo)]
+  volume.download(film, 10 * count)
+  var scenes = List.filled_by(count, n => n)
+  rng.shuffle(edit scenes)
+
+  var start = Clock.monotonic()
+  for scene in scenes { volume.share_part(clips, film, 10 * scene + 2, 3) }
+  report("share a clip", count, start)
+  check("the rest is the owner's", volume.profile_usage(ann).exclusive == 7 * count)
+  start = Clock.monotonic()
+  check_removal(edit volume, ann)
+  check_removal(edit volume, bo)
+  report("delete everything, for each clip", count, start)
+}
+
+fn check_removal(edit volume: Volume, profile: ProfileId) {
+  exclusive = volume.profile_usage(profile).exclusive
+  check("a profile frees its exclusive space", volume.remove_profile(profile) == exclusive)
+}
+
+fn main() {
+  for count in [3000, 300_000] { many_films(count) }
+  for count in [5000, 500_000] { many_clips(count) }
+}
