@@ -61,6 +61,10 @@ pub type Volume {
   groups: Slots<Group> = Slots.new(),
   files: Slots<File> = Slots.new(),
 }
+  // A call that's refused changes nothing.
+  claim every pub method {
+    if fails { identical(self, old self) }
+  }
 
 // Memory depends on the number of runs, and not on the capacity.
 pub fn Volume.new(capacity: Size) -> Volume { Volume { capacity, runs: Runs.new(capacity) } }
@@ -78,6 +82,9 @@ pub fn Volume.add_profile(edit self) -> ProfileId {
 // Deletes a profile and its files, takes it out of its groups, and returns how many blocks that
 // freed.
 pub fn Volume.remove_profile(edit self, profile: ProfileId) -> Size fails Problem {
+  claim succeeds == (old @profiles).has(profile)
+  claim if succeeds { @free_blocks() == (old self).free_blocks() + result }
+
   freed = @delete_files(@files_of(profile))
   _ = @profiles.remove(profile)
   @ledger.remove_profile(profile.slot)
@@ -173,6 +180,13 @@ pub fn Volume.add_file(edit self, owner: ProfileId) -> FileId fails Problem {
 
 // Adds new blocks to the end of a file. They needn't lie together, so any free block will do.
 pub fn Volume.download(edit self, file: FileId, blocks: Size) fails Problem {
+  // Free space is never too scattered to use.
+  claim succeeds
+    == ((old @files).get(file) is some(before)
+      and before.size + blocks <= 1 << 56
+      and blocks <= (old self).free_blocks())
+  claim if succeeds { @free_blocks() == (old self).free_blocks() - blocks }
+
   @check_growth(file, blocks)
   if blocks > @free_blocks() { fail :no_room }
 
@@ -189,12 +203,16 @@ pub fn Volume.download(edit self, file: FileId, blocks: Size) fails Problem {
 
 // Adds all of `source` to the end of a file, without using any more space.
 pub fn Volume.share(edit self, file: FileId, source: FileId) fails Problem {
+  claim @free_blocks() == (old self).free_blocks()
+
   @share_part(file, source, 0, @file_size(source))
 }
 
 // The same, for `blocks` of the source's blocks from `offset` on. A file can be its own source.
 pub fn Volume.share_part(edit self, file: FileId, source: FileId, offset: Size, blocks: Size)
     fails Problem {
+  claim @free_blocks() == (old self).free_blocks()
+
   @check_growth(file, blocks)
   if blocks > @file_size(source) - offset { fail :outside_file }
 
@@ -216,6 +234,9 @@ pub fn Volume.share_part(edit self, file: FileId, source: FileId, offset: Size, 
 
 // Deletes a file, and returns how many blocks that freed.
 pub fn Volume.remove_file(edit self, file: FileId) -> Size fails Problem {
+  claim succeeds == (old @files).has(file)
+  claim if succeeds { @free_blocks() == (old self).free_blocks() + result }
+
   if not @files.has(file) { fail :unknown_file }
   @delete_files([file])
 }
@@ -313,6 +334,7 @@ pub fn Volume.plan_cleanup(self, targets: [Target]) -> Plan fails Problem {
 // the volume has changed so that it wouldn't be, or one of the files has gone, it fails with
 // :stale_plan. Files that were added since the plan was made are never deleted.
 pub fn Volume.clean_up(edit self, plan: Plan) -> Size fails Problem {
+  claim if succeeds { @free_blocks() == (old self).free_blocks() + result }
   tested claim if succeeds { result == plan.frees }
 
   if not plan.files.all(file => @files.has(file)) or @would_free(plan.files) != plan.frees {
