@@ -65,11 +65,25 @@ pub fn Ledger.set_member(edit self, group: u32, profile: u32, is_member: Bool, t
 // Records that a profile has begun to hold a run of this many blocks, or has stopped if `blocks` is
 // negative. `others` are the rest of the run's holders.
 pub fn Ledger.record(edit self, profile: u32, others: [Holder], blocks: Int) {
-  @profiles[profile].usage.referenced += blocks
-  match others {
-    [] => @profiles[profile].usage.exclusive += blocks
-    [only] => @profiles[only.profile].usage.exclusive -= blocks
-    else => {}
+  claim @groups.size == old @groups.size
+  claim every group, usage in @groups {
+    (old self).is_recorded(group, usage, profile, others, blocks)
+  }
+
+  // A profile counts like a group of one. A run lists each of its holders once.
+  claim @profiles.size == old @profiles.size
+  claim if others.all(other => other.profile != profile)
+      and (others.size < 2 or others[0].profile != others[1].profile) {
+    every slot, account in @profiles {
+      has_all = others.all(other => other.profile == slot)
+      exclusive = Int(has_all and slot == profile) - Int(has_all and others.size > 0)
+      has_grown(
+        (old @profiles)[slot].usage,
+        account.usage,
+        blocks * Int(slot == profile),
+        blocks * exclusive,
+      )
+    }
   }
 
   // Only this profile's groups can change, and those that all the other holders are in.
@@ -78,34 +92,143 @@ pub fn Ledger.record(edit self, profile: u32, others: [Holder], blocks: Int) {
     words = max(words, @profiles[other.profile].groups.key().size)
   }
 
+  // The groups past those words have neither this profile nor the first of the others.
+  prove every group in 64 * words..@groups.size {
+    not @is_in(group, profile) and (others.size == 0 or not @is_in(group, others[0].profile))
+  }
+
   for word in 0..words {
-    own = @group_bits(profile, word)
-    var with_any: u64 = 0, with_all = u64.max_value()
-    for other in others {
-      bits = @group_bits(other.profile, word)
-      with_any |= bits
-      with_all &= bits
+    invariant @groups.size == old @groups.size
+    invariant every group, usage in @groups {
+      if group < 64 * word {
+        (old self).is_recorded(group, usage, profile, others, blocks)
+      } else {
+        usage == (old @groups)[group]
+      }
     }
 
-    each_group(word, own & ~with_any, group => { @groups[group].referenced += blocks })
+    own = @group_bits(profile, word)
+    (with_any, with_all) = @groups_with(others, word)
+    add_to_each(edit @groups, word, own & ~with_any, referenced: blocks)
     if others.is_empty() {
-      each_group(word, own, group => { @groups[group].exclusive += blocks })
+      add_to_each(edit @groups, word, own, exclusive: blocks)
     } else {
-      each_group(word, with_all & ~own, group => { @groups[group].exclusive -= blocks })
+      add_to_each(edit @groups, word, with_all & ~own, exclusive: -blocks)
     }
+  }
+
+  @profiles[profile].usage.referenced += blocks
+  match others {
+    [] => @profiles[profile].usage.exclusive += blocks
+    [only] => @profiles[only.profile].usage.exclusive -= blocks
+    else => {}
   }
 }
 
-// Bit n says whether the profile is in group 64 * word + n. A set doesn't store its empty last
-// words.
+// Bit n says whether the profile is in group 64 * word + n.
 fn Ledger.group_bits(self, profile: u32, word: Size) -> u64 {
-  @profiles[profile].groups.key().get(word) else 0
+  claim every n in 0..64 { has_bit(result, n) == @is_in(64 * word + n, profile) }
+
+  @profiles[profile].groups.key().get(word) else 0  // A set doesn't store its empty last words.
 }
 
-fn each_group(word: Size, bits: u64, visit: fn(Int)) {
+// Returns the bits of the groups that have any of the holders, and of those that have them all.
+fn Ledger.groups_with(self, holders: [Holder], word: Size) -> (u64, u64) {
+  claim every n in 0..64 { has_bit(result.0, n) == @has_any(64 * word + n, holders) }
+  claim every n in 0..64 { has_bit(result.1, n) == @has_all(64 * word + n, holders) }
+
+  var with_any: u64 = 0, with_all = u64.max_value()
+  for at, holder in holders {
+    invariant every n in 0..64 {
+      has_bit(with_any, n) == @has_any(64 * word + n, holders[..at])
+    }
+
+    invariant every n in 0..64 {
+      has_bit(with_all, n) == @has_all(64 * word + n, holders[..at])
+    }
+
+    bits = @group_bits(holder.profile, word)
+    with_any |= bits
+    with_all &= bits
+  }
+
+  (with_any, with_all)
+}
+
+// Adds to the totals of each group whose bit is set.
+inline fn add_to_each(
+  edit groups: [Usage],
+  word: Size,
+  bits: u64,
+  referenced: Int = 0,
+  exclusive: Int = 0,
+) {
+  claim every group, usage in groups {
+    times = Int(selects(word, bits, group))
+    has_grown((old groups)[group], usage, times * referenced, times * exclusive)
+  }
+
   var left = bits
   while left != 0 {
-    visit(64 * word + left.trailing_zeros())
+    invariant every n in 0..64 {
+      if has_bit(left, n) { has_bit(bits, n) }
+    }
+
+    invariant every group, usage in groups {
+      times = Int(selects(word, bits, group) and not selects(word, left, group))
+      has_grown((old groups)[group], usage, times * referenced, times * exclusive)
+    }
+
+    edit totals = groups[64 * word + left.trailing_zeros()]
+    totals.referenced += referenced
+    totals.exclusive += exclusive
     left &= left - 1
   }
+}
+
+// The claims above are written in these terms.
+
+// A run is referenced by a group if any of its holders is a member, and exclusive to the group if
+// it has holders and they all are. `after` has gained what the run counts for with the profile
+// among them, less what it counts for without.
+spec fn Ledger.is_recorded(
+  self,
+  group: Int,
+  after: Usage,
+  profile: u32,
+  others: [Holder],
+  blocks: Int,
+) -> Bool {
+  referenced_without = @has_any(group, others)
+  referenced_with = @has_any(group, others) or @is_in(group, profile)
+  exclusive_without = others.size > 0 and @has_all(group, others)
+  exclusive_with = @has_all(group, others) and @is_in(group, profile)
+  0 <= group < @groups.size
+    and has_grown(
+      @groups[group],
+      after,
+      blocks * (Int(referenced_with) - Int(referenced_without)),
+      blocks * (Int(exclusive_with) - Int(exclusive_without)),
+    )
+}
+
+spec fn has_grown(before: Usage, after: Usage, referenced: Int, exclusive: Int) -> Bool {
+  after.referenced == before.referenced + referenced
+    and after.exclusive == before.exclusive + exclusive
+}
+
+spec fn Ledger.is_in(self, group: Int, profile: u32) -> Bool {
+  profile < @profiles.size and @profiles[profile].groups.has(group)
+}
+
+spec fn Ledger.has_any(self, group: Int, holders: [Holder]) -> Bool {
+  any holder in holders { @is_in(group, holder.profile) }
+}
+
+spec fn Ledger.has_all(self, group: Int, holders: [Holder]) -> Bool {
+  every holder in holders { @is_in(group, holder.profile) }
+}
+
+spec fn selects(word: Int, bits: u64, group: Int) -> Bool {
+  group / 64 == word and has_bit(bits, group % 64)
 }
