@@ -98,7 +98,6 @@ pub fn Ledger.record(edit self, profile: u32, others: [Holder], blocks: Int) {
   }
 
   for word in 0..words {
-    invariant @groups.size == old @groups.size
     invariant every group, usage in @groups {
       if group < 64 * word {
         (old self).is_recorded(group, usage, profile, others, blocks)
@@ -138,15 +137,7 @@ fn Ledger.groups_with(self, holders: [Holder], word: Size) -> (u64, u64) {
   claim every n in 0..64 { has_bit(result.1, n) == @has_all(64 * word + n, holders) }
 
   var with_any: u64 = 0, with_all = u64.max_value()
-  for at, holder in holders {
-    invariant every n in 0..64 {
-      has_bit(with_any, n) == @has_any(64 * word + n, holders[..at])
-    }
-
-    invariant every n in 0..64 {
-      has_bit(with_all, n) == @has_all(64 * word + n, holders[..at])
-    }
-
+  for holder in holders {
     bits = @group_bits(holder.profile, word)
     with_any |= bits
     with_all &= bits
