@@ -20,3 +20,11 @@
    each is either free or in use.
 5. An update touches only the runs that it affects, however much else is on the volume.
 6. A call that's refused changes nothing.
+
+## Other rules
+- Joining a group twice, or leaving one that the profile isn't in, does nothing.
+- A group may be empty, and stays when its last member is removed.
+- A plan that would now free more than it promised is refused too, since it might take the last copy
+  of a film.
+- Downloading or sharing no blocks does nothing, but an offset past the source's end is refused.
+- A file's size counts a block as often as the file has it, so a file can be longer than the volume.
