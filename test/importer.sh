@@ -20,7 +20,13 @@ as_an_app "$project/demo/main.stet" > src/main.stet
 stet run > "$work/printed"
 diff "$work/expected" "$work/printed"
 
-echo "An app can tell what an answer names."
+echo "The README's example prints the numbers in its comments."
+sed -n '/^```stet$/,/^```$/{/^```/!p;}' "$project/README.md" > src/main.stet
+sed -n 's|.*Console.print(.*// ||p' src/main.stet > "$work/expected"
+stet run > "$work/printed"
+diff "$work/expected" "$work/printed"
+
+echo "Every test of the package's calls passes in an app."
 mkdir tests
-as_an_app "$project/tests/ids.tests" > tests/ids.tests
+for file in "$project"/tests/*.tests; do as_an_app "$file" > "tests/${file##*/}"; done
 stet test

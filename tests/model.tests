@@ -63,7 +63,12 @@ type Step =
   | plan(List<Pick>)
   | clean_up
 
-type Pair { volume: Volume, model: Model, plan: Plan? = none }
+type Pair {
+  volume: Volume,
+  model: Model,
+  plan: Plan? = none,
+  issued: Set<Target> = Set(),  // Every id so far, even if what it names has been removed.
+}
 
 // Starts with three profiles that each have a file, and two groups that overlap.
 fn Pair.new(capacity: Size) -> Pair {
@@ -83,11 +88,21 @@ fn position<T: Any>(items: [T], pick: Pick) -> Int? {
   if items.is_empty() { none } else { pick % items.size }
 }
 
+// The model knows things by the volume's ids, so it wouldn't notice by itself if two were equal.
+fn expect_new(edit issued: Set<Target>, id: Target) {
+  expect not issued.has(id) and issued.all(earlier => earlier != id)
+  issued.add(id)
+}
+
 fn Pair.step(edit self, step: Step) {
   edit volume = @volume
   edit model = @model
   match step {
-    :add_profile => model.profiles.push(volume.add_profile())
+    :add_profile => {
+      id = volume.add_profile()
+      expect_new(edit @issued, :profile(id))
+      model.profiles.push(id)
+    }
     :remove_profile(pick) => {
       profile = model.profiles.remove(position(model.profiles, pick) else return)
       expect volume.remove_profile(profile) == model.delete(file => file.owner == profile)
@@ -95,7 +110,9 @@ fn Pair.step(edit self, step: Step) {
     }
     :add_group(pick, other_pick) => {
       members = [pick, other_pick].filter_map(n => model.profiles[try position(model.profiles, n)])
-      model.groups.push(PlainGroup { id: volume.add_group(members), members })
+      id = volume.add_group(members)
+      expect_new(edit @issued, :group(id))
+      model.groups.push(PlainGroup { id, members })
     }
     :disband(pick) =>
       volume.disband(model.groups.remove(position(model.groups, pick) else return).id)
@@ -113,7 +130,9 @@ fn Pair.step(edit self, step: Step) {
     }
     :add_file(pick) => {
       owner = model.profiles[position(model.profiles, pick) else return]
-      model.files.push(PlainFile { id: volume.add_file(owner), owner })
+      id = volume.add_file(owner)
+      expect_new(edit @issued, :file(id))
+      model.files.push(PlainFile { id, owner })
     }
     :download(pick, blocks) => {
       to = position(model.files, pick) else return
