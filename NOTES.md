@@ -20,6 +20,10 @@
    each is either free or in use.
 5. An update touches only the runs that it affects, however much else is on the volume.
 6. A call that's refused changes nothing.
+7. Two ids from one volume are equal exactly when they name the same profile, group or file. A
+   removed one's id never equals a later one's.
+8. An app can't make up an id or a plan, or use one kind of id as another.
+9. Everything that the README and the demo show works in a separate program that imports the package.
 
 ## Other rules
 - Joining a group twice, or leaving one that the profile isn't in, does nothing.

@@ -52,8 +52,14 @@ demo/main.stet is a longer example, with a table of a family's totals. Build and
 
 A call that's refused fails with a `Problem`. A size is a `Size`, from 0 to 2^56, so check a number
 from outside with `Size.of(n)`. Use an id or a plan only with the volume that it came from, since
-another volume may take it for one of its own. The volume is in memory, and names are the app's to
-keep.
+another volume may take it for one of its own.
+
+The volume is in memory, and names are the app's to keep, as in a `Map<ProfileId, Text>`. Ids of one
+kind can be compared with `==`, and used as a Map's keys or a Set's members. So can cleanup targets,
+and sharers can be compared. Two ids from one volume are equal exactly when they name the same
+profile, group or file, whichever calls returned them. A removed one's id still finds its name in
+your table, and never equals a later one's. An app can't make up an id or a plan, or use one kind of
+id as another.
 
 ## How it works, and how fast
 The volume is a ring of runs, each with back references to the profiles that hold it

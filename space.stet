@@ -10,7 +10,8 @@ import ./inner/slots { Id, Slots }
 
 pub type Usage = ledger.Usage
 
-// An id belongs to the volume that gave it out. Once what it names is removed, it's refused.
+// An id belongs to the volume that gave it out. Once what it names is removed, it's refused. Ids of
+// one kind can be compared and used as keys, and are equal only if they name the same thing.
 pub type ProfileId = Id<Profile>
 pub type GroupId = Id<Group>
 pub type FileId = Id<File>

@@ -5,6 +5,9 @@
 
 pub type Id<T> { pub readonly slot: u32, serial: Int }
 
+// Without this, only code in this project could compare ids or use them as keys.
+Id is Equal
+
 type Entry<T: Owned> { serial: Int, value: T }
 
 pub type Slots<T: Owned> { entries: List<Entry<T>?> = [], vacant: List<u32> = [], added: Int = 0 }
