@@ -30,3 +30,40 @@ echo "Every test of the package's calls passes in an app."
 mkdir tests
 for file in "$project"/tests/*.tests; do as_an_app "$file" > "tests/${file##*/}"; done
 stet test
+
+# Expects the compiler to refuse a line with the given error, and no other.
+refuses() {
+  cat > src/main.stet <<END
+import family/space
+
+fn main() {
+  var volume = space.Volume.new(10)
+  var profile = volume.add_profile(), plan = volume.plan_cleanup([])
+  group = volume.add_group([profile])
+  file = volume.add_file(profile)
+  $2
+}
+END
+  errors=$(stet check src/main.stet 2>&1 | sed -n 's/^[^ ]* error: \([a-z-]*\):.*/\1/p')
+  if [ "$errors" != "$1" ]; then
+    echo "Expected $1 but got '$errors' for: $2"
+    exit 1
+  fi
+}
+
+echo "An app can't make up an id or a plan."
+refuses private-field '_ = space.ProfileId { slot: 0, serial: 1 }'
+refuses private-field '_ = space.FileId { ..file, slot: 1 }'
+refuses private-field 'profile.slot = 1'
+refuses private-field 'profile.serial = 1'
+refuses private-field '_ = space.Plan { files: [file], frees: 0 }'
+refuses private-field 'plan.files.push(file)'
+refuses private-field 'plan.frees = 1'
+
+echo "An app can't use one kind of id as another."
+refuses not-comparable '_ = profile == group'
+refuses not-comparable '_ = group == file'
+refuses not-comparable '_ = file == profile'
+refuses no-conversion '_ = space.GroupId(profile)'
+refuses type-mismatch '_ = volume.remove_file(profile)'
+refuses type-mismatch '_ = volume.plan_cleanup([:profile(group)])'
