@@ -92,6 +92,8 @@ These hold for every call that returns or is refused. That no call panics is onl
   `free_blocks()` rose. A download lowers it by the blocks asked for, and sharing leaves it alone.
 - A download into a file that exists is refused only if `free_blocks()` is too small, or the file
   would pass 2^56 blocks.
+- A new profile, group or file never gets an id that the volume has given out before, even for one
+  that has been removed. That lists, plans and sharers give back the right ids is only tested.
 
 ## What's only tested
 Generated histories are compared, after every step, with a plain model that numbers each block and
@@ -102,3 +104,7 @@ counts from nothing (tests/model.tests). That checks:
 
 That an update touches only the affected runs is tested by comparing the runs before and after one,
 and by making over a million updates on large volumes.
+
+test/importer.sh adds the package to a separate program, and runs the example above, the demo and
+everything in tests/ there. It also checks that the compiler refuses a made-up id or plan, and one
+kind of id used as another.

@@ -66,6 +66,18 @@ pub type Volume {
   claim every pub method {
     if fails { identical(self, old self) }
   }
+  // An id stays used. Each new id was unused until then, so it equals no earlier one.
+  claim every pub method {
+    every id: ProfileId {
+      if (old @profiles).has_used(id) { @profiles.has_used(id) }
+    }
+      and every id: GroupId {
+        if (old @groups).has_used(id) { @groups.has_used(id) }
+      }
+      and every id: FileId {
+        if (old @files).has_used(id) { @files.has_used(id) }
+      }
+  }
 
 // Memory depends on the number of runs, and not on the capacity.
 pub fn Volume.new(capacity: Size) -> Volume { Volume { capacity, runs: Runs.new(capacity) } }
@@ -75,6 +87,8 @@ pub fn Volume.free_blocks(self) -> Size { @runs.free_blocks }
 // Profiles
 
 pub fn Volume.add_profile(edit self) -> ProfileId {
+  claim not (old @profiles).has_used(result) and @profiles.has_used(result)
+
   profile = @profiles.add(Profile {})
   @ledger.add_profile(profile.slot)
   profile
@@ -111,6 +125,10 @@ fn Volume.check_profile(self, profile: ProfileId) {
 
 // A profile can be in any number of groups.
 pub fn Volume.add_group(edit self, members: [ProfileId]) -> GroupId fails Problem {
+  claim if succeeds {
+    not (old @groups).has_used(result) and @groups.has_used(result)
+  }
+
   for member in members { @check_profile(member) }
   group = @groups.add(Group {})
   @ledger.add_group(group.slot)
@@ -172,6 +190,10 @@ fn Volume.set_member(edit self, group: GroupId, profile: ProfileId, is_member: B
 
 // Makes an empty file in a profile's folder.
 pub fn Volume.add_file(edit self, owner: ProfileId) -> FileId fails Problem {
+  claim if succeeds {
+    not (old @files).has_used(result) and @files.has_used(result)
+  }
+
   @check_profile(owner)
   edit folder = @profiles.at(owner).folder
   file = @files.add(File { owner, position: folder.size })

@@ -14,6 +14,9 @@ pub type Slots<T: Owned> { entries: List<Entry<T>?> = [], vacant: List<u32> = []
 
 pub fn Slots.new() -> Slots<T> { Slots {} }
 
+// Whether an id is too old to be given out, even if what it names has been removed.
+pub spec fn Slots.has_used(self, id: Id<T>) -> Bool { id.serial <= @added }
+
 pub fn Slots.add(edit self, take value: T) -> Id<T> {
   slot = @vacant.pop() else u32(@entries.size)
   if slot == @entries.size { @entries.push(none) }
