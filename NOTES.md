@@ -1,15 +1,7 @@
 # Notes
 
 ## Open questions about the spec
-- **Does "removing" a profile or a group remove the people too?** Taken as no. A cleanup deletes
-  their files, and the profiles and groups stay. Forgetting a profile or a group is a call of its own.
-- **What if the volume changes between a promise and the cleanup?** A plan names the files that were
-  there when it was made. If one has gone, or they would now free more or less than was promised,
-  the cleanup is refused and the app has to ask again.
-- **Can a group hold another group?** Taken as no. A group is any set of profiles, so a larger
-  group can simply list the members of a smaller one.
-- **Who notices that two downloads are the same film?** The app does, and says which blocks to
-  share. The simulated blocks have no contents to compare.
+None.
 
 ## Rules that must always hold
 1. A block counts once in a total, however many files or members share it.
@@ -23,11 +15,15 @@
 7. Two ids from one volume are equal exactly when they name the same profile, group or file. A
    removed one's id never equals a later one's.
 8. An app can't make up an id or a plan, or use one kind of id as another.
-9. Everything that the README and the demo show works in a separate program that imports the package.
+9. Everything that the README and the demo show works in a separate program that imports the
+   package.
 
 ## Other rules
+- Groups don't nest. A larger group lists the members of a smaller one.
+- The app says which blocks are shared. The simulated blocks have no contents to compare.
 - Joining a group twice, or leaving one that the profile isn't in, does nothing.
 - A group may be empty, and stays when its last member is removed.
+- A plan names the files that were there when it was made, and is refused if one of them has gone.
 - A plan that would now free more than it promised is refused too, since it might take the last copy
   of a film.
 - Downloading or sharing no blocks does nothing, but an offset past the source's end is refused.
