@@ -68,15 +68,9 @@ pub type Volume {
   }
   // An id stays used. Each new id was unused until then, so it equals no earlier one.
   claim every pub method {
-    every id: ProfileId {
-      if (old @profiles).has_used(id) { @profiles.has_used(id) }
-    }
-      and every id: GroupId {
-        if (old @groups).has_used(id) { @groups.has_used(id) }
-      }
-      and every id: FileId {
-        if (old @files).has_used(id) { @files.has_used(id) }
-      }
+    @profiles.keeps_ids_used(old @profiles)
+      and @groups.keeps_ids_used(old @groups)
+      and @files.keeps_ids_used(old @files)
   }
 
 // Memory depends on the number of runs, and not on the capacity.

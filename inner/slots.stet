@@ -17,6 +17,12 @@ pub fn Slots.new() -> Slots<T> { Slots {} }
 // Whether an id is too old to be given out, even if what it names has been removed.
 pub spec fn Slots.has_used(self, id: Id<T>) -> Bool { id.serial <= @added }
 
+pub spec fn Slots.keeps_ids_used(self, before: Slots<T>) -> Bool {
+  every id: Id<T> {
+    if before.has_used(id) { @has_used(id) }
+  }
+}
+
 pub fn Slots.add(edit self, take value: T) -> Id<T> {
   slot = @vacant.pop() else u32(@entries.size)
   if slot == @entries.size { @entries.push(none) }
