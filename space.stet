@@ -177,7 +177,7 @@ fn Volume.set_member(edit self, group: GroupId, profile: ProfileId, is_member: B
     total.exclusive += part.exclusive
   })
 
-  @ledger.set_member(group.slot, profile.slot, is_member, total)
+  @ledger.set_member(group.slot, profile.slot, is_member, total, @runs.held, @runs.capacity)
 }
 
 // Files
@@ -210,12 +210,10 @@ pub fn Volume.download(edit self, file: FileId, blocks: Size) fails Problem {
   edit target = @files.at(file)
   var left = blocks
   while left > 0 {
-    extent = @runs.allocate(target.owner.slot, left)
+    extent = @runs.allocate(target.owner.slot, left, edit @ledger)
     target.append(extent, edit @runs)
     left -= extent.size
   }
-
-  @ledger.record(target.owner.slot, [], blocks)
 }
 
 // Adds all of `source` to the end of a file, without using any more space.
@@ -239,10 +237,7 @@ pub fn Volume.share_part(edit self, file: FileId, source: FileId, offset: Size, 
   while at < end {
     piece = @files.at(source).pieces[next]
     size = min(end, piece.end()) - at
-    extent = @runs.share(owner, piece.extent, at - piece.offset, size, (others, gained) => {
-      @ledger.record(owner, others, gained)
-    })
-
+    extent = @runs.share(owner, piece.extent, at - piece.offset, size, edit @ledger)
     @files.at(file).append(extent, edit @runs)
     at += size
     next += 1
@@ -307,11 +302,7 @@ fn Volume.delete_files(edit self, files: [FileId]) -> Size {
     edit folder = @profiles.at(file.owner).folder
     folder.swap_remove(file.position)
     if folder.get(file.position) is some(moved) { @files.at(moved).position = file.position }
-    for piece in file.pieces {
-      @runs.release(file.owner.slot, piece.extent, (others, lost) => {
-        @ledger.record(file.owner.slot, others, -lost)
-      })
-    }
+    for piece in file.pieces { @runs.release(file.owner.slot, piece.extent, edit @ledger) }
   }
 
   @free_blocks() - free_before

@@ -1,7 +1,11 @@
 // Keeps the totals up to date, one changed run at a time. It knows profiles and groups by the
 // numbers of their slots.
+must only panic explicitly
+
+part proofs/ledger
+
 import bitset { BitSet }
-import ./runs { Holder }
+import ./holds { Change, Hold, Holder, references }
 
 // Both totals count blocks, and count each block once.
 pub data Usage {
@@ -13,6 +17,45 @@ type Account { usage: Usage = Usage {}, groups: BitSet = BitSet.new() }
 
 pub type Ledger { profiles: List<Account> = [], groups: List<Usage> = [] }
 
+// Whether every total is what counting the blocks one at a time would give.
+pub spec fn Ledger.agrees(self, held: [Hold], capacity: Size) -> Bool {
+  opaque
+
+  @is_tidy()
+    and (every who: u32 {
+      every block: Int { references(held, who, block) == 0 or @has_profile(who) }
+    })
+    and (every who: u32 {
+      if @has_profile(who) { @profiles[who].usage.counts([who], held, capacity) }
+    })
+    and every group, usage in @groups { usage.counts(@members(group), held, capacity) }
+}
+
+spec fn Usage.counts(self, members: [u32], held: [Hold], capacity: Size) -> Bool {
+  @referenced == holds.referenced(members, held, capacity)
+    and @exclusive == holds.exclusive(members, held, capacity)
+}
+
+pub spec fn Ledger.has_profile(self, profile: u32) -> Bool { profile < @profiles.size }
+
+pub spec fn Ledger.has_group(self, group: Int) -> Bool { 0 <= group < @groups.size }
+
+spec fn Ledger.is_tidy(self) -> Bool {
+  every who: u32 {
+    every group: Int {
+      if @is_in(group, who) { @has_group(group) }
+    }
+  }
+}
+
+pub spec fn Ledger.members(self, group: Int) -> List<u32> {
+  opaque
+
+  claim every who: u32 { result.has(who) == @is_in(group, who) }
+
+  @members_below(group, min(@profiles.size, 1 << 32))
+}
+
 pub fn Ledger.new() -> Ledger { Ledger {} }
 
 pub fn Ledger.add_profile(edit self, profile: u32) {
@@ -20,29 +63,68 @@ pub fn Ledger.add_profile(edit self, profile: u32) {
 }
 
 pub fn Ledger.remove_profile(edit self, profile: u32) {
-  require @profiles[profile].usage == Usage {}
+  proved require @has_profile(profile)
 
   @profiles[profile].groups.clear()
 }
 
-pub fn Ledger.profile_usage(self, profile: u32) -> Usage { @profiles[profile].usage }
+pub fn Ledger.profile_usage(self, profile: u32) -> Usage {
+  require profile < @profiles.size
+
+  @profiles[profile].usage
+}
 
 pub fn Ledger.add_group(edit self, group: u32) { @groups.grow_to(Int(group) + 1, Usage {}) }
 
 pub fn Ledger.remove_group(edit self, group: u32) {
+  proved require @has_group(group)
+  claim @profiles.size == old @profiles.size, @groups == (old @groups).with_item_at(group, Usage {})
+  claim every slot, account in @profiles { account.usage == (old @profiles)[slot].usage }
+  claim every who: u32 {
+    every other: Int {
+      @is_in(other, who) == (other != group and (old self).is_in(other, who))
+    }
+  }
+
   for edit account in @profiles { account.groups.remove(group) }
   @groups[group] = Usage {}
 }
 
-pub fn Ledger.group_usage(self, group: u32) -> Usage { @groups[group] }
+pub fn Ledger.group_usage(self, group: u32) -> Usage {
+  require group < @groups.size
+
+  @groups[group]
+}
 
 pub fn Ledger.is_member(self, group: u32, profile: u32) -> Bool {
+  require profile < @profiles.size
+
   @profiles[profile].groups.has(group)
 }
 
 // What one of a profile's runs adds to a group's totals when the profile is a member, beyond what
 // it adds when the profile isn't.
 pub fn Ledger.contribution(self, group: u32, profile: u32, holders: [Holder], size: Size) -> Usage {
+  proved require every holder in holders { @has_profile(holder.profile) }
+  proved require holders.all_distinct(holder => holder.profile),
+    any holder in holders { holder.profile == profile }
+  claim result.referenced
+    == if every holder in holders {
+      holder.profile == profile or not @is_in(group, holder.profile)
+    } {
+      size
+    } else {
+      0
+    }
+
+  claim result.exclusive
+    == if every holder in holders { holder.profile == profile or @is_in(group, holder.profile) } {
+      size
+    } else {
+      0
+    }
+
+  proof count_others(self, group, profile, holders)
   others_inside =
     holders.count(holder => holder.profile != profile and @is_member(group, holder.profile))
   Usage {
@@ -52,19 +134,66 @@ pub fn Ledger.contribution(self, group: u32, profile: u32, holders: [Holder], si
 }
 
 // `total` is the contribution of all of the profile's runs.
-pub fn Ledger.set_member(edit self, group: u32, profile: u32, is_member: Bool, total: Usage) {
-  require is_member != @is_member(group, profile)
+pub fn Ledger.set_member(
+  edit self,
+  group: u32,
+  profile: u32,
+  is_member: Bool,
+  total: Usage,
+  held: ProofOnly<List<Hold>>,
+  capacity: ProofOnly<Size>,
+) {
+  proved require @agrees(held, capacity),
+    @has_group(group),
+    @has_profile(profile),
+    is_member != @is_in(group, profile)
+  proved require total.referenced
+    == range_list(0, capacity).count(block => @adds_reference(group, profile, held, block))
+  proved require total.exclusive
+    == range_list(0, capacity).count(block => @adds_exclusive(group, profile, held, block))
+  claim @agrees(held, capacity), @has_slots_of(old self)
+  claim every who: u32 {
+    every other: Int {
+      @is_in(other, who)
+        == if other == group and who == profile { is_member } else { (old self).is_in(other, who) }
+    }
+  }
 
+  proof member_moves_totals(self, group, profile, held, capacity)
   edit groups = @profiles[profile].groups
   if is_member { groups.add(group) } else { groups.remove(group) }
   sign = if is_member { 1 } else { -1 }
   @groups[group].referenced += sign * total.referenced
   @groups[group].exclusive += sign * total.exclusive
+  proof agrees_after_joining(old self, self, group, profile, held, capacity)
 }
 
 // Records that a profile has begun to hold a run of this many blocks, or has stopped if `blocks` is
 // negative. `others` are the rest of the run's holders.
-pub fn Ledger.record(edit self, profile: u32, others: [Holder], blocks: Int) {
+pub fn Ledger.record(
+  edit self,
+  profile: u32,
+  others: [Holder],
+  blocks: Int,
+  change: ProofOnly<Change>,
+) {
+  proved require change.is_by(profile, others), blocks.abs() == change.end - change.start
+  proved require @has_profile(profile),
+    @agrees(if blocks > 0 { change.fewer } else { change.more }, change.capacity)
+  claim @agrees(if blocks > 0 { change.more } else { change.fewer }, change.capacity)
+  claim @has_groups_of(old self)
+
+  proof change_fits(self, change, profile, others, blocks)
+  @move_totals(profile, others, blocks)
+  proof agrees_after_change(old self, self, change, profile, others, blocks)
+}
+
+fn Ledger.move_totals(edit self, profile: u32, others: [Holder], blocks: Int) {
+  proved require @can_move(profile, others, blocks)
+  claim every slot, account in @profiles {
+    slot < old @profiles.size and identical(account.groups, (old @profiles)[slot].groups)
+  }
+
   claim @groups.size == old @groups.size
   claim every group, usage in @groups {
     (old self).is_recorded(group, usage, profile, others, blocks)
@@ -126,6 +255,7 @@ pub fn Ledger.record(edit self, profile: u32, others: [Holder], blocks: Int) {
 
 // Bit n says whether the profile is in group 64 * word + n.
 fn Ledger.group_bits(self, profile: u32, word: Size) -> u64 {
+  proved require @has_profile(profile)
   claim every n in 0..64 { has_bit(result, n) == @is_in(64 * word + n, profile) }
 
   @profiles[profile].groups.key().get(word) else 0  // A set doesn't store its empty last words.
@@ -133,6 +263,7 @@ fn Ledger.group_bits(self, profile: u32, word: Size) -> u64 {
 
 // Returns the bits of the groups that have any of the holders, and of those that have them all.
 fn Ledger.groups_with(self, holders: [Holder], word: Size) -> (u64, u64) {
+  proved require every holder in holders { @has_profile(holder.profile) }
   claim every n in 0..64 { has_bit(result.0, n) == @has_any(64 * word + n, holders) }
   claim every n in 0..64 { has_bit(result.1, n) == @has_all(64 * word + n, holders) }
 
@@ -154,6 +285,12 @@ inline fn add_to_each(
   referenced: Int = 0,
   exclusive: Int = 0,
 ) {
+  proved require every n in 0..64 {
+    if has_bit(bits, n) {
+      64 * word + n < groups.size and can_grow(groups[64 * word + n], referenced, exclusive)
+    }
+  }
+
   claim every group, usage in groups {
     times = Int(selects(word, bits, group))
     has_grown((old groups)[group], usage, times * referenced, times * exclusive)
@@ -208,7 +345,7 @@ spec fn has_grown(before: Usage, after: Usage, referenced: Int, exclusive: Int) 
     and after.exclusive == before.exclusive + exclusive
 }
 
-spec fn Ledger.is_in(self, group: Int, profile: u32) -> Bool {
+pub spec fn Ledger.is_in(self, group: Int, profile: u32) -> Bool {
   profile < @profiles.size and @profiles[profile].groups.has(group)
 }
 
@@ -222,4 +359,41 @@ spec fn Ledger.has_all(self, group: Int, holders: [Holder]) -> Bool {
 
 spec fn selects(word: Int, bits: u64, group: Int) -> Bool {
   group / 64 == word and has_bit(bits, group % 64)
+}
+
+// Whether only the profile's being in a group makes the group refer to this block.
+pub spec fn Ledger.adds_reference(
+  self,
+  group: Int,
+  profile: u32,
+  held: [Hold],
+  block: Int,
+) -> Bool {
+  references(held, profile, block) > 0 and every who: u32 {
+    if who != profile and references(held, who, block) > 0 { not @is_in(group, who) }
+  }
+}
+
+// Whether only that makes the block exclusive to the group.
+pub spec fn Ledger.adds_exclusive(
+  self,
+  group: Int,
+  profile: u32,
+  held: [Hold],
+  block: Int,
+) -> Bool {
+  references(held, profile, block) > 0 and every who: u32 {
+    if who != profile and references(held, who, block) > 0 { @is_in(group, who) }
+  }
+}
+
+pub spec fn Ledger.has_slots_of(self, before: Ledger) -> Bool {
+  @profiles.size == before.profiles.size and @groups.size == before.groups.size
+}
+
+// Whether the two differ only in their totals.
+pub spec fn Ledger.has_groups_of(self, before: Ledger) -> Bool {
+  @has_slots_of(before) and every who: u32 {
+    every group: Int { @is_in(group, who) == before.is_in(group, who) }
+  }
 }

@@ -5,9 +5,8 @@
 // there are never more runs than the extents need.
 import sorted { SortedMap }
 import ./free_runs { FreeRuns }
-
-// A back reference: how many extents in this profile's files cover the run.
-pub data Holder { profile: u32, references: u32 }
+import ./holds { Change, Hold, Holder }
+import ./ledger { Ledger }
 
 type Run {
   start: Size,
@@ -20,7 +19,19 @@ type Run {
 }
 
 // One reference to a range of blocks. Its edge keeps the id of its first run valid.
-pub type Extent { pub readonly start: Size, pub readonly size: Size, first: u32 }
+pub type Extent {
+  pub readonly start: Size,
+  pub readonly size: Size,
+  first: u32,
+  pub readonly ticket: ProofOnly<Ticket>,
+}
+
+// Where an extent is in `Runs.held`.
+pub spec data Ticket { at: Int }
+
+pub spec fn Extent.hold(self, profile: u32) -> Hold {
+  Hold { profile, start: @start, end: @start + @size, first: @first }
+}
 
 // The runs form a ring in the order of their blocks, closed by an empty run at the volume's end.
 pub type Runs {
@@ -32,6 +43,9 @@ pub type Runs {
   // Finds a run in the middle of an extent by its start, without walking the runs before it. Only
   // sharing puts a boundary inside an extent, so runs that were never shared in part aren't here.
   index: SortedMap<Int, u32> = SortedMap.new(),
+
+  pub readonly capacity: ProofOnly<Size>,
+  pub readonly held: ProofOnly<List<Hold>> = proof_only([]),  // Every extent so far.
 }
 
 pub fn Runs.new(capacity: Size) -> Runs {
@@ -42,11 +56,11 @@ pub fn Runs.new(capacity: Size) -> Runs {
   end = Run { start: capacity, size: 0, previous: 0, next: 0, edges: 1 }
   var free = FreeRuns.new()
   if capacity > 0 { free.add(0, capacity) }
-  Runs { free_blocks: capacity, runs: [whole, end], free }
+  Runs { free_blocks: capacity, runs: [whole, end], free, capacity: proof_only(capacity) }
 }
 
 // Gives a profile up to `wanted` free blocks that lie together, and at least one.
-pub fn Runs.allocate(edit self, profile: u32, wanted: Size) -> Extent {
+pub fn Runs.allocate(edit self, profile: u32, wanted: Size, edit ledger: Ledger) -> Extent {
   require 0 < wanted <= @free_blocks
 
   id = @free.pick(wanted) else panic("every free block is in a free run")
@@ -55,22 +69,28 @@ pub fn Runs.allocate(edit self, profile: u32, wanted: Size) -> Extent {
   @free.remove(id, available)
   if size < available { @free.add(@split(id, size), available - size) }
 
+  extent = Extent {
+    start: @runs[id].start,
+    size,
+    first: id,
+    ticket: proof_only(Ticket { at: @held.size }),
+  }
+
   @free_blocks -= size
-  @runs[id].holders.push(Holder { profile, references: 1 })
+  @add_reference(id, profile, edit ledger, proof_only(@held + [extent.hold(profile)]))
   @runs[id].edges += 1
   @runs[@runs[id].next].edges += 1
-  Extent { start: @runs[id].start, size, first: id }
+  extent
 }
 
-// Gives a profile a reference to `size` blocks of an extent, after its first `skip`. For each run
-// that the profile didn't hold yet, it calls `on_gain` with the other holders and the size.
+// Gives a profile a reference to `size` blocks of an extent, after its first `skip`.
 pub fn Runs.share(
   edit self,
   profile: u32,
   source: Extent,
   skip: Size,
   size: Size,
-  on_gain: fn([Holder], Size),
+  edit ledger: Ledger,
 ) -> Extent {
   require 0 < size <= source.size - skip
 
@@ -78,46 +98,42 @@ pub fn Runs.share(
   var first = @run_at(source, start)
   if @runs[first].start < start { first = @cut(first, start - @runs[first].start) }
 
+  extent = Extent { start, size, first, ticket: proof_only(Ticket { at: @held.size }) }
+  spec whole = extent.hold(profile)
+  @held = proof_only(@held + [Hold { ..whole, end: start }])
   var id = first, left = size
   while left > 0 {
     if @runs[id].size > left { _ = @cut(id, left) }
-    edit run = @runs[id]
-    if edit run.holders.first_where(holder => holder.profile == profile) is some(holder) {
-      holder.references += 1
-    } else {
-      on_gain(run.holders, run.size)
-      run.holders.push(Holder { profile, references: 1 })
-    }
-
-    left -= run.size
-    id = run.next
+    left -= @runs[id].size
+    @add_reference(
+      id,
+      profile,
+      edit ledger,
+      proof_only(old @held + [Hold { ..whole, end: whole.end - left }]),
+    )
+    id = @runs[id].next
   }
 
   @runs[first].edges += 1
   @runs[id].edges += 1
-  Extent { start, size, first }
+  extent
 }
 
-// Drops a profile's reference to an extent, and frees the runs that nobody else holds. For each run
-// that the profile no longer holds, it calls `on_loss` with the holders that are left and the size.
-pub fn Runs.release(edit self, profile: u32, extent: Extent, on_loss: fn([Holder], Size)) {
+// Drops a profile's reference to an extent, and frees the runs that nobody else holds.
+pub fn Runs.release(edit self, profile: u32, extent: Extent, edit ledger: Ledger) {
+  spec whole = extent.hold(profile)
   var id = extent.first, left = extent.size
   while left > 0 {
-    edit run = @runs[id]
-    at = run.holders.find_where(holder => holder.profile == profile)
-      else panic("a profile holds every run of its extents")
-    run.holders[at].references -= 1
-    if run.holders[at].references == 0 {
-      run.holders.swap_remove(at)
-      on_loss(run.holders, run.size)
-      if run.holders.is_empty() {
-        @free_blocks += run.size
-        @free.add(id, run.size)
-      }
-    }
-
-    left -= run.size
-    id = run.next
+    left -= @runs[id].size
+    @drop_reference(
+      id,
+      profile,
+      edit ledger,
+      proof_only(
+        (old @held).with_item_at(extent.ticket.at, Hold { ..whole, start: whole.end - left })
+      ),
+    )
+    id = @runs[id].next
   }
 
   @drop_edge(id)
@@ -133,6 +149,67 @@ pub fn Runs.join(edit self, front: Extent, back: Extent) -> Extent {
   if @runs[back.first].edges > 0 { @add_to_index(back.first) }
   Extent { ..front, size: front.size + back.size }
 }
+
+// The ledger hears only of a profile's first reference to a run.
+inline fn Runs.add_reference(
+  edit self,
+  id: u32,
+  profile: u32,
+  edit ledger: Ledger,
+  more: ProofOnly<List<Hold>>,
+) {
+  spec change = Change {
+    more,
+    fewer: @held,
+    start: @runs[id].start,
+    end: @runs[id].end(),
+    capacity: @capacity,
+  }
+
+  edit run = @runs[id]
+  if run.holders.find_where(holder => holder.profile == profile) is some(at) {
+    run.holders[at].references += 1
+  } else {
+    ledger.record(profile, run.holders, run.size, proof_only(change))
+    run.holders.push(Holder { profile, references: 1 })
+  }
+
+  @held = more
+}
+
+// And of its last.
+inline fn Runs.drop_reference(
+  edit self,
+  id: u32,
+  profile: u32,
+  edit ledger: Ledger,
+  fewer: ProofOnly<List<Hold>>,
+) {
+  spec change = Change {
+    more: @held,
+    fewer,
+    start: @runs[id].start,
+    end: @runs[id].end(),
+    capacity: @capacity,
+  }
+
+  edit run = @runs[id]
+  at = run.holders.find_where(holder => holder.profile == profile)
+    else panic("a profile holds every run of its extents")
+  run.holders[at].references -= 1
+  if run.holders[at].references == 0 {
+    run.holders.swap_remove(at)
+    ledger.record(profile, run.holders, -run.size, proof_only(change))
+    if run.holders.is_empty() {
+      @free_blocks += run.size
+      @free.add(id, run.size)
+    }
+  }
+
+  @held = fewer
+}
+
+spec fn Run.end(self) -> Int { @start + @size }
 
 // Visits each run that any of the extents covers, once. It passes the run's holders, its size and
 // how many of the extents cover it.

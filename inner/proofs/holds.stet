@@ -1,0 +1,233 @@
+// Lemmas about counting blocks.
+part of holds
+
+// Two tests that differ only in a range, and by the same step all through it.
+pub proof fn count_steps(
+  count: Int,
+  start: Int,
+  end: Int,
+  step: Int,
+  f: fn(Int) -> Bool,
+  g: fn(Int) -> Bool,
+) {
+  require 0 <= start <= end, -1 <= step <= 1
+  require every n in 0..count {
+    Int(g(n)) == Int(f(n)) + if start <= n < end { step } else { 0 }
+  }
+
+  decreases count
+  claim range_list(0, count).count(g)
+    == range_list(0, count).count(f) + step * max(min(end, count) - start, 0)
+
+  if count > 0 { count_steps(count - 1, start, end, step, f, g) }
+}
+
+pub proof fn count_adds(
+  count: Int,
+  whole: fn(Int) -> Bool,
+  f: fn(Int) -> Bool,
+  g: fn(Int) -> Bool,
+) {
+  require every n in 0..count { Int(whole(n)) == Int(f(n)) + Int(g(n)) }
+  decreases count
+  claim range_list(0, count).count(whole)
+    == range_list(0, count).count(f) + range_list(0, count).count(g)
+
+  if count > 0 { count_adds(count - 1, whole, f, g) }
+}
+
+pub spec fn has_any(members: [u32], holders: [Holder]) -> Bool {
+  any holder in holders { members.has(holder.profile) }
+}
+
+pub spec fn has_all(members: [u32], holders: [Holder]) -> Bool {
+  every holder in holders { members.has(holder.profile) }
+}
+
+// A block's back references say what it counts for.
+pub proof fn read_holders(holders: [Holder], holds: [Hold], block: Int, members: [u32]) {
+  require lists(holders, holds, block)
+  claim is_used(holds, block) == (holders.size > 0)
+  claim is_referenced(members, holds, block) == has_any(members, holders)
+  claim is_exclusive(members, holds, block) == (holders.size > 0 and has_all(members, holders))
+
+  unfold lists(holders, holds, block)
+  if holders.size > 0 { prove references(holds, holders[0].profile, block) > 0 }
+}
+
+proof fn read_change(change: Change, profile: u32, others: [Holder], block: Int, members: [u32]) {
+  require change.is_by(profile, others), change.start <= block < change.end
+  claim is_referenced(members, change.more, block)
+    == (has_any(members, others) or members.has(profile))
+  claim is_exclusive(members, change.more, block)
+    == (has_all(members, others) and members.has(profile))
+
+  unfold lists(others, change.fewer, block)
+  prove references(change.more, profile, block) > 0
+  prove every other in others { references(change.more, other.profile, block) > 0 }
+}
+
+pub spec fn are_alike(a: [Hold], b: [Hold], block: Int) -> Bool {
+  every who: u32 {
+    (references(a, who, block) > 0) == (references(b, who, block) > 0)
+  }
+}
+
+proof fn alike_blocks_count_alike(a: [Hold], b: [Hold], block: Int, members: [u32]) {
+  require are_alike(a, b, block)
+  claim is_used(a, block) == is_used(b, block)
+  claim is_referenced(members, a, block) == is_referenced(members, b, block)
+  claim is_exclusive(members, a, block) == is_exclusive(members, b, block)
+}
+
+// What a change does to the totals of any set of profiles.
+pub proof fn change_moves_totals(change: Change, profile: u32, others: [Holder], members: [u32]) {
+  require change.is_by(profile, others)
+
+  spec size = change.end - change.start
+  spec adds_reference = members.has(profile) and not has_any(members, others)
+  spec step = Int(has_all(members, others) and members.has(profile))
+    - Int(has_all(members, others) and others.size > 0)
+  claim referenced(members, change.more, change.capacity)
+    == referenced(members, change.fewer, change.capacity) + size * Int(adds_reference)
+  claim exclusive(members, change.more, change.capacity)
+    == exclusive(members, change.fewer, change.capacity) + size * step
+
+  prove every block in 0..change.capacity {
+    Int(is_referenced(members, change.more, block))
+        == Int(is_referenced(members, change.fewer, block))
+          + (if change.start <= block < change.end { Int(adds_reference) } else { 0 })
+      and Int(is_exclusive(members, change.more, block))
+        == Int(is_exclusive(members, change.fewer, block))
+          + (if change.start <= block < change.end { step } else { 0 })
+  } by {
+    if change.start <= block < change.end {
+      read_holders(others, change.fewer, block, members)
+      read_change(change, profile, others, block, members)
+    } else {
+      alike_blocks_count_alike(change.more, change.fewer, block, members)
+    }
+  }
+
+  count_steps(
+    change.capacity,
+    change.start,
+    change.end,
+    Int(adds_reference),
+    block => is_referenced(members, change.fewer, block),
+    block => is_referenced(members, change.more, block),
+  )
+  count_steps(
+    change.capacity,
+    change.start,
+    change.end,
+    step,
+    block => is_exclusive(members, change.fewer, block),
+    block => is_exclusive(members, change.more, block),
+  )
+  unfold referenced(members, change.more, change.capacity)
+  unfold referenced(members, change.fewer, change.capacity)
+  unfold exclusive(members, change.more, change.capacity)
+  unfold exclusive(members, change.fewer, change.capacity)
+}
+
+pub proof fn change_moves_unused(change: Change, profile: u32, others: [Holder]) {
+  require change.is_by(profile, others)
+  claim unused(change.fewer, change.capacity)
+    == unused(change.more, change.capacity)
+      + if others.size == 0 { change.end - change.start } else { 0 }
+
+  prove every block in 0..change.capacity {
+    Int(not is_used(change.fewer, block))
+      == Int(not is_used(change.more, block))
+        + (if change.start <= block < change.end { Int(others.size == 0) } else { 0 })
+  } by {
+    if change.start <= block < change.end {
+      read_holders(others, change.fewer, block, [])
+      prove references(change.more, profile, block) > 0
+    } else {
+      alike_blocks_count_alike(change.more, change.fewer, block, [])
+    }
+  }
+
+  count_steps(
+    change.capacity,
+    change.start,
+    change.end,
+    Int(others.size == 0),
+    block => not is_used(change.more, block),
+    block => not is_used(change.fewer, block),
+  )
+  unfold unused(change.more, change.capacity)
+  unfold unused(change.fewer, change.capacity)
+}
+
+// The totals depend on who holds each block, and not on how often.
+pub proof fn alike_holds_count_alike(a: [Hold], b: [Hold], capacity: Size, members: [u32]) {
+  require every block in 0..capacity { are_alike(a, b, block) }
+  claim unused(a, capacity) == unused(b, capacity)
+  claim referenced(members, a, capacity) == referenced(members, b, capacity)
+  claim exclusive(members, a, capacity) == exclusive(members, b, capacity)
+
+  prove every block in 0..capacity {
+    is_used(a, block) == is_used(b, block)
+      and is_referenced(members, a, block) == is_referenced(members, b, block)
+      and is_exclusive(members, a, block) == is_exclusive(members, b, block)
+  } by {
+    alike_blocks_count_alike(a, b, block, members)
+  }
+
+  count_same(
+    range_list(0, capacity),
+    block => not is_used(a, block),
+    block => not is_used(b, block),
+  )
+  count_same(
+    range_list(0, capacity),
+    block => is_referenced(members, a, block),
+    block => is_referenced(members, b, block),
+  )
+  count_same(
+    range_list(0, capacity),
+    block => is_exclusive(members, a, block),
+    block => is_exclusive(members, b, block),
+  )
+}
+
+// Profiles that hold nothing make no difference to a set's totals.
+pub proof fn alike_members_count_alike(a: [u32], b: [u32], holds: [Hold], capacity: Size) {
+  require every who: u32 { a.has(who) == b.has(who) or holds_nothing(holds, who) }
+  claim referenced(a, holds, capacity) == referenced(b, holds, capacity)
+  claim exclusive(a, holds, capacity) == exclusive(b, holds, capacity)
+
+  prove every block in 0..capacity {
+    is_referenced(a, holds, block) == is_referenced(b, holds, block)
+  }
+
+  prove every block in 0..capacity {
+    is_exclusive(a, holds, block) == is_exclusive(b, holds, block)
+  }
+
+  count_same(
+    range_list(0, capacity),
+    block => is_referenced(a, holds, block),
+    block => is_referenced(b, holds, block),
+  )
+  count_same(
+    range_list(0, capacity),
+    block => is_exclusive(a, holds, block),
+    block => is_exclusive(b, holds, block),
+  )
+}
+
+pub proof fn idle_members_count_nothing(members: [u32], holds: [Hold], capacity: Size) {
+  require every who in members { holds_nothing(holds, who) }
+  claim referenced(members, holds, capacity) == 0, exclusive(members, holds, capacity) == 0
+
+  count_range(range_list(0, capacity), block => is_referenced(members, holds, block))
+  count_range(range_list(0, capacity), block => is_exclusive(members, holds, block))
+}
+
+pub spec fn holds_nothing(holds: [Hold], profile: u32) -> Bool {
+  every block: Int { references(holds, profile, block) == 0 }
+}

@@ -1,0 +1,426 @@
+// Lemmas that tie the ledger's small steps to whole counts of blocks.
+part of ledger
+
+spec fn Ledger.members_below(self, group: Int, limit: Int) -> List<u32> {
+  require limit <= 1 << 32
+  decreases limit
+  claim every who: u32 { result.has(who) == (who < limit and @is_in(group, who)) }
+
+  if limit <= 0 { return [] }
+  last = u32(limit - 1)
+  @members_below(group, limit - 1) + if @is_in(group, last) { [last] } else { [] }
+}
+
+spec fn can_grow(usage: Usage, referenced: Int, exclusive: Int) -> Bool {
+  0 <= usage.referenced + referenced <= 1 << 56 and 0 <= usage.exclusive + exclusive <= 1 << 56
+}
+
+// How a change moves the totals of a set that has any of the others, all of them, or the profile.
+spec fn referenced_step(has_any: Bool, has_profile: Bool, blocks: Int) -> Int {
+  if has_profile and not has_any { blocks } else { 0 }
+}
+
+spec fn exclusive_step(has_all: Bool, has_profile: Bool, others: Int, blocks: Int) -> Int {
+  if has_all and has_profile and others == 0 {
+    blocks
+  } else if has_all and not has_profile and others > 0 {
+    -blocks
+  } else {
+    0
+  }
+}
+
+// Whether every total is still a Size after the change.
+spec fn Ledger.can_move(self, profile: u32, others: [Holder], blocks: Int) -> Bool {
+  -(1 << 56) <= blocks <= 1 << 56
+    and @is_tidy()
+    and @has_profile(profile)
+    and (every other in others { other.profile != profile and @has_profile(other.profile) })
+    and can_grow(@profiles[profile].usage, blocks, if others.size == 0 { blocks } else { 0 })
+    and (others.size != 1 or can_grow(@profiles[others[0].profile].usage, 0, -blocks))
+    and every group, usage in @groups {
+      can_grow(
+        usage,
+        referenced_step(@has_any(group, others), @is_in(group, profile), blocks),
+        exclusive_step(@has_all(group, others), @is_in(group, profile), others.size, blocks),
+      )
+    }
+}
+
+proof fn totals_move(change: Change, profile: u32, others: [Holder], blocks: Int, members: [u32]) {
+  require change.is_by(profile, others), blocks.abs() == change.end - change.start
+
+  spec before = if blocks > 0 { change.fewer } else { change.more }
+  spec after = if blocks > 0 { change.more } else { change.fewer }
+  claim holds.referenced(members, after, change.capacity)
+    == holds.referenced(members, before, change.capacity)
+      + referenced_step(holds.has_any(members, others), members.has(profile), blocks)
+  claim holds.exclusive(members, after, change.capacity)
+    == holds.exclusive(members, before, change.capacity)
+      + exclusive_step(holds.has_all(members, others), members.has(profile), others.size, blocks)
+
+  holds.change_moves_totals(change, profile, others, members)
+}
+
+proof fn members_are_in(ledger: Ledger, group: Int, holders: [Holder]) {
+  claim holds.has_any(ledger.members(group), holders) == ledger.has_any(group, holders)
+  claim holds.has_all(ledger.members(group), holders) == ledger.has_all(group, holders)
+}
+
+proof fn change_fits(ledger: Ledger, change: Change, profile: u32, others: [Holder], blocks: Int) {
+  require change.is_by(profile, others), blocks.abs() == change.end - change.start
+  require ledger.has_profile(profile),
+    ledger.agrees(if blocks > 0 { change.fewer } else { change.more }, change.capacity)
+  claim ledger.can_move(profile, others, blocks), others.all_distinct(other => other.profile)
+
+  unfold ledger.agrees(if blocks > 0 { change.fewer } else { change.more }, change.capacity)
+  unfold holds.lists(others, change.fewer, change.start)
+  prove every other in others {
+    references(change.more, other.profile, change.start) > 0 and ledger.has_profile(other.profile)
+  }
+
+  totals_move(change, profile, others, blocks, [profile])
+  if others.size == 1 {
+    totals_move(change, profile, others, blocks, [others[0].profile])
+  }
+
+  prove every group, usage in ledger.groups {
+    can_grow(
+      usage,
+      referenced_step(ledger.has_any(group, others), ledger.is_in(group, profile), blocks),
+      exclusive_step(
+        ledger.has_all(group, others),
+        ledger.is_in(group, profile),
+        others.size,
+        blocks,
+      ),
+    )
+  } by {
+    members_are_in(ledger, group, others)
+    totals_move(change, profile, others, blocks, ledger.members(group))
+  }
+}
+
+proof fn agrees_after_change(
+  ledger: Ledger,
+  moved: Ledger,
+  change: Change,
+  profile: u32,
+  others: [Holder],
+  blocks: Int,
+) {
+  spec before = if blocks > 0 { change.fewer } else { change.more }
+  spec after = if blocks > 0 { change.more } else { change.fewer }
+
+  require change.is_by(profile, others), blocks.abs() == change.end - change.start
+  require ledger.has_profile(profile),
+    ledger.agrees(before, change.capacity),
+    moved.has_groups_of(ledger)
+  require every group, usage in moved.groups {
+    ledger.is_recorded(group, usage, profile, others, blocks)
+  }
+
+  require every slot, account in moved.profiles {
+    has_all = others.all(other => other.profile == slot)
+    exclusive = Int(has_all and slot == profile) - Int(has_all and others.size > 0)
+    has_grown(
+      ledger.profiles[slot].usage,
+      account.usage,
+      blocks * Int(slot == profile),
+      blocks * exclusive,
+    )
+  }
+
+  claim moved.agrees(after, change.capacity)
+
+  unfold ledger.agrees(before, change.capacity)
+  prove every who: u32 {
+    if moved.has_profile(who) {
+      moved.profiles[who].usage.counts([who], after, change.capacity)
+    }
+  } by {
+    totals_move(change, profile, others, blocks, [who])
+    prove holds.has_all([who], others) == others.all(other => other.profile == who)
+  }
+
+  prove every group, usage in moved.groups {
+    usage.counts(moved.members(group), after, change.capacity)
+  } by {
+    members_are_in(ledger, group, others)
+    totals_move(change, profile, others, blocks, ledger.members(group))
+    holds.alike_members_count_alike(
+      ledger.members(group),
+      moved.members(group),
+      after,
+      change.capacity,
+    )
+  }
+
+  unfold moved.agrees(after, change.capacity)
+}
+
+pub proof fn agrees_with_alike(ledger: Ledger, a: [Hold], b: [Hold], capacity: Size) {
+  require ledger.agrees(a, capacity), every block: Int { holds.are_alike(a, b, block) }
+  claim ledger.agrees(b, capacity)
+
+  unfold ledger.agrees(a, capacity)
+  prove every who: u32 {
+    if ledger.has_profile(who) { ledger.profiles[who].usage.counts([who], b, capacity) }
+  } by {
+    holds.alike_holds_count_alike(a, b, capacity, [who])
+  }
+
+  prove every group, usage in ledger.groups {
+    usage.counts(ledger.members(group), b, capacity)
+  } by {
+    holds.alike_holds_count_alike(a, b, capacity, ledger.members(group))
+  }
+
+  unfold ledger.agrees(b, capacity)
+}
+
+// Covers adding or removing a profile that holds nothing, or a group that then has no members.
+pub proof fn agrees_after_edit(ledger: Ledger, edited: Ledger, held: [Hold], capacity: Size) {
+  require ledger.agrees(held, capacity), edited.is_harmless_edit(ledger, held)
+  claim edited.agrees(held, capacity)
+
+  unfold ledger.agrees(held, capacity)
+  prove every who: u32 {
+    if edited.has_profile(who) { edited.profiles[who].usage.counts([who], held, capacity) }
+  } by {
+    if not ledger.has_profile(who) { holds.idle_members_count_nothing([who], held, capacity) }
+  }
+
+  prove every group, usage in edited.groups {
+    usage.counts(edited.members(group), held, capacity)
+  } by {
+    if edited.is_empty_group(group) {
+      holds.idle_members_count_nothing(edited.members(group), held, capacity)
+    } else {
+      holds.alike_members_count_alike(ledger.members(group), edited.members(group), held, capacity)
+    }
+  }
+
+  unfold edited.agrees(held, capacity)
+}
+
+spec fn Ledger.is_empty_group(self, group: Int) -> Bool {
+  @groups.get(group) == Usage {} and every who: u32 { not @is_in(group, who) }
+}
+
+pub spec fn Ledger.is_harmless_edit(self, before: Ledger, held: [Hold]) -> Bool {
+  @profiles.size >= before.profiles.size
+    and @groups.size >= before.groups.size
+    and (every who: u32 {
+      every group: Int {
+        if @is_in(group, who) { before.is_in(group, who) }
+      }
+    })
+    and (every slot, account in @profiles {
+      account.usage == (before.profiles.get(slot)?.usage else Usage {})
+    })
+    and every group, usage in @groups {
+      @is_empty_group(group)
+        or (before.groups.get(group) == usage and every who: u32 {
+          @is_in(group, who) == before.is_in(group, who) or holds.holds_nothing(held, who)
+        })
+    }
+}
+
+// What `agrees` says, for other modules.
+pub proof fn read_totals(ledger: Ledger, held: [Hold], capacity: Size) {
+  require ledger.agrees(held, capacity)
+  claim ledger.is_tidy()
+  claim every who: u32 {
+    if ledger.has_profile(who) { ledger.profile_usage(who).counts([who], held, capacity) }
+  }
+
+  claim every group: u32 {
+    if ledger.has_group(group) {
+      ledger.group_usage(group).counts(ledger.members(group), held, capacity)
+    }
+  }
+
+  claim every who: u32 {
+    every block: Int { references(held, who, block) == 0 or ledger.has_profile(who) }
+  }
+
+  unfold ledger.agrees(held, capacity)
+}
+
+pub proof fn agrees_at_first(ledger: Ledger, capacity: Size) {
+  require identical(ledger, Ledger {})
+  claim ledger.agrees([], capacity)
+
+  unfold ledger.agrees([], capacity)
+}
+
+proof fn count_others(ledger: Ledger, group: u32, profile: u32, holders: [Holder]) {
+  require every holder in holders { ledger.has_profile(holder.profile) }
+  require holders.all_distinct(holder => holder.profile),
+    any holder in holders { holder.profile == profile }
+
+  spec inside =
+    holders.count(holder => holder.profile != profile and ledger.is_member(group, holder.profile))
+  claim (inside == 0) == every holder in holders {
+    holder.profile == profile or not ledger.is_in(group, holder.profile)
+  }
+
+  claim (inside == holders.size - 1) == every holder in holders {
+    holder.profile == profile or ledger.is_in(group, holder.profile)
+  }
+
+  if holders.find_where(holder => holder.profile == profile) is some(at) {
+    count_differs_at(
+      holders,
+      at,
+      holder => holder.profile != profile and ledger.is_member(group, holder.profile),
+      holder => holder.profile == profile or ledger.is_in(group, holder.profile),
+    )
+  }
+}
+
+spec fn Ledger.members_but(self, group: Int, profile: u32) -> List<u32> {
+  opaque
+
+  claim every who: u32 { result.has(who) == (who != profile and @is_in(group, who)) }
+
+  @members(group).filter(who => who != profile)
+}
+
+spec fn Ledger.members_and(self, group: Int, profile: u32) -> List<u32> {
+  opaque
+
+  claim every who: u32 { result.has(who) == (who == profile or @is_in(group, who)) }
+
+  @members(group) + [profile]
+}
+
+// A group's totals with a profile are those without it, plus the profile's contribution.
+proof fn member_moves_totals(
+  ledger: Ledger,
+  group: u32,
+  profile: u32,
+  held: [Hold],
+  capacity: Size,
+) {
+  require ledger.agrees(held, capacity), ledger.has_group(group)
+
+  spec more = ledger.members_and(group, profile)
+  spec fewer = ledger.members_but(group, profile)
+  claim ledger.groups[group].counts(
+    if ledger.is_in(group, profile) { more } else { fewer },
+    held,
+    capacity,
+  )
+  claim holds.referenced(more, held, capacity)
+    == holds.referenced(fewer, held, capacity)
+      + range_list(0, capacity).count(block => ledger.adds_reference(group, profile, held, block))
+  claim holds.exclusive(more, held, capacity)
+    == holds.exclusive(fewer, held, capacity)
+      + range_list(0, capacity).count(block => ledger.adds_exclusive(group, profile, held, block))
+
+  unfold ledger.agrees(held, capacity)
+  holds.alike_members_count_alike(
+    ledger.members(group),
+    if ledger.is_in(group, profile) { more } else { fewer },
+    held,
+    capacity,
+  )
+  prove every block in 0..capacity {
+    Int(holds.is_referenced(more, held, block))
+        == Int(holds.is_referenced(fewer, held, block))
+          + Int(ledger.adds_reference(group, profile, held, block))
+      and Int(holds.is_exclusive(more, held, block))
+        == Int(holds.is_exclusive(fewer, held, block))
+          + Int(ledger.adds_exclusive(group, profile, held, block))
+  } by {
+    member_adds_block(ledger, group, profile, held, block, more, fewer)
+  }
+
+  holds.count_adds(
+    capacity,
+    block => holds.is_referenced(more, held, block),
+    block => holds.is_referenced(fewer, held, block),
+    block => ledger.adds_reference(group, profile, held, block),
+  )
+  holds.count_adds(
+    capacity,
+    block => holds.is_exclusive(more, held, block),
+    block => holds.is_exclusive(fewer, held, block),
+    block => ledger.adds_exclusive(group, profile, held, block),
+  )
+  unfold holds.referenced(more, held, capacity)
+  unfold holds.referenced(fewer, held, capacity)
+  unfold holds.exclusive(more, held, capacity)
+  unfold holds.exclusive(fewer, held, capacity)
+}
+
+proof fn member_adds_block(
+  ledger: Ledger,
+  group: u32,
+  profile: u32,
+  held: [Hold],
+  block: Int,
+  more: [u32],
+  fewer: [u32],
+) {
+  require every who: u32 {
+    more.has(who) == (who == profile or ledger.is_in(group, who))
+  }
+
+  require every who: u32 {
+    fewer.has(who) == (who != profile and ledger.is_in(group, who))
+  }
+
+  claim Int(holds.is_referenced(more, held, block))
+    == Int(holds.is_referenced(fewer, held, block))
+      + Int(ledger.adds_reference(group, profile, held, block))
+  claim Int(holds.is_exclusive(more, held, block))
+    == Int(holds.is_exclusive(fewer, held, block))
+      + Int(ledger.adds_exclusive(group, profile, held, block))
+
+  prove more.has(profile) and not fewer.has(profile)
+}
+
+proof fn agrees_after_joining(
+  ledger: Ledger,
+  edited: Ledger,
+  group: u32,
+  profile: u32,
+  held: [Hold],
+  capacity: Size,
+) {
+  spec members = if ledger.is_in(group, profile) {
+    ledger.members_but(group, profile)
+  } else {
+    ledger.members_and(group, profile)
+  }
+
+  require ledger.agrees(held, capacity), ledger.has_group(group), edited.has_slots_of(ledger)
+  require every who: u32 {
+    every other: Int {
+      (edited.is_in(other, who) != ledger.is_in(other, who)) == (other == group and who == profile)
+    }
+  }
+
+  require every slot, account in edited.profiles { account.usage == ledger.profiles[slot].usage }
+  require every other, usage in edited.groups { other == group or usage == ledger.groups[other] }
+  require edited.groups[group].counts(members, held, capacity)
+
+  claim edited.agrees(held, capacity)
+
+  unfold ledger.agrees(held, capacity)
+  prove every other, usage in edited.groups {
+    usage.counts(edited.members(other), held, capacity)
+  } by {
+    holds.alike_members_count_alike(
+      if other == group { members } else { ledger.members(other) },
+      edited.members(other),
+      held,
+      capacity,
+    )
+  }
+
+  unfold edited.agrees(held, capacity)
+}
