@@ -22,6 +22,19 @@ pub spec fn references(holds: [Hold], profile: u32, block: Int) -> Int {
   holds.count(hold => hold.profile == profile and hold.covers(block))
 }
 
+// How many extents begin or end just before this block.
+pub spec fn edges_at(holds: [Hold], block: Int) -> Int {
+  opaque
+
+  claim result >= 0
+
+  holds.count(hold => hold.has_edge(block))
+}
+
+pub spec fn Hold.has_edge(self, block: Int) -> Bool {
+  @is_live() and (@start == block or @end == block)
+}
+
 // Whether `more` is `fewer` with one more reference by this profile to each block in the range.
 pub spec fn adds(more: [Hold], fewer: [Hold], profile: u32, start: Int, end: Int) -> Bool {
   every who: u32 {

@@ -3,14 +3,19 @@
 // A file refers to an extent, which is a range of whole runs. Two runs stay apart only while some
 // extent begins or ends between them. So all the blocks of a run have the same references, and
 // there are never more runs than the extents need.
+must only panic explicitly
+
+part proofs/runs
+
 import sorted { SortedMap }
 import ./free_runs { FreeRuns }
-import ./holds { Change, Hold, Holder }
+import ./holds { Change, Hold, Holder, adds, edges_at, lists, references }
 import ./ledger { Ledger }
+import ./limits { narrow }
 
 type Run {
   start: Size,
-  size: Size,
+  size: Size,  // This is 0 if the run was merged away.
   previous: u32,
   next: u32,
   edges: u32,  // How many extents begin or end at `start`.
@@ -33,6 +38,8 @@ pub spec fn Extent.hold(self, profile: u32) -> Hold {
   Hold { profile, start: @start, end: @start + @size, first: @first }
 }
 
+pub spec fn Extent.end(self) -> Int { @start + @size }
+
 // The runs form a ring in the order of their blocks, closed by an empty run at the volume's end.
 pub type Runs {
   pub readonly free_blocks: Size,
@@ -46,16 +53,41 @@ pub type Runs {
 
   pub readonly capacity: ProofOnly<Size>,
   pub readonly held: ProofOnly<List<Hold>> = proof_only([]),  // Every extent so far.
+
+  // The extents that the edges count. It differs from `held` only partway through an update.
+  edged: ProofOnly<List<Hold>> = proof_only([]),
+}
+
+// Whether the runs, their links, the bins and the index all agree with `held`.
+pub spec fn Runs.is_valid(self) -> Bool {
+  opaque
+
+  @is_sound() and @edged == @held
+}
+
+// Whether an extent was given to this profile, and hasn't been released.
+pub spec fn Runs.has(self, profile: u32, extent: Extent) -> Bool {
+  extent.size > 0
+    and 0 <= extent.ticket.at < @held.size
+    and @held[extent.ticket.at] == extent.hold(profile)
+}
+
+pub spec fn Runs.has_extent(self, extent: Extent) -> Bool {
+  0 <= extent.ticket.at < @held.size and @has(@held[extent.ticket.at].profile, extent)
 }
 
 pub fn Runs.new(capacity: Size) -> Runs {
-  claim result.free_blocks == capacity
+  claim result.free_blocks == capacity,
+    result.capacity == capacity,
+    result.held == [],
+    result.is_valid()
 
   // Each end of the volume counts as an edge, so that no merge crosses it.
   whole = Run { start: 0, size: capacity, previous: 1, next: 1, edges: 1 }
   end = Run { start: capacity, size: 0, previous: 0, next: 0, edges: 1 }
   var free = FreeRuns.new()
   if capacity > 0 { free.add(0, capacity) }
+  proof holds.nothing_is_held(capacity)
   Runs { free_blocks: capacity, runs: [whole, end], free, capacity: proof_only(capacity) }
 }
 
@@ -231,24 +263,55 @@ pub fn Runs.each_covered(self, take extents: List<Extent>, visit: fn([Holder], S
 
 // Returns the run that has this block of an extent.
 fn Runs.run_at(self, extent: Extent, block: Size) -> u32 {
+  proved require @is_sound(),
+    @edged == @held,
+    @has_extent(extent),
+    extent.start <= block < extent.end()
+  claim is_live(@runs, result) and @runs[result].start <= block < @runs[result].end()
+
   if block < extent.start + @runs[extent.first].size { return extent.first }
+  spec second = @runs[@runs[extent.first].next]
+  prove second.is_indexed and @index.get(second.start) is not none
   var earlier = @index.iter().at_most(block).descending()
-  earlier.next()?.value else panic("a run that starts inside an extent is in the index")
+  entry = earlier.next() else never
+  prove @index.get(entry.key) == entry.value
+  prove every key: Int {
+    if key <= block and @index.get(key) is not none { key <= entry.key }
+  }
+
+  spec after = @runs[@runs[entry.value].next]
+  prove if after.start <= block { after.is_indexed and @index.get(after.start) is not none }
+  entry.value
 }
 
 // Splits a run that's in use, and returns the new run.
 fn Runs.cut(edit self, id: u32, kept: Size) -> u32 {
+  proved require @is_sound(),
+    is_live(@runs, id),
+    0 < kept < @runs[id].size,
+    @runs[id].holders.size > 0
+  claim @is_sound(), @has_totals_of(old self), is_split(@runs, old @runs, id, result, kept)
+
   rest = @split(id, kept)
   @add_to_index(rest)
   rest
 }
 
 fn Runs.add_to_index(edit self, id: u32) {
+  proved require @is_shaped(), is_live(@runs, id)
+  claim @is_shaped(), @has_totals_of(old self), identical(@free, old @free)
+  claim @runs == (old @runs).with_item_at(id, Run { ..(old @runs)[id], is_indexed: true })
+
   if not replace(edit @runs[id].is_indexed, true) { _ = @index.put(@runs[id].start, id) }
 }
 
 // Leaves a run with its first `kept` blocks, and returns a new run that has the rest.
 fn Runs.split(edit self, id: u32, kept: Size) -> u32 {
+  proved require @is_shaped(), is_live(@runs, id), 0 < kept < @runs[id].size
+  claim @is_shaped(), @has_totals_of(old self), identical(@free, old @free)
+  claim is_split(@runs, old @runs, id, result, kept)
+
+  proof no_edge_inside(self, id, @runs[id].start + kept)
   rest_id = @vacant.pop() else { @add_run() }
   @runs.edit_two(id, rest_id, (edit run, edit rest) => {
     rest.start = run.start + kept
@@ -261,22 +324,43 @@ fn Runs.split(edit self, id: u32, kept: Size) -> u32 {
   })
 
   @runs[@runs[rest_id].next].previous = rest_id
+  prove is_split(@runs, old @runs, id, rest_id, kept)
   rest_id
 }
 
 fn Runs.add_run(edit self) -> u32 {
   @runs.push(Run { start: 0, size: 0, previous: 0, next: 0, edges: 0 })
-  u32(@runs.size - 1)
+  narrow(@runs.size - 1)
 }
 
 // With no edge between them, two runs are covered by the same extents, so they become one.
 fn Runs.drop_edge(edit self, id: u32) {
+  proved require @is_shaped(),
+    @is_binned(),
+    @edged == @held,
+    is_live(@runs, id),
+    @spare_edges(id) > 0
+  claim @is_shaped(), @is_binned(), @has_totals_of(old self), @runs.size == old @runs.size
+  claim @runs[id].edges == (old @runs)[id].edges - 1, is_live(@runs, id) == (@runs[id].edges > 0)
+  claim every other, run in @runs {
+    before = (old @runs)[other]
+    run.start == before.start
+      and if other == id {
+        run.edges == 0 or run.is_indexed == before.is_indexed
+      } else {
+        is_live(@runs, other) == is_live(old @runs, other)
+          and run.edges == before.edges
+          and run.is_indexed == before.is_indexed
+      }
+  }
+
   @runs[id].edges -= 1
   if @runs[id].edges > 0 { return }
 
   previous = @runs[id].previous
   next = @runs[id].next
   size = @runs[id].size
+  proof can_merge(old self, id)
   if @runs[id].holders.is_empty() {
     @free.remove(id, size)
     @free.remove(previous, @runs[previous].size)
@@ -287,6 +371,7 @@ fn Runs.drop_edge(edit self, id: u32) {
   @runs[previous].next = next
   @runs[next].previous = previous
   if replace(edit @runs[id].is_indexed, false) { _ = @index.remove(@runs[id].start) }
+  @runs[id].size = 0
   @runs[id].holders.clear()
   @vacant.push(id)
 }

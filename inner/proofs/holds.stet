@@ -231,3 +231,60 @@ pub proof fn idle_members_count_nothing(members: [u32], holds: [Hold], capacity:
 pub spec fn holds_nothing(holds: [Hold], profile: u32) -> Bool {
   every block: Int { references(holds, profile, block) == 0 }
 }
+
+pub proof fn nothing_is_held(capacity: Size) {
+  claim unused([], capacity) == capacity
+  claim every block: Int { edges_at([], block) == 0 and lists([], [], block) }
+
+  prove every who: u32 {
+    every block: Int { references([], who, block) == 0 }
+  }
+
+  prove every block: Int { not is_used([], block) }
+
+  count_steps(capacity, 0, capacity, 1, _ => false, block => not is_used([], block))
+  unfold unused([], capacity)
+}
+
+pub proof fn find_edges(holds: [Hold], block: Int) {
+  claim (edges_at(holds, block) == 0) == every hold in holds { not hold.has_edge(block) }
+
+  unfold edges_at(holds, block)
+}
+
+pub spec fn have_same_references(a: [Hold], block: Int, b: [Hold], other_block: Int) -> Bool {
+  every who: u32 { references(a, who, block) == references(b, who, other_block) }
+}
+
+pub proof fn no_edge_parts_references(holds: [Hold], before: Int, block: Int) {
+  require edges_at(holds, block) == 0, before == block - 1
+  claim have_same_references(holds, before, holds, block)
+
+  find_edges(holds, block)
+  prove every who: u32 {
+    references(holds, who, before) == references(holds, who, block)
+  } by {
+    count_same(
+      holds,
+      hold => hold.profile == who and hold.covers(before),
+      hold => hold.profile == who and hold.covers(block),
+    )
+    unfold references(holds, who, before)
+    unfold references(holds, who, block)
+  }
+}
+
+// Two blocks have the same back references exactly when the same extents cover them.
+pub proof fn list_carries_over(
+  holders: [Holder],
+  a: [Hold],
+  block: Int,
+  b: [Hold],
+  other_block: Int,
+) {
+  require lists(holders, a, block)
+  claim lists(holders, b, other_block) == have_same_references(a, block, b, other_block)
+
+  unfold lists(holders, a, block)
+  unfold lists(holders, b, other_block)
+}
