@@ -12,7 +12,20 @@ pub spec fn Hold.is_live(self) -> Bool { @start < @end }
 
 pub spec fn Hold.covers(self, block: Int) -> Bool { @start <= block < @end }
 
-pub spec fn Hold.released(self) -> Hold { Hold { ..self, start: @end } }
+pub spec fn Hold.from(self, start: Int) -> Hold { Hold { ..self, start } }
+
+pub spec fn Hold.up_to(self, end: Int) -> Hold { Hold { ..self, end } }
+
+pub spec fn Hold.released(self) -> Hold { @from(@end) }
+
+// The front one takes over the blocks of the back one.
+pub spec fn joined(holds: [Hold], front: Int, back: Int) -> List<Hold> {
+  require 0 <= front < holds.size, 0 <= back < holds.size
+
+  holds
+    .with_item_at(front, holds[front].up_to(holds[back].end))
+    .with_item_at(back, holds[back].released())
+}
 
 pub spec fn references(holds: [Hold], profile: u32, block: Int) -> Int {
   opaque

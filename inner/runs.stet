@@ -65,6 +65,18 @@ pub spec fn Runs.is_valid(self) -> Bool {
   @is_sound() and @edged == @held
 }
 
+pub spec fn Runs.is_counted_by(self, ledger: Ledger) -> Bool {
+  @is_valid() and ledger.agrees(@held, @capacity)
+}
+
+// Whether this extent is the only one that has been given out or changed since `before`.
+pub spec fn Runs.has_added(self, before: Runs, profile: u32, extent: Extent) -> Bool {
+  @held == before.held + [extent.hold(profile)]
+    and extent.ticket.at == before.held.size
+    and extent.size > 0
+    and @capacity == before.capacity
+}
+
 // Whether an extent was given to this profile, and hasn't been released.
 pub spec fn Runs.has(self, profile: u32, extent: Extent) -> Bool {
   extent.size > 0
@@ -93,9 +105,15 @@ pub fn Runs.new(capacity: Size) -> Runs {
 
 // Gives a profile up to `wanted` free blocks that lie together, and at least one.
 pub fn Runs.allocate(edit self, profile: u32, wanted: Size, edit ledger: Ledger) -> Extent {
-  require 0 < wanted <= @free_blocks
+  proved require @is_counted_by(ledger), ledger.has_profile(profile), 0 < wanted <= @free_blocks
+  claim @is_counted_by(ledger),
+    ledger.has_groups_of(old ledger),
+    @has_added(old self, profile, result)
+  claim result.size <= wanted, @free_blocks == old @free_blocks - result.size
+  claim every block in result.start..result.end() { not holds.is_used(old @held, block) }
 
-  id = @free.pick(wanted) else panic("every free block is in a free run")
+  proof { unfold @is_valid() }
+  id = @free.pick(wanted) else never
   available = @runs[id].size
   size = min(wanted, available)
   @free.remove(id, available)
@@ -108,10 +126,22 @@ pub fn Runs.allocate(edit self, profile: u32, wanted: Size, edit ledger: Ledger)
     ticket: proof_only(Ticket { at: @held.size }),
   }
 
+  spec more = @held + [extent.hold(profile)]
+  prove every block in extent.start..extent.end() { not holds.is_used(@held, block) } by {
+    holds.read_holders(@runs[id].holders, @held, block, [])
+  }
+
+  prove is_searchable(@runs, @edged) by { free_run_is_uncovered(old self, id) }
+  prove every other: u32 {
+    @free.size_of(other) == if other == id { 0 } else { free_size(@runs, other) }
+  }
+
+  proof holds.add_hold(@held, extent.hold(profile))
   @free_blocks -= size
-  @add_reference(id, profile, edit ledger, proof_only(@held + [extent.hold(profile)]))
-  @runs[id].edges += 1
-  @runs[@runs[id].next].edges += 1
+  @add_reference(id, profile, edit ledger, proof_only(more))
+  prove @is_binned()
+  prove is_searchable(@runs, @edged)
+  @add_edges(id, @runs[id].next, proof_only(extent.hold(profile)))
   extent
 }
 
@@ -124,61 +154,112 @@ pub fn Runs.share(
   size: Size,
   edit ledger: Ledger,
 ) -> Extent {
-  require 0 < size <= source.size - skip
+  proved require @is_counted_by(ledger),
+    ledger.has_profile(profile),
+    @has_extent(source),
+    0 < size <= source.size - skip
+  claim @is_counted_by(ledger),
+    ledger.has_groups_of(old ledger),
+    @has_added(old self, profile, result)
+  claim result.start == source.start + skip, result.size == size, @free_blocks == old @free_blocks
 
   start = source.start + skip
   var first = @run_at(source, start)
+  proof covered_run_has_holders(self, first, source.ticket.at, start)
   if @runs[first].start < start { first = @cut(first, start - @runs[first].start) }
 
   extent = Extent { start, size, first, ticket: proof_only(Ticket { at: @held.size }) }
   spec whole = extent.hold(profile)
-  @held = proof_only(@held + [Hold { ..whole, end: start }])
   var id = first, left = size
   while left > 0 {
+    invariant @is_sound(),
+      @edged == old @edged,
+      @capacity == old @capacity,
+      @free_blocks == old @free_blocks
+    invariant ledger.agrees(@held, @capacity), ledger.has_groups_of(old ledger)
+    invariant left <= size,
+      @held == if left == size { old @held } else { old @held + [whole.up_to(whole.end - left)] }
+    invariant is_live(@runs, id),
+      @runs[id].start == whole.end - left,
+      @runs[first].start == start,
+      is_live(@runs, first)
+    decreases left
+
+    proof covered_run_has_holders(self, id, source.ticket.at, whole.end - left)
     if @runs[id].size > left { _ = @cut(id, left) }
+    proof holds.lengthen_hold(old @held, whole, whole.end - left, @runs[id].end())
     left -= @runs[id].size
     @add_reference(
       id,
       profile,
       edit ledger,
-      proof_only(old @held + [Hold { ..whole, end: whole.end - left }]),
+      proof_only(old @held + [whole.up_to(whole.end - left)]),
     )
     id = @runs[id].next
   }
 
-  @runs[first].edges += 1
-  @runs[id].edges += 1
+  @add_edges(first, id, proof_only(whole))
   extent
 }
 
 // Drops a profile's reference to an extent, and frees the runs that nobody else holds.
 pub fn Runs.release(edit self, profile: u32, extent: Extent, edit ledger: Ledger) {
+  proved require @is_counted_by(ledger), @has(profile, extent)
+  claim @is_counted_by(ledger), ledger.has_groups_of(old ledger), @capacity == old @capacity
+  claim @held == (old @held).with_item_at(extent.ticket.at, extent.hold(profile).released())
+  claim @free_blocks >= old @free_blocks
+
   spec whole = extent.hold(profile)
+  spec at = extent.ticket.at
   var id = extent.first, left = extent.size
   while left > 0 {
+    invariant @is_sound(),
+      @edged == old @held,
+      @capacity == old @capacity,
+      @free_blocks >= old @free_blocks
+    invariant ledger.agrees(@held, @capacity), ledger.has_groups_of(old ledger)
+    invariant left <= extent.size,
+      @held == (old @held).with_item_at(at, whole.from(whole.end - left))
+    invariant is_live(@runs, id), @runs[id].start == whole.end - left
+    decreases left
+
+    prove not cuts(@edged[at], @runs[id])
+    spec fewer = (old @held).with_item_at(at, whole.from(@runs[id].end()))
+    proof holds.replace_hold(@held, at, whole.from(@runs[id].end()))
+    prove fewer == @held.with_item_at(at, whole.from(@runs[id].end()))
     left -= @runs[id].size
-    @drop_reference(
-      id,
-      profile,
-      edit ledger,
-      proof_only(
-        (old @held).with_item_at(extent.ticket.at, Hold { ..whole, start: whole.end - left })
-      ),
-    )
+    @drop_reference(id, profile, edit ledger, proof_only(fewer))
     id = @runs[id].next
   }
 
+  proof holds.replace_hold(@edged, at, whole.released())
+  @edged = @held
+  prove @is_sound()
   @drop_edge(id)
+  prove @is_sound()
   @drop_edge(extent.first)
 }
 
 // Makes one extent of two that belong to the same profile and lie end to end.
 pub fn Runs.join(edit self, front: Extent, back: Extent) -> Extent {
-  require front.start + front.size == back.start
+  proved require @is_valid(),
+    @has_extent(front),
+    @has(@held[front.ticket.at].profile, back),
+    front.end() == back.start
+  spec profile = (old @held)[front.ticket.at].profile
+  claim @is_valid(), @capacity == old @capacity, @free_blocks == old @free_blocks
+  claim result.start == front.start, result.end() == back.end(), result.ticket == front.ticket
+  claim @held == holds.joined(old @held, front.ticket.at, back.ticket.at), @has(profile, result)
 
+  proof holds.join_holds(@held, front.ticket.at, back.ticket.at)
+  @held = proof_only(holds.joined(@held, front.ticket.at, back.ticket.at))
+  @edged = @held
+  proof same_references_keep_holders(@runs, old @held, @held, @capacity)
+  prove @is_shaped()
   @drop_edge(back.first)  // The end of the front one.
   @drop_edge(back.first)  // The start of the back one.
   if @runs[back.first].edges > 0 { @add_to_index(back.first) }
+  prove @is_sound()
   Extent { ..front, size: front.size + back.size }
 }
 
@@ -190,6 +271,17 @@ inline fn Runs.add_reference(
   edit ledger: Ledger,
   more: ProofOnly<List<Hold>>,
 ) {
+  proved require @is_shaped(), ledger.agrees(@held, @capacity), ledger.has_profile(profile)
+  proved require id < @runs.size
+    and @runs[id].size > 0
+    and adds(more, @held, profile, @runs[id].start, @runs[id].end())
+  claim @is_shaped(), ledger.agrees(more, @capacity), ledger.has_groups_of(old ledger)
+  claim identical(self, Runs { ..old self, runs: @runs, held: more }),
+    differ_in_holders(@runs, old @runs, id)
+  claim @runs[id].holders.size > 0
+  claim holds.unused(more, @capacity)
+    == holds.unused(old @held, @capacity) - free_size(old @runs, id)
+
   spec change = Change {
     more,
     fewer: @held,
@@ -200,13 +292,18 @@ inline fn Runs.add_reference(
 
   edit run = @runs[id]
   if run.holders.find_where(holder => holder.profile == profile) is some(at) {
-    run.holders[at].references += 1
+    run.holders[at].references = narrow(Int(run.holders[at].references) + 1)
+    proof holds.repeat_reference(change, profile, run.holders, (old @runs)[id].holders, at)
+    proof totals_stay(ledger, change.fewer, more, change.capacity)
   } else {
+    proof holds.change_moves_unused(change, profile, run.holders)
     ledger.record(profile, run.holders, run.size, proof_only(change))
     run.holders.push(Holder { profile, references: 1 })
+    proof holds.first_reference(change, profile, (old @runs)[id].holders)
   }
 
   @held = more
+  proof only_one_run_changes(@runs, old @runs, id, profile, more, old @held)
 }
 
 // And of its last.
@@ -217,6 +314,17 @@ inline fn Runs.drop_reference(
   edit ledger: Ledger,
   fewer: ProofOnly<List<Hold>>,
 ) {
+  proved require @is_sound(), ledger.agrees(@held, @capacity)
+  proved require id < @runs.size
+    and @runs[id].size > 0
+    and adds(@held, fewer, profile, @runs[id].start, @runs[id].end())
+  claim @is_sound(), ledger.agrees(fewer, @capacity), ledger.has_groups_of(old ledger)
+  claim @held == fewer,
+    @edged == old @edged,
+    @capacity == old @capacity,
+    @free_blocks >= old @free_blocks
+  claim differ_in_holders(@runs, old @runs, id)
+
   spec change = Change {
     more: @held,
     fewer,
@@ -226,19 +334,43 @@ inline fn Runs.drop_reference(
   }
 
   edit run = @runs[id]
-  at = run.holders.find_where(holder => holder.profile == profile)
-    else panic("a profile holds every run of its extents")
+  prove references(@held, profile, run.start) > 0 and lists(run.holders, @held, run.start)
+  proof { unfold lists(run.holders, @held, run.start) }
+  proof ledger.read_totals(@held, @capacity)
+  at = run.holders.find_where(holder => holder.profile == profile) else never
   run.holders[at].references -= 1
   if run.holders[at].references == 0 {
     run.holders.swap_remove(at)
+    prove run.holders == (old @runs)[id].holders.swap_removed(at)
+    proof holds.last_reference(change, profile, (old @runs)[id].holders, at)
+    proof holds.change_moves_unused(change, profile, run.holders)
     ledger.record(profile, run.holders, -run.size, proof_only(change))
     if run.holders.is_empty() {
       @free_blocks += run.size
       @free.add(id, run.size)
     }
+  } else {
+    proof holds.repeat_reference(change, profile, (old @runs)[id].holders, run.holders, at)
+    proof totals_stay(ledger, change.more, fewer, change.capacity)
   }
 
   @held = fewer
+  proof only_one_run_changes(@runs, old @runs, id, profile, fewer, old @held)
+}
+
+// Marks where a new extent begins and ends, so that no merge crosses either place.
+inline fn Runs.add_edges(edit self, first: u32, after: u32, hold: ProofOnly<Hold>) {
+  proved require @is_sound(), @held == @edged + [hold], hold.is_live(), hold.first == first
+  proved require is_live(@runs, first) and @runs[first].start == hold.start
+  proved require is_live(@runs, after) and @runs[after].start == hold.end
+  proved require is_searchable(@runs, [hold])
+  claim @is_valid(), identical(self, Runs { ..old self, runs: @runs, edged: @held })
+
+  proof holds.add_hold(@edged, hold)
+  @runs[first].edges = narrow(Int(@runs[first].edges) + 1)
+  @runs[after].edges = narrow(Int(@runs[after].edges) + 1)
+  @edged = @held
+  prove @is_sound()
 }
 
 spec fn Run.end(self) -> Int { @start + @size }

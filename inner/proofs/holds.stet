@@ -288,3 +288,138 @@ pub proof fn list_carries_over(
   unfold lists(holders, a, block)
   unfold lists(holders, b, other_block)
 }
+
+pub proof fn add_hold(holds: [Hold], hold: Hold) {
+  claim adds(holds + [hold], holds, hold.profile, hold.start, hold.end)
+  claim every block: Int {
+    edges_at(holds + [hold], block) == edges_at(holds, block) + Int(hold.has_edge(block))
+  }
+}
+
+pub proof fn lengthen_hold(holds: [Hold], hold: Hold, end: Int, new_end: Int) {
+  require hold.start <= end <= new_end
+
+  spec before = if end == hold.start { holds } else { holds + [hold.up_to(end)] }
+  claim adds(holds + [hold.up_to(new_end)], before, hold.profile, end, new_end)
+
+  add_hold(holds, hold.up_to(end))
+  add_hold(holds, hold.up_to(new_end))
+}
+
+pub proof fn replace_hold(holds: [Hold], at: Int, hold: Hold) {
+  require 0 <= at < holds.size
+
+  spec after = holds.with_item_at(at, hold)
+  claim every who: u32 {
+    every block: Int {
+      references(after, who, block)
+        == references(holds, who, block)
+          + Int(hold.profile == who and hold.covers(block))
+          - Int(holds[at].profile == who and holds[at].covers(block))
+    }
+  }
+
+  claim every block: Int {
+    edges_at(after, block)
+      == edges_at(holds, block) + Int(hold.has_edge(block)) - Int(holds[at].has_edge(block))
+  }
+}
+
+pub proof fn join_holds(holds: [Hold], front: Int, back: Int) {
+  require 0 <= front < holds.size, 0 <= back < holds.size
+  require holds[front].is_live(),
+    holds[back].is_live(),
+    holds[front].end == holds[back].start,
+    holds[front].profile == holds[back].profile
+  claim every block: Int {
+    have_same_references(holds, block, joined(holds, front, back), block)
+  }
+
+  claim every block: Int {
+    edges_at(joined(holds, front, back), block)
+      == edges_at(holds, block) - 2 * Int(block == holds[back].start)
+  }
+
+  whole = holds[front].up_to(holds[back].end)
+  replace_hold(holds, front, whole)
+  replace_hold(holds.with_item_at(front, whole), back, holds[back].released())
+}
+
+pub proof fn find_references(holds: [Hold], profile: u32, block: Int) {
+  claim (references(holds, profile, block) > 0)
+    == any hold in holds { hold.profile == profile and hold.covers(block) }
+
+  unfold references(holds, profile, block)
+}
+
+pub spec fn Change.adds(self, profile: u32) -> Bool {
+  0 <= @start < @end <= @capacity and adds(@more, @fewer, profile, @start, @end)
+}
+
+pub spec fn lists_all(holders: [Holder], holds: [Hold], start: Int, end: Int) -> Bool {
+  every block in start..end { lists(holders, holds, block) }
+}
+
+pub proof fn first_reference(change: Change, profile: u32, others: [Holder]) {
+  require change.is_by(profile, others)
+
+  spec holders = others + [Holder { profile, references: 1 }]
+  claim lists_all(holders, change.more, change.start, change.end)
+
+  prove every block in change.start..change.end { lists(holders, change.more, block) } by {
+    unfold lists(others, change.fewer, block)
+    prove holders[others.size].profile == profile
+    prove every at, other in others { holders[at] == other }
+    unfold lists(holders, change.more, block)
+  }
+}
+
+pub proof fn last_reference(change: Change, profile: u32, holders: [Holder], at: Int) {
+  require change.adds(profile), lists_all(holders, change.more, change.start, change.end)
+  require 0 <= at < holders.size, holders[at] == Holder { profile, references: 1 }
+
+  spec others = holders.swap_removed(at)
+  claim change.is_by(profile, others)
+
+  unfold lists(holders, change.more, change.start)
+  prove every n, holder in holders {
+    n == at or others[if n == others.size { at } else { n }] == holder
+  }
+
+  prove every block in change.start..change.end { lists(others, change.fewer, block) } by {
+    unfold lists(holders, change.more, block)
+    unfold lists(others, change.fewer, block)
+  }
+}
+
+// A profile that refers to a run twice holds it just as one that refers to it once does.
+pub proof fn repeat_reference(
+  change: Change,
+  profile: u32,
+  more: [Holder],
+  fewer: [Holder],
+  at: Int,
+) {
+  require change.adds(profile), 0 <= at < fewer.size, more.size == fewer.size
+  require every n, holder in more {
+    holder.profile == fewer[n].profile and holder.references == fewer[n].references + Int(n == at)
+  }
+
+  require fewer[at].profile == profile
+  require lists_all(fewer, change.fewer, change.start, change.end)
+    or (lists_all(more, change.more, change.start, change.end) and fewer[at].references > 0)
+  claim lists_all(fewer, change.fewer, change.start, change.end),
+    lists_all(more, change.more, change.start, change.end)
+  claim every block: Int {
+    are_alike(change.fewer, change.more, block) and are_alike(change.more, change.fewer, block)
+  }
+
+  prove every block in change.start..change.end {
+    lists(fewer, change.fewer, block)
+      and lists(more, change.more, block)
+      and references(change.fewer, profile, block) > 0
+  } by {
+    unfold lists(fewer, change.fewer, block)
+    unfold lists(more, change.more, block)
+  }
+}

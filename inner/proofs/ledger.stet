@@ -228,24 +228,22 @@ pub spec fn Ledger.is_harmless_edit(self, before: Ledger, held: [Hold]) -> Bool 
 }
 
 // What `agrees` says, for other modules.
-pub proof fn read_totals(ledger: Ledger, held: [Hold], capacity: Size) {
-  require ledger.agrees(held, capacity)
-  claim ledger.is_tidy()
+pub proof fn Ledger.read_totals(self, held: [Hold], capacity: Size) {
+  require @agrees(held, capacity)
+  claim @is_tidy()
   claim every who: u32 {
-    if ledger.has_profile(who) { ledger.profile_usage(who).counts([who], held, capacity) }
+    if @has_profile(who) { @profile_usage(who).counts([who], held, capacity) }
   }
 
   claim every group: u32 {
-    if ledger.has_group(group) {
-      ledger.group_usage(group).counts(ledger.members(group), held, capacity)
-    }
+    if @has_group(group) { @group_usage(group).counts(@members(group), held, capacity) }
   }
 
   claim every who: u32 {
-    every block: Int { references(held, who, block) == 0 or ledger.has_profile(who) }
+    every block: Int { references(held, who, block) == 0 or @has_profile(who) }
   }
 
-  unfold ledger.agrees(held, capacity)
+  unfold @agrees(held, capacity)
 }
 
 pub proof fn agrees_at_first(ledger: Ledger, capacity: Size) {

@@ -187,3 +187,82 @@ proof fn can_merge(all: Runs, id: u32) {
   holds.read_holders(before.holders, all.held, run.start, [])
   holds.read_holders(run.holders, all.held, run.start, [])
 }
+
+spec fn differ_in_holders(runs: [Run], before: [Run], id: u32) -> Bool {
+  id < before.size
+    and runs.size == before.size
+    and runs == before.with_item_at(id, Run { ..before[id], holders: runs[id].holders })
+}
+
+proof fn only_one_run_changes(
+  runs: [Run],
+  before: [Run],
+  id: u32,
+  profile: u32,
+  held: [Hold],
+  held_before: [Hold],
+) {
+  require differ_in_holders(runs, before, id), runs[id].size > 0, has_holders(before, held_before)
+  require every other_id, other in before {
+    other_id == id
+      or other.size == 0
+      or other.end() <= runs[id].start
+      or runs[id].end() <= other.start
+  }
+
+  require adds(held, held_before, profile, runs[id].start, runs[id].end())
+    or adds(held_before, held, profile, runs[id].start, runs[id].end())
+  require holds.lists_all(runs[id].holders, held, runs[id].start, runs[id].end())
+  claim has_holders(runs, held)
+
+  prove every other_id, other in before {
+    every block in other.start..other.end() { other_id == id or lists(other.holders, held, block) }
+  } by {
+    holds.list_carries_over(other.holders, held_before, block, held, block)
+  }
+}
+
+proof fn same_references_keep_holders(runs: [Run], before: [Hold], held: [Hold], capacity: Size) {
+  require has_holders(runs, before),
+    every block: Int { holds.have_same_references(before, block, held, block) }
+  claim has_holders(runs, held), holds.unused(held, capacity) == holds.unused(before, capacity)
+
+  prove every run in runs {
+    every block in run.start..run.end() { lists(run.holders, held, block) }
+  } by {
+    holds.list_carries_over(run.holders, before, block, held, block)
+  }
+
+  holds.alike_holds_count_alike(before, held, capacity, [])
+}
+
+proof fn totals_stay(totals: Ledger, before: [Hold], held: [Hold], capacity: Size) {
+  require totals.agrees(before, capacity), every block: Int { holds.are_alike(before, held, block) }
+  claim totals.agrees(held, capacity),
+    holds.unused(held, capacity) == holds.unused(before, capacity)
+
+  ledger.agrees_with_alike(totals, before, held, capacity)
+  holds.alike_holds_count_alike(before, held, capacity, [])
+}
+
+proof fn covered_run_has_holders(all: Runs, id: u32, at: Int, block: Int) {
+  require all.is_shaped(), id < all.runs.size, all.runs[id].start <= block < all.runs[id].end()
+  require 0 <= at < all.held.size, all.held[at].covers(block)
+  claim all.runs[id].holders.size > 0
+
+  holds.find_references(all.held, all.held[at].profile, block)
+  holds.read_holders(all.runs[id].holders, all.held, block, [])
+}
+
+proof fn free_run_is_uncovered(all: Runs, id: u32) {
+  require all.is_shaped(), free_size(all.runs, id) > 0
+  claim every hold in all.held {
+    not hold.is_live() or hold.end <= all.runs[id].start or all.runs[id].end() <= hold.start
+  }
+
+  prove every at, hold in all.held {
+    not hold.is_live() or hold.end <= all.runs[id].start or all.runs[id].end() <= hold.start
+  } by {
+    covered_run_has_holders(all, id, at, max(hold.start, all.runs[id].start))
+  }
+}
