@@ -170,12 +170,12 @@ fn Volume.check_group(self, group: GroupId) {
 fn Volume.set_member(edit self, group: GroupId, profile: ProfileId, is_member: Bool) {
   if @ledger.is_member(group.slot, profile.slot) == is_member { return }
 
-  var total = Usage {}
-  @runs.each_covered(@extents_of(@profiles.at(profile).folder), (holders, size, _) => {
-    part = @ledger.contribution(group.slot, profile.slot, holders, size)
+  var total = Usage {}, sweep = @runs.sweep(@extents_of(@profiles.at(profile).folder))
+  while sweep.next(@runs) is some(run) {
+    part = @ledger.contribution(group.slot, profile.slot, run.holders, run.size)
     total.referenced += part.referenced
     total.exclusive += part.exclusive
-  })
+  }
 
   @ledger.set_member(group.slot, profile.slot, is_member, total, @runs.held, @runs.capacity)
 }
@@ -267,12 +267,12 @@ pub fn Volume.layout(self, file: FileId) -> List<BlockRange> fails Problem {
 // Says who besides its owner refers to a file's blocks, starting with whoever shares the most.
 pub fn Volume.sharers_of(self, file: FileId) -> List<Sharer> fails Problem {
   owner = @files.get(file)?.owner else fail :unknown_file
-  var shared = Map<u32, Size>()
-  @runs.each_covered(@extents_of([file]), (holders, size, _) => {
-    for holder in holders {
-      if holder.profile != owner.slot { shared.get_or_insert(holder.profile, 0) += size }
+  var shared = Map<u32, Size>(), sweep = @runs.sweep(@extents_of([file]))
+  while sweep.next(@runs) is some(run) {
+    for holder in run.holders {
+      if holder.profile != owner.slot { shared.get_or_insert(holder.profile, 0) += run.size }
     }
-  })
+  }
 
   sharers = shared.map((slot, blocks) => {
     Sharer { profile: @profiles.id_at(slot) else panic("a removed profile holds nothing"), blocks }
@@ -354,10 +354,10 @@ pub fn Volume.clean_up(edit self, plan: Plan) -> Size fails Problem {
 
 // A run is freed when the files account for every reference to it. No file may be listed twice.
 fn Volume.would_free(self, files: [FileId]) -> Size {
-  var freed = 0
-  @runs.each_covered(@extents_of(files), (holders, size, references) => {
-    if references == holders.sum(holder => Int(holder.references)) { freed += size }
-  })
+  var freed = 0, sweep = @runs.sweep(@extents_of(files))
+  while sweep.next(@runs) is some(run) {
+    if run.depth == run.holders.sum(holder => i128(holder.references)) { freed += run.size }
+  }
 
   freed
 }

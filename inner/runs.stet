@@ -5,7 +5,7 @@
 // there are never more runs than the extents need.
 must only panic explicitly
 
-part proofs/runs
+part sweep, proofs/runs, proofs/sweep
 
 import sorted { SortedMap }
 import ./free_runs { FreeRuns }
@@ -374,24 +374,6 @@ inline fn Runs.add_edges(edit self, first: u32, after: u32, hold: ProofOnly<Hold
 }
 
 spec fn Run.end(self) -> Int { @start + @size }
-
-// Visits each run that any of the extents covers, once. It passes the run's holders, its size and
-// how many of the extents cover it.
-pub fn Runs.each_covered(self, take extents: List<Extent>, visit: fn([Holder], Size, Size)) {
-  extents.sort_by_int(extent => extent.start)
-  var ends = extents.map(extent => extent.start + extent.size)
-  ends.sort_by_int(end => end)
-
-  var begun = 0, ended = 0, id: u32 = 0
-  while ended < ends.size {
-    if begun == ended { id = extents[begun].first }  // Jump over the runs that none of them covers.
-    run = @runs[id]
-    while begun < extents.size and extents[begun].start == run.start { begun += 1 }
-    visit(run.holders, run.size, begun - ended)
-    while ended < ends.size and ends[ended] == run.start + run.size { ended += 1 }
-    id = run.next
-  }
-}
 
 // Returns the run that has this block of an extent.
 fn Runs.run_at(self, extent: Extent, block: Size) -> u32 {
