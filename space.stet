@@ -4,8 +4,11 @@
 
 pub module
 
+part meaning, proofs/space
+
+import ./inner/holds { Hold, references }
 import ./inner/ledger { Ledger }
-import ./inner/runs { Extent, Runs }
+import ./inner/runs { Extent, Runs, depth_at }
 import ./inner/slots { Id, Slots }
 
 pub type Usage = ledger.Usage
@@ -25,6 +28,7 @@ pub type File {
   size: Size = 0,
   pieces: List<Piece> = [],
 }
+  claim are_end_to_end(@pieces), @size == size_of(@pieces)
 
 // An extent, and where it begins in its file.
 type Piece { offset: Size, extent: Extent }
@@ -39,6 +43,7 @@ pub type Target = file(FileId) | profile(ProfileId) | group(GroupId)
 
 // A proposed cleanup: the files that it would delete, and how many blocks that would free.
 pub type Plan { pub readonly files: List<FileId>, pub readonly frees: Size }
+  claim @files.all_distinct(file => file)
 
 pub table Problem | message: Str {
   unknown_profile | "there's no such profile"
@@ -61,7 +66,12 @@ pub type Volume {
   profiles: Slots<Profile> = Slots.new(),
   groups: Slots<Group> = Slots.new(),
   files: Slots<File> = Slots.new(),
+  places: ProofOnly<List<Place>> = proof_only([]),  // Which piece has each extent, by its ticket.
 }
+  claim @runs.is_counted_by(@ledger), @runs.capacity == @capacity
+  claim are_placed(@files, @runs.held, @places)
+  claim are_filed(@files, @profiles)
+  claim are_numbered(@ledger, @profiles, @groups)
   // A call that's refused changes nothing.
   claim every pub method {
     if fails { identical(self, old self) }
@@ -74,7 +84,12 @@ pub type Volume {
   }
 
 // Memory depends on the number of runs, and not on the capacity.
-pub fn Volume.new(capacity: Size) -> Volume { Volume { capacity, runs: Runs.new(capacity) } }
+pub fn Volume.new(capacity: Size) -> Volume {
+  claim result.capacity == capacity, result.free_blocks() == capacity
+
+  proof ledger.agrees_at_first(Ledger.new(), capacity)
+  Volume { capacity, runs: Runs.new(capacity) }
+}
 
 pub fn Volume.free_blocks(self) -> Size { @runs.free_blocks }
 
@@ -85,6 +100,7 @@ pub fn Volume.add_profile(edit self) -> ProfileId {
 
   profile = @profiles.add(Profile {})
   @ledger.add_profile(profile.slot)
+  proof ledger.agrees_after_edit(old @ledger, @ledger, @runs.held, @capacity)
   profile
 }
 
@@ -95,8 +111,11 @@ pub fn Volume.remove_profile(edit self, profile: ProfileId) -> Size fails Proble
   claim if succeeds { @free_blocks() == (old self).free_blocks() + result }
 
   freed = @delete_files(@files_of(profile))
+  spec emptied = @ledger
+  proof empty_profile_holds_nothing(self, profile)
   _ = @profiles.remove(profile)
   @ledger.remove_profile(profile.slot)
+  proof ledger.agrees_after_edit(emptied, @ledger, @runs.held, @capacity)
   freed
 }
 
@@ -126,6 +145,7 @@ pub fn Volume.add_group(edit self, members: [ProfileId]) -> GroupId fails Proble
   for member in members { @check_profile(member) }
   group = @groups.add(Group {})
   @ledger.add_group(group.slot)
+  proof ledger.agrees_after_edit(old @ledger, @ledger, @runs.held, @capacity)
   for member in members { @set_member(group, member, true) }
   group
 }
@@ -135,6 +155,7 @@ pub fn Volume.disband(edit self, group: GroupId) fails Problem {
   @check_group(group)
   _ = @groups.remove(group)
   @ledger.remove_group(group.slot)
+  proof ledger.agrees_after_edit(old @ledger, @ledger, @runs.held, @capacity)
 }
 
 // Does nothing if the profile is already a member.
@@ -168,16 +189,84 @@ fn Volume.check_group(self, group: GroupId) {
 
 // Only the runs that this profile holds can change the group's totals.
 fn Volume.set_member(edit self, group: GroupId, profile: ProfileId, is_member: Bool) {
-  if @ledger.is_member(group.slot, profile.slot) == is_member { return }
-
-  var total = Usage {}, sweep = @runs.sweep(@extents_of(@profiles.at(profile).folder))
-  while sweep.next(@runs) is some(run) {
-    part = @ledger.contribution(group.slot, profile.slot, run.holders, run.size)
-    total.referenced += part.referenced
-    total.exclusive += part.exclusive
+  proved require @groups.has(group), @profiles.has(profile)
+  claim identical(self, Volume { ..old self, ledger: @ledger })
+  claim every each: GroupId {
+    every who: ProfileId {
+      @is_member(each, who)
+        == if each == group and who == profile {
+          is_member
+        } else {
+          (old self).is_member(each, who)
+        }
+    }
   }
 
+  if @ledger.is_member(group.slot, profile.slot) == is_member { return }
+  total = @contribution(group, profile)
   @ledger.set_member(group.slot, profile.slot, is_member, total, @runs.held, @runs.capacity)
+}
+
+// What a profile adds to a group's totals by being a member.
+fn Volume.contribution(self, group: GroupId, profile: ProfileId) -> Usage {
+  proved require @profiles.has(profile)
+  spec held = @runs.held
+  claim result.referenced == range_list(0, @capacity)
+    .count(block => @ledger.adds_reference(group.slot, profile.slot, held, block))
+  claim result.exclusive == range_list(0, @capacity)
+    .count(block => @ledger.adds_exclusive(group.slot, profile.slot, held, block))
+
+  var total = Usage {}, sweep = @runs.sweep(@extents_of(@profiles.at(profile).folder))
+  spec extents = sweep.given
+  spec var counted = 0
+  proof folder_covers_holds(self, profile, extents)
+  while sweep.next(@runs) is some(run) {
+    invariant sweep.is_over(@runs), sweep.given == extents, counted == sweep.reached <= @capacity
+    invariant total.referenced == range_list(0, counted)
+      .count(block => @ledger.adds_reference(group.slot, profile.slot, held, block))
+    invariant total.exclusive == range_list(0, counted)
+      .count(block => @ledger.adds_exclusive(group.slot, profile.slot, held, block))
+    decreases @capacity - counted
+
+    spec start = sweep.reached - run.size
+    proof @ledger.read_run(
+      held, @capacity, group.slot, profile.slot, run.holders, start, sweep.reached,
+    )
+    part = @ledger.contribution(group.slot, profile.slot, run.holders, run.size)
+    proof holds.count_run(
+      counted,
+      start,
+      sweep.reached,
+      part.referenced > 0,
+      block => @ledger.adds_reference(group.slot, profile.slot, held, block),
+    )
+    proof holds.count_run(
+      counted,
+      start,
+      sweep.reached,
+      part.exclusive > 0,
+      block => @ledger.adds_exclusive(group.slot, profile.slot, held, block),
+    )
+    total.referenced += part.referenced
+    total.exclusive += part.exclusive
+    spec counted = sweep.reached
+  }
+
+  proof holds.count_run(
+    counted,
+    @capacity,
+    @capacity,
+    false,
+    block => @ledger.adds_reference(group.slot, profile.slot, held, block),
+  )
+  proof holds.count_run(
+    counted,
+    @capacity,
+    @capacity,
+    false,
+    block => @ledger.adds_exclusive(group.slot, profile.slot, held, block),
+  )
+  total
 }
 
 // Files
@@ -207,13 +296,28 @@ pub fn Volume.download(edit self, file: FileId, blocks: Size) fails Problem {
   @check_growth(file, blocks)
   if blocks > @free_blocks() { fail :no_room }
 
-  edit target = @files.at(file)
   var left = blocks
   while left > 0 {
-    extent = @runs.allocate(target.owner.slot, left, edit @ledger)
-    target.append(extent, edit @runs)
-    left -= extent.size
+    invariant @has_lengthened(old self, file),
+      left <= blocks,
+      @free_blocks() == (old self).free_blocks() - (blocks - left)
+    invariant @files.at(file).size == (old @files).at(file).size + blocks - left
+    decreases left
+
+    left -= @download_extent(file, left).size
   }
+}
+
+// Adds up to `wanted` new blocks that lie together, and at least one.
+fn Volume.download_extent(edit self, file: FileId, wanted: Size) -> Extent {
+  proved require @files.has(file) and @files.at(file).size + wanted <= 1 << 56,
+    0 < wanted <= @free_blocks()
+  claim @has_appended(old self, file, result), result.size <= wanted
+  claim @free_blocks() == (old self).free_blocks() - result.size
+
+  extent = @runs.allocate(@files.at(file).owner.slot, wanted, edit @ledger)
+  place(edit @files, file, extent, edit @runs, edit @places, proof_only(@ledger))
+  extent
 }
 
 // Adds all of `source` to the end of a file, without using any more space.
@@ -231,17 +335,36 @@ pub fn Volume.share_part(edit self, file: FileId, source: FileId, offset: Size, 
   @check_growth(file, blocks)
   if blocks > @file_size(source) - offset { fail :outside_file }
 
-  owner = @files.at(file).owner.slot
   end = offset + blocks
   var at = offset, next = @files.at(source).pieces.partition_point(piece => piece.end() <= offset)
   while at < end {
+    invariant @has_lengthened(old self, file),
+      offset <= at <= end,
+      @free_blocks() == (old self).free_blocks()
+    invariant @files.at(file).size == (old @files).at(file).size + at - offset
+    invariant at == end
+      or (@files.at(source).pieces.get(next) is some(piece) and piece.offset <= at < piece.end())
+    decreases end - at
+
     piece = @files.at(source).pieces[next]
     size = min(end, piece.end()) - at
-    extent = @runs.share(owner, piece.extent, at - piece.offset, size, edit @ledger)
-    @files.at(file).append(extent, edit @runs)
+    _ = @share_extent(file, piece.extent, at - piece.offset, size)
     at += size
     next += 1
   }
+}
+
+fn Volume.share_extent(edit self, file: FileId, source: Extent, skip: Size, size: Size) -> Extent {
+  proved require @files.has(file) and @files.at(file).size + size <= 1 << 56
+  proved require @runs.has_extent(source), 0 < size <= source.size - skip
+  claim @has_appended(old self, file, result),
+    result.start == source.start + skip,
+    result.size == size
+  claim @free_blocks() == (old self).free_blocks()
+
+  extent = @runs.share(@files.at(file).owner.slot, source, skip, size, edit @ledger)
+  place(edit @files, file, extent, edit @runs, edit @places, proof_only(@ledger))
+  extent
 }
 
 // Deletes a file, and returns how many blocks that freed.
@@ -287,29 +410,121 @@ fn Volume.check_growth(self, file: FileId, blocks: Size) {
 }
 
 fn Volume.extents_of(self, files: [FileId]) -> List<Extent> {
+  proved require files.all_distinct(file => file), every file in files { @files.has(file) }
+  claim @are_extents_of(result, files)
+
   var extents = List<Extent>()
-  for file in files {
-    for piece in @files.at(file).pieces { extents.push(piece.extent) }
+  for done, file in files {
+    invariant @are_extents_of(extents, files[..done])
+
+    for at, piece in @files.at(file).pieces {
+      invariant @are_extents_up_to(extents, files[..done], file, at)
+
+      extents.push(piece.extent)
+    }
   }
 
   extents
 }
 
 fn Volume.delete_files(edit self, files: [FileId]) -> Size {
+  proved require files.all_distinct(file => file), every file in files { @files.has(file) }
+  claim @has_deleted(old self, files), @free_blocks() == (old self).free_blocks() + result
+
   free_before = @free_blocks()
-  for id in files {
-    file = @files.remove(id)
-    edit folder = @profiles.at(file.owner).folder
-    folder.swap_remove(file.position)
-    if folder.get(file.position) is some(moved) { @files.at(moved).position = file.position }
-    for piece in file.pieces { @runs.release(file.owner.slot, piece.extent, edit @ledger) }
+  for done, file in files {
+    invariant @has_deleted(old self, files[..done]), @free_blocks() >= free_before
+
+    @delete_file(file)
   }
 
   @free_blocks() - free_before
 }
 
+fn Volume.delete_file(edit self, id: FileId) {
+  proved require @files.has(id)
+  claim @has_deleted(old self, [id]), @free_blocks() >= (old self).free_blocks()
+
+  file = @files.remove(id)
+  edit folder = @profiles.at(file.owner).folder
+  folder.swap_remove(file.position)
+  if folder.get(file.position) is some(moved) { @files.at(moved).position = file.position }
+  prove are_filed(@files, @profiles)
+  prove have_same_contents(@files, old @files, [id])
+  for done, piece in file.pieces {
+    invariant @runs.is_counted_by(@ledger),
+      @runs.capacity == @capacity,
+      @ledger.has_groups_of(old @ledger)
+    invariant @runs.free_blocks >= old @runs.free_blocks, @runs.held.size == old @runs.held.size
+    invariant every at, hold in @runs.held {
+      if @places[at].file == id and @places[at].piece < done {
+        not hold.is_live()
+      } else {
+        hold == (old @runs.held)[at]
+      }
+    }
+
+    @runs.release(file.owner.slot, piece.extent, edit @ledger)
+  }
+}
+
+// Puts an extent that its owner has just been given at the end of a file.
+fn place(
+  edit files: Slots<File>,
+  id: FileId,
+  extent: Extent,
+  edit volume_runs: Runs,
+  edit places: ProofOnly<List<Place>>,
+  totals: ProofOnly<Ledger>,
+) {
+  proved require volume_runs.is_counted_by(totals),
+    volume_runs.held.size == places.size + 1,
+    extent.ticket.at == places.size
+  proved require are_placed(files, volume_runs.held[..places.size], places)
+  proved require files.get(id) is some(file)
+    and volume_runs.has(file.owner.slot, extent)
+    and file.size + extent.size <= 1 << 56
+  claim volume_runs.is_counted_by(totals), are_placed(files, volume_runs.held, places)
+  claim volume_runs.capacity == old volume_runs.capacity,
+    volume_runs.free_blocks == old volume_runs.free_blocks
+  claim files.differs_only_at(old files, id), files.keeps_ids_used(old files)
+  claim files.get(id) is some(file) and file.is_longer_by((old files).at(id), extent)
+
+  places = proof_only(places + [Place { file: id, piece: files.at(id).pieces.size }])
+  files.at(id).append(extent, edit volume_runs)
+  proof ledger.agrees_with_alike(
+    totals,
+    old volume_runs.held,
+    volume_runs.held,
+    volume_runs.capacity,
+  )
+}
+
 fn File.append(edit self, extent: Extent, edit volume_runs: Runs) {
+  proved require volume_runs.is_valid(),
+    volume_runs.has(@owner.slot, extent),
+    @size + extent.size <= 1 << 56
+  proved require every piece in @pieces { volume_runs.has(@owner.slot, piece.extent) }
+  claim volume_runs.is_valid(),
+    volume_runs.capacity == old volume_runs.capacity,
+    volume_runs.free_blocks == old volume_runs.free_blocks
+  claim every block: Int {
+    holds.are_alike(old volume_runs.held, volume_runs.held, block)
+  }
+
+  claim @is_longer_by(old self, extent)
+  claim if (old @pieces).last() is some(last) and last.extent.end() == extent.start {
+    @has_joined(old self, extent)
+      and volume_runs.has(@owner.slot, @pieces[@pieces.size - 1].extent)
+      and volume_runs.held
+        == holds.joined(old volume_runs.held, last.extent.ticket.at, extent.ticket.at)
+  } else {
+    @pieces == old @pieces + [Piece { offset: old @size, extent }]
+      and volume_runs.held == old volume_runs.held
+  }
+
   if edit @pieces.last() is some(last) and last.extent.start + last.extent.size == extent.start {
+    proof holds.join_holds(volume_runs.held, last.extent.ticket.at, extent.ticket.at)
     last.extent = volume_runs.join(last.extent, extent)
   } else {
     @pieces.push(Piece { offset: @size, extent })
@@ -326,6 +541,8 @@ fn Piece.end(self) -> Int { @offset + @extent.size }
 pub fn Volume.plan_cleanup(self, targets: [Target]) -> Plan fails Problem {
   var files = Set<FileId>(), owners = Set<ProfileId>()
   for target in targets {
+    invariant every file in files { @files.has(file) }
+
     match target {
       :file(file) => if @files.has(file) { files.add(file) } else { fail :unknown_file }
       :profile(profile) => owners.add(profile)
@@ -333,7 +550,12 @@ pub fn Volume.plan_cleanup(self, targets: [Target]) -> Plan fails Problem {
     }
   }
 
-  for owner in owners { files.extend(@files_of(owner)) }
+  for owner in owners {
+    invariant every file in files { @files.has(file) }
+
+    files.extend(@files_of(owner))
+  }
+
   frees = @would_free(files.keys())
   Plan { files: files.into_list(), frees }
 }
@@ -352,8 +574,10 @@ pub fn Volume.clean_up(edit self, plan: Plan) -> Size fails Problem {
   @delete_files(plan.files)
 }
 
-// A run is freed when the files account for every reference to it. No file may be listed twice.
+// A run is freed when the files account for every reference to it.
 fn Volume.would_free(self, files: [FileId]) -> Size {
+  proved require files.all_distinct(file => file), every file in files { @files.has(file) }
+
   var freed = 0, sweep = @runs.sweep(@extents_of(files))
   while sweep.next(@runs) is some(run) {
     if run.depth == run.holders.sum(holder => i128(holder.references)) { freed += run.size }

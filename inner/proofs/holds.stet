@@ -423,3 +423,14 @@ pub proof fn repeat_reference(
     unfold lists(more, change.more, block)
   }
 }
+
+// Takes a count past a gap in which nothing counts, and a run in which everything or nothing does.
+pub proof fn count_run(from: Int, start: Int, end: Int, counts: Bool, f: fn(Int) -> Bool) {
+  require 0 <= from <= start <= end, every n in from..end { f(n) == (counts and n >= start) }
+  decreases end - from
+  claim range_list(0, end).count(f)
+    == range_list(0, from).count(f) + if counts { end - start } else { 0 }
+  claim range_list(0, end).count(f) <= end
+
+  if from < end { count_run(from, min(start, end - 1), end - 1, counts, f) }
+}

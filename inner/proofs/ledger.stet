@@ -422,3 +422,35 @@ proof fn agrees_after_joining(
 
   unfold edited.agrees(held, capacity)
 }
+
+// A run's back references say what each of its blocks adds to a group.
+pub proof fn Ledger.read_run(
+  self,
+  held: [Hold],
+  capacity: Size,
+  group: u32,
+  profile: u32,
+  holders: [Holder],
+  start: Int,
+  end: Int,
+) {
+  require @agrees(held, capacity),
+    0 <= start < end <= capacity,
+    holds.lists_all(holders, held, start, end)
+  require every block in start..end { references(held, profile, block) > 0 }
+  claim every holder in holders { @has_profile(holder.profile) }
+  claim holders.all_distinct(holder => holder.profile),
+    any holder in holders { holder.profile == profile }
+  claim every block in start..end {
+    @adds_reference(group, profile, held, block) == (every holder in holders {
+      holder.profile == profile or not @is_in(group, holder.profile)
+    })
+      and @adds_exclusive(group, profile, held, block)
+        == every holder in holders { holder.profile == profile or @is_in(group, holder.profile) }
+  } by {
+    unfold holds.lists(holders, held, block)
+  }
+
+  @read_totals(held, capacity)
+  unfold holds.lists(holders, held, start)
+}

@@ -1,0 +1,191 @@
+// What a volume keeps true between its parts, and lemmas about it.
+part of space
+
+spec data Place { file: FileId, piece: Int }
+
+spec fn are_end_to_end(pieces: [Piece]) -> Bool {
+  every at, piece in pieces {
+    piece.extent.size > 0 and piece.offset == if at == 0 { 0 } else { pieces[at - 1].end() }
+  }
+}
+
+spec fn size_of(pieces: [Piece]) -> Int {
+  if pieces.size == 0 { 0 } else { pieces[pieces.size - 1].end() }
+}
+
+// The extents that the runs count are exactly the pieces of the files, each held by its file's
+// owner.
+spec fn are_placed(files: Slots<File>, held: [Hold], places: [Place]) -> Bool {
+  held.size == places.size
+    and (every id: FileId {
+      if files.get(id) is some(file) {
+        every at, piece in file.pieces {
+          ticket = piece.extent.ticket.at
+          0 <= ticket < held.size
+            and held[ticket] == piece.extent.hold(file.owner.slot)
+            and places[ticket] == Place { file: id, piece: at }
+        }
+      }
+    })
+    and every ticket, place in places {
+      if held[ticket].is_live() {
+        files.get(place.file) is some(file)
+          and 0 <= place.piece < file.pieces.size
+          and file.pieces[place.piece].extent.ticket.at == ticket
+      }
+    }
+}
+
+// Each file is in its owner's folder, at its position, and a folder has nothing else.
+spec fn are_filed(files: Slots<File>, profiles: Slots<Profile>) -> Bool {
+  (every id: FileId {
+    if files.get(id) is some(file) {
+      profiles.get(file.owner) is some(owner)
+        and file.position < owner.folder.size
+        and owner.folder[file.position] == id
+    }
+  })
+    and every id: ProfileId {
+      if profiles.get(id) is some(profile) {
+        every at, listed in profile.folder {
+          files.get(listed) is some(file) and file.owner == id and file.position == at
+        }
+      }
+    }
+}
+
+// The ledger knows each profile and group, and has no members in a vacant slot.
+spec fn are_numbered(totals: Ledger, profiles: Slots<Profile>, groups: Slots<Group>) -> Bool {
+  (every slot: u32 {
+    if profiles.is_filled(slot) { totals.has_profile(slot) }
+  })
+    and (every slot: u32 {
+      if groups.is_filled(slot) { totals.has_group(slot) }
+    })
+    and every group: u32 {
+      every who: u32 {
+        if totals.is_in(group, who) { groups.is_filled(group) and profiles.is_filled(who) }
+      }
+    }
+}
+
+spec fn Volume.has_people_of(self, before: Volume) -> Bool {
+  @capacity == before.capacity
+    and identical(@groups, before.groups)
+    and @ledger.has_groups_of(before.ledger)
+    and (every id: ProfileId { @profiles.has(id) == before.profiles.has(id) })
+    and @profiles.keeps_ids_used(before.profiles)
+    and @files.keeps_ids_used(before.files)
+}
+
+// Whether nothing has changed but the blocks of one file.
+spec fn Volume.has_lengthened(self, before: Volume, id: FileId) -> Bool {
+  @has_people_of(before)
+    and @files.differs_only_at(before.files, id)
+    and @files.get(id) is some(file)
+    and before.files.get(id) is some(was)
+    and file.owner == was.owner
+}
+
+spec fn Volume.has_appended(self, before: Volume, id: FileId, extent: Extent) -> Bool {
+  @has_lengthened(before, id)
+    and extent.size > 0
+    and @files.at(id).is_longer_by(before.files.at(id), extent)
+}
+
+spec fn File.is_longer_by(self, before: File, extent: Extent) -> Bool {
+  @owner == before.owner
+    and @position == before.position
+    and @size == before.size + extent.size
+    and @pieces.size >= before.pieces.size
+    and every at, piece in before.pieces {
+      @pieces[at].offset == piece.offset and @pieces[at].end() >= piece.end()
+    }
+}
+
+spec fn have_same_contents(files: Slots<File>, before: Slots<File>, deleted: [FileId]) -> Bool {
+  every id: FileId {
+    if before.get(id) is some(was) and not deleted.has(id) {
+      files.get(id) is some(file) and file.owner == was.owner and file.pieces == was.pieces
+    } else {
+      not files.has(id)
+    }
+  }
+}
+
+spec fn Volume.has_deleted(self, before: Volume, deleted: [FileId]) -> Bool {
+  @has_people_of(before) and have_same_contents(@files, before.files, deleted)
+}
+
+// Whether these are the extents of some files, and of the first pieces of one more, each once.
+spec fn Volume.are_extents_up_to(
+  self,
+  extents: [Extent],
+  files: [FileId],
+  next: FileId,
+  pieces: Int,
+) -> Bool {
+  extents.all_distinct(extent => extent.ticket.at)
+    and (every extent in extents { @runs.has_extent(extent) })
+    and every ticket, place in @places {
+      if @runs.held[ticket].is_live() {
+        (any extent in extents { extent.ticket.at == ticket })
+          == (files.has(place.file) or (place.file == next and place.piece < pieces))
+      }
+    }
+}
+
+spec fn Volume.are_extents_of(self, extents: [Extent], files: [FileId]) -> Bool {
+  extents.all_distinct(extent => extent.ticket.at)
+    and (every extent in extents { @runs.has_extent(extent) })
+    and every ticket, place in @places {
+      if @runs.held[ticket].is_live() {
+        (any extent in extents { extent.ticket.at == ticket }) == files.has(place.file)
+      }
+    }
+}
+
+proof fn empty_profile_holds_nothing(volume: Volume, profile: ProfileId) {
+  require volume.profiles.get(profile) is some(found) and found.folder.size == 0
+  claim holds.holds_nothing(volume.runs.held, profile.slot)
+
+  prove every hold in volume.runs.held { not hold.is_live() or hold.profile != profile.slot }
+  prove every block: Int { references(volume.runs.held, profile.slot, block) == 0 } by {
+    holds.find_references(volume.runs.held, profile.slot, block)
+  }
+}
+
+proof fn folder_covers_holds(volume: Volume, profile: ProfileId, extents: [Extent]) {
+  require volume.profiles.get(profile) is some(found)
+    and volume.are_extents_of(extents, found.folder)
+
+  spec held = volume.runs.held
+  claim every block: Int {
+    (depth_at(extents, block) > 0) == (references(held, profile.slot, block) > 0)
+  }
+
+  prove every ticket, hold in held {
+    if hold.is_live() {
+      (hold.profile == profile.slot)
+        == volume.profiles.at(profile).folder.has(volume.places[ticket].file)
+    }
+  }
+
+  prove every block: Int {
+    (depth_at(extents, block) > 0) == (references(held, profile.slot, block) > 0)
+  } by {
+    holds.find_references(held, profile.slot, block)
+    prove (depth_at(extents, block) > 0) == any extent in extents { extent.covers(block) }
+  }
+}
+
+// Whether the last piece has grown to take in this extent.
+spec fn File.has_joined(self, before: File, extent: Extent) -> Bool {
+  last = before.pieces.size - 1
+  last >= 0
+    and @pieces.size == before.pieces.size
+    and @pieces[..last] == before.pieces[..last]
+    and @pieces[last].extent.ticket == before.pieces[last].extent.ticket
+    and @pieces[last].extent.start == before.pieces[last].extent.start
+    and @pieces[last].extent.end() == extent.end()
+}
