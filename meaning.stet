@@ -5,3 +5,54 @@ part of space
 spec fn Volume.is_member(self, group: GroupId, profile: ProfileId) -> Bool {
   @groups.has(group) and @profiles.has(profile) and @ledger.is_in(group.slot, profile.slot)
 }
+
+// Where each of a file's blocks is on the volume, in the file's order.
+spec fn File.blocks(self) -> List<Int> {
+  claim result.size == @size by { blocks_have_size(@pieces) }
+
+  blocks_in(@pieces)
+}
+
+spec fn blocks_in(pieces: [Piece]) -> List<Int> {
+  opaque
+
+  pieces.flat_map(piece => range_list(piece.extent.start, piece.extent.end()))
+}
+
+spec fn Volume.blocks_of(self, file: FileId) -> List<Int> {
+  if @files.get(file) is some(found) { found.blocks() } else { [] }
+}
+
+// This is none if there's no such file.
+spec fn Volume.owner_of(self, file: FileId) -> ProfileId? { @files.get(file)?.owner }
+
+spec fn Volume.has_block(self, file: FileId, block: Int) -> Bool { @blocks_of(file).has(block) }
+
+spec fn Volume.is_in_use(self, block: Int) -> Bool {
+  any file: FileId { @has_block(file, block) }
+}
+
+// Whether no file has come, gone or changed its owner, and no other file's blocks have changed.
+spec fn Volume.changes_only(self, before: Volume, file: FileId) -> Bool {
+  every id: FileId {
+    @owner_of(id) == before.owner_of(id) and (id == file or @blocks_of(id) == before.blocks_of(id))
+  }
+}
+
+// Whether a file has gained this many blocks at its end, all different, that nobody was using.
+spec fn Volume.has_new_blocks(self, before: Volume, file: FileId, count: Int) -> Bool {
+  had = before.blocks_of(file)
+  has = @blocks_of(file)
+  count >= 0
+    and has.size == had.size + count
+    and has[..had.size] == had
+    and has[had.size..].all_distinct(block => block)
+    and every block in has[had.size..] { 0 <= block < @capacity and not before.is_in_use(block) }
+}
+
+spec fn Volume.can_share(self, file: FileId, source: FileId, offset: Int, blocks: Int) -> Bool {
+  @files.has(file)
+    and @files.has(source)
+    and offset + blocks <= @blocks_of(source).size
+    and @blocks_of(file).size + blocks <= 1 << 56
+}

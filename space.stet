@@ -293,6 +293,11 @@ pub fn Volume.download(edit self, file: FileId, blocks: Size) fails Problem {
       and blocks <= (old self).free_blocks())
   claim if succeeds { @free_blocks() == (old self).free_blocks() - blocks }
 
+  // The file keeps its blocks, and gets as many more as were asked for. No file had any of them.
+  claim if succeeds {
+    @changes_only(old self, file) and @has_new_blocks(old self, file, blocks)
+  }
+
   @check_growth(file, blocks)
   if blocks > @free_blocks() { fail :no_room }
 
@@ -302,9 +307,13 @@ pub fn Volume.download(edit self, file: FileId, blocks: Size) fails Problem {
       left <= blocks,
       @free_blocks() == (old self).free_blocks() - (blocks - left)
     invariant @files.at(file).size == (old @files).at(file).size + blocks - left
+    invariant @has_new_blocks(old self, file, blocks - left)
     decreases left
 
-    left -= @download_extent(file, left).size
+    spec before = self
+    extent = @download_extent(file, left)
+    proof new_blocks_add_up(old self, before, self, file, blocks - left, extent)
+    left -= extent.size
   }
 }
 
@@ -314,8 +323,13 @@ fn Volume.download_extent(edit self, file: FileId, wanted: Size) -> Extent {
     0 < wanted <= @free_blocks()
   claim @has_appended(old self, file, result), result.size <= wanted
   claim @free_blocks() == (old self).free_blocks() - result.size
+  claim every block in result.start..result.end() {
+    block < @capacity and not (old self).is_in_use(block)
+  }
 
+  proof files_are_held(self)
   extent = @runs.allocate(@files.at(file).owner.slot, wanted, edit @ledger)
+  proof @runs.holds_fit()
   place(edit @files, file, extent, edit @runs, edit @places, proof_only(@ledger))
   extent
 }
@@ -323,6 +337,11 @@ fn Volume.download_extent(edit self, file: FileId, wanted: Size) -> Extent {
 // Adds all of `source` to the end of a file, without using any more space.
 pub fn Volume.share(edit self, file: FileId, source: FileId) fails Problem {
   claim @free_blocks() == (old self).free_blocks()
+  claim succeeds == (old self).can_share(file, source, 0, (old self).blocks_of(source).size)
+  claim if succeeds {
+    @changes_only(old self, file)
+      and @blocks_of(file) == (old self).blocks_of(file) + (old self).blocks_of(source)
+  }
 
   @share_part(file, source, 0, @file_size(source))
 }
@@ -330,7 +349,14 @@ pub fn Volume.share(edit self, file: FileId, source: FileId) fails Problem {
 // The same, for `blocks` of the source's blocks from `offset` on. A file can be its own source.
 pub fn Volume.share_part(edit self, file: FileId, source: FileId, offset: Size, blocks: Size)
     fails Problem {
+  spec wanted = (old self).blocks_of(source)
   claim @free_blocks() == (old self).free_blocks()
+  claim succeeds == (old self).can_share(file, source, offset, blocks)
+  claim if succeeds {
+    @changes_only(old self, file)
+      and offset + blocks <= wanted.size
+      and @blocks_of(file) == (old self).blocks_of(file) + wanted[offset..offset + blocks]
+  }
 
   @check_growth(file, blocks)
   if blocks > @file_size(source) - offset { fail :outside_file }
@@ -344,10 +370,13 @@ pub fn Volume.share_part(edit self, file: FileId, source: FileId, offset: Size, 
     invariant @files.at(file).size == (old @files).at(file).size + at - offset
     invariant at == end
       or (@files.at(source).pieces.get(next) is some(piece) and piece.offset <= at < piece.end())
+    invariant @blocks_of(file) == (old self).blocks_of(file) + wanted[offset..at]
     decreases end - at
 
     piece = @files.at(source).pieces[next]
     size = min(end, piece.end()) - at
+    proof piece_has_blocks(@files.at(source).pieces, next, at, size)
+    prove @blocks_of(source)[at..at + size] == wanted[at..at + size]
     _ = @share_extent(file, piece.extent, at - piece.offset, size)
     at += size
     next += 1
@@ -378,11 +407,19 @@ pub fn Volume.remove_file(edit self, file: FileId) -> Size fails Problem {
 
 // A file's length, in which a block that it has twice counts twice.
 pub fn Volume.file_size(self, file: FileId) -> Size fails Problem {
+  claim succeeds == @files.has(file)
+  claim if succeeds { result == @blocks_of(file).size }
+
   @files.get(file)?.size else fail :unknown_file
 }
 
 // Says where a file's blocks are on the volume, in the file's order.
 pub fn Volume.layout(self, file: FileId) -> List<BlockRange> fails Problem {
+  claim succeeds == @files.has(file)
+  claim if succeeds {
+    result.flat_map(range => range_list(range.start, range.start + range.size)) == @blocks_of(file)
+  }
+
   found = @files.get(file) else fail :unknown_file
   found.pieces.map(piece => BlockRange { start: piece.extent.start, size: piece.extent.size })
 }
@@ -531,6 +568,7 @@ fn File.append(edit self, extent: Extent, edit volume_runs: Runs) {
   }
 
   @size += extent.size
+  proof blocks_grow(old @pieces, @pieces, extent)
 }
 
 fn Piece.end(self) -> Int { @offset + @extent.size }

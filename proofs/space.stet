@@ -97,6 +97,7 @@ spec fn File.is_longer_by(self, before: File, extent: Extent) -> Bool {
   @owner == before.owner
     and @position == before.position
     and @size == before.size + extent.size
+    and @blocks() == before.blocks() + range_list(extent.start, extent.end())
     and @pieces.size >= before.pieces.size
     and every at, piece in before.pieces {
       @pieces[at].offset == piece.offset and @pieces[at].end() >= piece.end()
@@ -188,4 +189,156 @@ spec fn File.has_joined(self, before: File, extent: Extent) -> Bool {
     and @pieces[last].extent.ticket == before.pieces[last].extent.ticket
     and @pieces[last].extent.start == before.pieces[last].extent.start
     and @pieces[last].extent.end() == extent.end()
+}
+
+proof fn blocks_split(pieces: [Piece]) {
+  require pieces.size > 0
+
+  spec last = pieces[pieces.size - 1].extent
+  claim blocks_in(pieces)
+    == blocks_in(pieces[..pieces.size - 1]) + range_list(last.start, last.end())
+
+  unfold blocks_in(pieces)
+  unfold blocks_in(pieces[..pieces.size - 1])
+}
+
+proof fn blocks_have_size(pieces: [Piece]) {
+  require are_end_to_end(pieces)
+  decreases pieces.size
+  claim blocks_in(pieces).size == size_of(pieces)
+
+  if pieces.size > 0 {
+    blocks_split(pieces)
+    blocks_have_size(pieces[..pieces.size - 1])
+  }
+}
+
+proof fn piece_has_blocks(pieces: [Piece], at: Int, offset: Int, size: Int) {
+  require are_end_to_end(pieces),
+    0 <= at < pieces.size,
+    size >= 0,
+    pieces[at].offset <= offset,
+    offset + size <= pieces[at].end()
+  decreases pieces.size
+
+  spec start = pieces[at].extent.start + offset - pieces[at].offset
+  claim offset + size <= blocks_in(pieces).size
+    and blocks_in(pieces)[offset..offset + size] == range_list(start, start + size)
+
+  blocks_split(pieces)
+  blocks_have_size(pieces[..pieces.size - 1])
+  if at < pieces.size - 1 {
+    piece_has_blocks(pieces[..pieces.size - 1], at, offset, size)
+  }
+}
+
+proof fn some_piece_has_block(pieces: [Piece], block: Int) {
+  decreases pieces.size
+  claim blocks_in(pieces).has(block) == any piece in pieces { piece.extent.covers(block) }
+
+  if pieces.size > 0 {
+    blocks_split(pieces)
+    some_piece_has_block(pieces[..pieces.size - 1], block)
+    last = pieces[pieces.size - 1].extent
+    if last.covers(block) {
+      prove range_list(last.start, last.end())[block - last.start] == block
+    }
+  }
+}
+
+proof fn blocks_grow(before: [Piece], pieces: [Piece], extent: Extent) {
+  require pieces.size > 0
+
+  spec at = pieces.size - 1
+
+  require (pieces[..at] == before and pieces[at].extent == extent)
+    or (before.size == pieces.size
+      and pieces[..at] == before[..at]
+      and pieces[at].extent.start == before[at].extent.start
+      and before[at].extent.end() == extent.start
+      and pieces[at].extent.end() == extent.end())
+
+  claim blocks_in(pieces) == blocks_in(before) + range_list(extent.start, extent.end())
+
+  blocks_split(pieces)
+  if before.size == pieces.size { blocks_split(before) }
+}
+
+// A file has a block exactly when one of the extents that are placed in it does.
+proof fn file_is_held(volume: Volume, file: FileId, block: Int) {
+  claim volume.has_block(file, block) == any ticket, hold in volume.runs.held {
+    volume.places[ticket].file == file and hold.covers(block)
+  }
+
+  if volume.files.get(file) is some(found) { some_piece_has_block(found.pieces, block) }
+}
+
+proof fn block_is_held(volume: Volume, who: u32, block: Int) {
+  spec held = volume.runs.held
+  claim (references(held, who, block) > 0) == any file: FileId {
+    volume.has_block(file, block) and volume.owner_of(file)?.slot == who
+  }
+
+  holds.find_references(held, who, block)
+  prove every ticket, hold in held {
+    if hold.covers(block) {
+      volume.has_block(volume.places[ticket].file, block)
+        and volume.owner_of(volume.places[ticket].file)?.slot == hold.profile
+    }
+  } by {
+    file_is_held(volume, volume.places[ticket].file, block)
+  }
+
+  prove every file: FileId {
+    if volume.has_block(file, block) and volume.owner_of(file)?.slot == who {
+      references(held, who, block) > 0
+    }
+  } by {
+    file_is_held(volume, file, block)
+  }
+}
+
+// The runs see the same blocks in use as the files do.
+proof fn files_are_held(volume: Volume) {
+  spec held = volume.runs.held
+  claim every block: Int { holds.is_used(held, block) == volume.is_in_use(block) }
+
+  prove every block: Int { holds.is_used(held, block) == volume.is_in_use(block) } by {
+    prove every who: u32 {
+      if references(held, who, block) > 0 { volume.is_in_use(block) }
+    } by {
+      block_is_held(volume, who, block)
+    }
+
+    prove every file: FileId {
+      if volume.has_block(file, block) { holds.is_used(held, block) }
+    } by {
+      block_is_held(volume, volume.files.at(file).owner.slot, block)
+    }
+  }
+}
+
+proof fn new_blocks_add_up(
+  first: Volume,
+  before: Volume,
+  after: Volume,
+  file: FileId,
+  count: Int,
+  extent: Extent,
+) {
+  require before.has_lengthened(first, file),
+    before.has_new_blocks(first, file, count),
+    after.has_appended(before, file, extent)
+  require every block in extent.start..extent.end() {
+    block < after.capacity and not before.is_in_use(block)
+  }
+
+  claim after.has_new_blocks(first, file, count + extent.size)
+
+  prove every block in extent.start..extent.end() { not before.has_block(file, block) }
+  prove every block in extent.start..extent.end() {
+    every other: FileId { not first.has_block(other, block) }
+  } by {
+    prove not before.has_block(other, block)
+  }
 }

@@ -266,3 +266,14 @@ proof fn free_run_is_uncovered(all: Runs, id: u32) {
     covered_run_has_holders(all, id, at, max(hold.start, all.runs[id].start))
   }
 }
+
+pub proof fn Runs.holds_fit(self) {
+  require @is_valid()
+  claim every hold in @held {
+    if hold.is_live() { 0 <= hold.start and hold.end <= @capacity }
+  }
+
+  claim @free_blocks == holds.unused(@held, @capacity)
+
+  unfold @is_valid()
+}
