@@ -56,3 +56,24 @@ spec fn Volume.can_share(self, file: FileId, source: FileId, offset: Int, blocks
     and offset + blocks <= @blocks_of(source).size
     and @blocks_of(file).size + blocks <= 1 << 56
 }
+
+spec fn Volume.refers_to(self, profile: ProfileId, block: Int) -> Bool {
+  any file: FileId { @owner_of(file) == profile and @has_block(file, block) }
+}
+
+spec fn Volume.is_only_for(self, profile: ProfileId, block: Int) -> Bool {
+  @refers_to(profile, block)
+    and every other: ProfileId { other == profile or not @refers_to(other, block) }
+}
+
+spec fn Volume.group_refers_to(self, group: GroupId, block: Int) -> Bool {
+  any member: ProfileId { @is_member(group, member) and @refers_to(member, block) }
+}
+
+spec fn Volume.is_only_for_group(self, group: GroupId, block: Int) -> Bool {
+  @group_refers_to(group, block)
+    and every other: ProfileId { @is_member(group, other) or not @refers_to(other, block) }
+}
+
+// The number of each block on the volume, once.
+spec fn Volume.all_blocks(self) -> List<Int> { range_list(0, @capacity) }

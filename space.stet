@@ -91,7 +91,13 @@ pub fn Volume.new(capacity: Size) -> Volume {
   Volume { capacity, runs: Runs.new(capacity) }
 }
 
-pub fn Volume.free_blocks(self) -> Size { @runs.free_blocks }
+pub fn Volume.free_blocks(self) -> Size {
+  // Every block is either free or in some file.
+  claim result == @all_blocks().count(block => not @is_in_use(block))
+
+  proof free_blocks_are_counted(self)
+  @runs.free_blocks
+}
 
 // Profiles
 
@@ -120,7 +126,17 @@ pub fn Volume.remove_profile(edit self, profile: ProfileId) -> Size fails Proble
 }
 
 pub fn Volume.profile_usage(self, profile: ProfileId) -> Usage fails Problem {
+  claim succeeds == @profiles.has(profile)
+  claim if succeeds {
+    result.referenced == @all_blocks().count(block => @refers_to(profile, block))
+  }
+
+  claim if succeeds {
+    result.exclusive == @all_blocks().count(block => @is_only_for(profile, block))
+  }
+
   @check_profile(profile)
+  proof profile_is_counted(self, profile)
   @ledger.profile_usage(profile.slot)
 }
 
@@ -179,7 +195,20 @@ pub fn Volume.members_of(self, group: GroupId) -> List<ProfileId> fails Problem 
 }
 
 pub fn Volume.group_usage(self, group: GroupId) -> Usage fails Problem {
+  claim succeeds == @groups.has(group)
+
+  // A block counts once, however many members have it.
+  claim if succeeds {
+    result.referenced == @all_blocks().count(block => @group_refers_to(group, block))
+  }
+
+  // It's exclusive only if nobody outside the group refers to it.
+  claim if succeeds {
+    result.exclusive == @all_blocks().count(block => @is_only_for_group(group, block))
+  }
+
   @check_group(group)
+  proof group_is_counted(self, group)
   @ledger.group_usage(group.slot)
 }
 

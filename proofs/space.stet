@@ -342,3 +342,108 @@ proof fn new_blocks_add_up(
     prove not before.has_block(other, block)
   }
 }
+
+proof fn free_blocks_are_counted(volume: Volume) {
+  claim volume.runs.free_blocks == volume.all_blocks().count(block => not volume.is_in_use(block))
+
+  volume.runs.holds_fit()
+  files_are_held(volume)
+  count_same(
+    volume.all_blocks(),
+    block => not holds.is_used(volume.runs.held, block),
+    block => not volume.is_in_use(block),
+  )
+  unfold holds.unused(volume.runs.held, volume.capacity)
+}
+
+// The runs' holders are the profiles that refer to a block, by their slots.
+proof fn holders_are_owners(volume: Volume, block: Int) {
+  spec held = volume.runs.held
+  claim every profile: ProfileId {
+    volume.refers_to(profile, block)
+      == (volume.profiles.has(profile) and references(held, profile.slot, block) > 0)
+  }
+
+  claim every who: u32 {
+    if references(held, who, block) > 0 {
+      any profile: ProfileId { profile.slot == who and volume.refers_to(profile, block) }
+    }
+  }
+
+  prove every profile: ProfileId {
+    volume.refers_to(profile, block)
+      == (volume.profiles.has(profile) and references(held, profile.slot, block) > 0)
+  } by {
+    block_is_held(volume, profile.slot, block)
+  }
+
+  prove every who: u32 {
+    if references(held, who, block) > 0 {
+      any profile: ProfileId { profile.slot == who and volume.refers_to(profile, block) }
+    }
+  } by {
+    block_is_held(volume, who, block)
+  }
+}
+
+proof fn profile_is_counted(volume: Volume, profile: ProfileId) {
+  require volume.profiles.has(profile)
+
+  spec held = volume.runs.held
+  spec usage = volume.ledger.profile_usage(profile.slot)
+  claim usage.referenced == volume.all_blocks().count(block => volume.refers_to(profile, block))
+  claim usage.exclusive == volume.all_blocks().count(block => volume.is_only_for(profile, block))
+
+  volume.ledger.read_totals(held, volume.capacity)
+  prove every block in 0..volume.capacity {
+    holds.is_referenced([profile.slot], held, block) == volume.refers_to(profile, block)
+      and holds.is_exclusive([profile.slot], held, block) == volume.is_only_for(profile, block)
+  } by {
+    holders_are_owners(volume, block)
+  }
+
+  count_same(
+    volume.all_blocks(),
+    block => holds.is_referenced([profile.slot], held, block),
+    block => volume.refers_to(profile, block),
+  )
+  count_same(
+    volume.all_blocks(),
+    block => holds.is_exclusive([profile.slot], held, block),
+    block => volume.is_only_for(profile, block),
+  )
+  unfold holds.referenced([profile.slot], held, volume.capacity)
+  unfold holds.exclusive([profile.slot], held, volume.capacity)
+}
+
+proof fn group_is_counted(volume: Volume, group: GroupId) {
+  require volume.groups.has(group)
+
+  spec held = volume.runs.held
+  spec members = volume.ledger.members(group.slot)
+  spec usage = volume.ledger.group_usage(group.slot)
+  claim usage.referenced == volume.all_blocks().count(block => volume.group_refers_to(group, block))
+  claim usage.exclusive
+    == volume.all_blocks().count(block => volume.is_only_for_group(group, block))
+
+  volume.ledger.read_totals(held, volume.capacity)
+  prove every block in 0..volume.capacity {
+    holds.is_referenced(members, held, block) == volume.group_refers_to(group, block)
+      and holds.is_exclusive(members, held, block) == volume.is_only_for_group(group, block)
+  } by {
+    holders_are_owners(volume, block)
+  }
+
+  count_same(
+    volume.all_blocks(),
+    block => holds.is_referenced(members, held, block),
+    block => volume.group_refers_to(group, block),
+  )
+  count_same(
+    volume.all_blocks(),
+    block => holds.is_exclusive(members, held, block),
+    block => volume.is_only_for_group(group, block),
+  )
+  unfold holds.referenced(members, held, volume.capacity)
+  unfold holds.exclusive(members, held, volume.capacity)
+}
