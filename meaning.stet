@@ -77,3 +77,39 @@ spec fn Volume.is_only_for_group(self, group: GroupId, block: Int) -> Bool {
 
 // The number of each block on the volume, once.
 spec fn Volume.all_blocks(self) -> List<Int> { range_list(0, @capacity) }
+
+// How many blocks are in these files and in no others.
+spec fn Volume.freed_by(self, files: [FileId]) -> Int {
+  @all_blocks().count(block => @is_only_in(files, block))
+}
+
+spec fn Volume.is_only_in(self, files: [FileId], block: Int) -> Bool {
+  @is_in_use(block) and every file: FileId { files.has(file) or not @has_block(file, block) }
+}
+
+// Whether these files have gone, and every other one is as it was.
+spec fn Volume.deletes_only(self, before: Volume, files: [FileId]) -> Bool {
+  every id: FileId {
+    if files.has(id) {
+      not @files.has(id)
+    } else {
+      @owner_of(id) == before.owner_of(id) and @blocks_of(id) == before.blocks_of(id)
+    }
+  }
+}
+
+spec fn Volume.has_target(self, target: Target) -> Bool {
+  match target {
+    :file(file) => @files.has(file)
+    :profile(profile) => @profiles.has(profile)
+    :group(group) => @groups.has(group)
+  }
+}
+
+spec fn Volume.is_in_target(self, file: FileId, target: Target) -> Bool {
+  @owner_of(file) is some(owner) and match target {
+    :file(named) => file == named
+    :profile(profile) => owner == profile
+    :group(group) => @is_member(group, owner)
+  }
+}

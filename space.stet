@@ -142,6 +142,13 @@ pub fn Volume.profile_usage(self, profile: ProfileId) -> Usage fails Problem {
 
 // Lists a profile's folder, in no particular order.
 pub fn Volume.files_of(self, profile: ProfileId) -> List<FileId> fails Problem {
+  claim succeeds == @profiles.has(profile)
+  claim if succeeds {
+    every file: FileId { result.has(file) == (@owner_of(file) == profile) }
+  }
+
+  claim if succeeds { result.all_distinct(file => file) }
+
   @check_profile(profile)
   @profiles.at(profile).folder
 }
@@ -190,6 +197,11 @@ pub fn Volume.leave(edit self, group: GroupId, profile: ProfileId) fails Problem
 
 // Lists a group's members, in no particular order.
 pub fn Volume.members_of(self, group: GroupId) -> List<ProfileId> fails Problem {
+  claim succeeds == @groups.has(group)
+  claim if succeeds {
+    every profile: ProfileId { result.has(profile) == @is_member(group, profile) }
+  }
+
   @check_group(group)
   @profiles.ids().filter(profile => @ledger.is_member(group.slot, profile.slot))
 }
@@ -428,6 +440,10 @@ fn Volume.share_extent(edit self, file: FileId, source: Extent, skip: Size, size
 // Deletes a file, and returns how many blocks that freed.
 pub fn Volume.remove_file(edit self, file: FileId) -> Size fails Problem {
   claim succeeds == (old @files).has(file)
+  claim if succeeds {
+    @deletes_only(old self, [file]) and result == (old self).freed_by([file])
+  }
+
   claim if succeeds { @free_blocks() == (old self).free_blocks() + result }
 
   if not @files.has(file) { fail :unknown_file }
@@ -495,6 +511,7 @@ fn Volume.extents_of(self, files: [FileId]) -> List<Extent> {
 
 fn Volume.delete_files(edit self, files: [FileId]) -> Size {
   proved require files.all_distinct(file => file), every file in files { @files.has(file) }
+  claim result == (old self).freed_by(files), @deletes_only(old self, files)
   claim @has_deleted(old self, files), @free_blocks() == (old self).free_blocks() + result
 
   free_before = @free_blocks()
@@ -504,6 +521,7 @@ fn Volume.delete_files(edit self, files: [FileId]) -> Size {
     @delete_file(file)
   }
 
+  proof deleting_frees(old self, self, files)
   @free_blocks() - free_before
 }
 
@@ -606,9 +624,23 @@ fn Piece.end(self) -> Int { @offset + @extent.size }
 
 // Says what deleting all of these together would free. The targets may overlap.
 pub fn Volume.plan_cleanup(self, targets: [Target]) -> Plan fails Problem {
+  claim succeeds == every target in targets { @has_target(target) }
+  claim if succeeds {
+    every file: FileId {
+      result.files.has(file) == any target in targets { @is_in_target(file, target) }
+    }
+  }
+
+  claim if succeeds { result.frees == @freed_by(result.files) }
+
   var files = Set<FileId>(), owners = Set<ProfileId>()
-  for target in targets {
-    invariant every file in files { @files.has(file) }
+  for done, target in targets {
+    invariant every earlier in targets[..done] { earlier is :profile(_) or @has_target(earlier) }
+    invariant every owner: ProfileId {
+      owners.has(owner) == any earlier in targets[..done] { @names_owner(earlier, owner) }
+    }
+
+    invariant every file: FileId { files.has(file) == targets[..done].has(:file(file)) }
 
     match target {
       :file(file) => if @files.has(file) { files.add(file) } else { fail :unknown_file }
@@ -618,21 +650,31 @@ pub fn Volume.plan_cleanup(self, targets: [Target]) -> Plan fails Problem {
   }
 
   for owner in owners {
-    invariant every file in files { @files.has(file) }
+    invariant every who in owners { _rest.has(who) or @profiles.has(who) }
+    invariant every file: FileId {
+      files.has(file)
+        == (targets.has(:file(file))
+          or (@owner_of(file) is some(who) and owners.has(who) and not _rest.has(who)))
+    }
 
     files.extend(@files_of(owner))
   }
 
-  frees = @would_free(files.keys())
-  Plan { files: files.into_list(), frees }
+  planned = files.into_list()
+  frees = @would_free(planned)
+  Plan { files: planned, frees }
 }
 
 // Deletes a plan's files, and returns how many blocks that freed, which is always `plan.frees`. If
 // the volume has changed so that it wouldn't be, or one of the files has gone, it fails with
 // :stale_plan. Files that were added since the plan was made are never deleted.
 pub fn Volume.clean_up(edit self, plan: Plan) -> Size fails Problem {
+  claim succeeds
+    == ((every file in plan.files { (old @files).has(file) })
+      and (old self).freed_by(plan.files) == plan.frees)
   claim if succeeds { @free_blocks() == (old self).free_blocks() + result }
-  tested claim if succeeds { result == plan.frees }
+  claim if succeeds { result == plan.frees }
+  claim if succeeds { @deletes_only(old self, plan.files) }
 
   if not plan.files.all(file => @files.has(file)) or @would_free(plan.files) != plan.frees {
     fail :stale_plan
@@ -644,11 +686,31 @@ pub fn Volume.clean_up(edit self, plan: Plan) -> Size fails Problem {
 // A run is freed when the files account for every reference to it.
 fn Volume.would_free(self, files: [FileId]) -> Size {
   proved require files.all_distinct(file => file), every file in files { @files.has(file) }
+  claim result == @freed_by(files)
 
   var freed = 0, sweep = @runs.sweep(@extents_of(files))
+  spec extents = sweep.given
+  spec var counted = 0
+  proof depth_says_who_has_block(self, files, extents)
   while sweep.next(@runs) is some(run) {
-    if run.depth == run.holders.sum(holder => i128(holder.references)) { freed += run.size }
+    invariant sweep.is_over(@runs), sweep.given == extents, counted == sweep.reached <= @capacity
+    invariant freed == range_list(0, counted).count(block => @is_only_in(files, block))
+    decreases @capacity - counted
+
+    is_freed = run.depth == run.holders.sum(holder => i128(holder.references))
+    spec start = sweep.reached - run.size
+    proof holds.add_up_references(run.holders, @runs.held, start, sweep.reached)
+    proof holds.count_run(
+      counted,
+      start,
+      sweep.reached,
+      is_freed,
+      block => @is_only_in(files, block),
+    )
+    if is_freed { freed += run.size }
+    spec counted = sweep.reached
   }
 
+  proof holds.count_run(counted, @capacity, @capacity, false, block => @is_only_in(files, block))
   freed
 }

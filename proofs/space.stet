@@ -447,3 +447,88 @@ proof fn group_is_counted(volume: Volume, group: GroupId) {
   unfold holds.referenced(members, held, volume.capacity)
   unfold holds.exclusive(members, held, volume.capacity)
 }
+
+spec fn Volume.names_owner(self, target: Target, owner: ProfileId) -> Bool {
+  target == :profile(owner) or (target is :group(group) and @is_member(group, owner))
+}
+
+// Some extents are all of a block's references exactly when they're as many.
+proof fn extents_are_among_holds(extents: [Extent], held: [Hold], block: Int) {
+  require extents.all_distinct(extent => extent.ticket.at)
+  require every extent in extents {
+    0 <= extent.ticket.at < held.size
+      and held[extent.ticket.at].covers(block) == extent.covers(block)
+  }
+
+  decreases extents.size
+
+  spec depth = extents.count(extent => extent.covers(block))
+  spec all = held.count(hold => hold.covers(block))
+  claim depth <= all
+  claim (depth == all) == every ticket, hold in held {
+    if hold.covers(block) {
+      any extent in extents { extent.ticket.at == ticket }
+    }
+  }
+
+  if extents.size > 0 {
+    at = extents[extents.size - 1].ticket.at
+    extents_are_among_holds(
+      extents[..extents.size - 1],
+      held.with_item_at(at, held[at].released()),
+      block,
+    )
+  }
+}
+
+proof fn depth_says_who_has_block(volume: Volume, files: [FileId], extents: [Extent]) {
+  require volume.are_extents_of(extents, files)
+
+  spec held = volume.runs.held
+  claim every block: Int {
+    volume.is_only_in(files, block)
+      == (0 < depth_at(extents, block) == holds.all_references(held, block))
+  } by {
+    extents_are_among_holds(extents, held, block)
+    unfold depth_at(extents, block)
+    unfold holds.all_references(held, block)
+    prove every file: FileId {
+      volume.has_block(file, block)
+        == any ticket, hold in held { volume.places[ticket].file == file and hold.covers(block) }
+    } by {
+      file_is_held(volume, file, block)
+    }
+
+    prove every ticket, hold in held {
+      if hold.covers(block) { volume.has_block(volume.places[ticket].file, block) }
+    }
+
+    prove volume.is_in_use(block) == (holds.all_references(held, block) > 0)
+  }
+}
+
+proof fn deleting_frees(before: Volume, after: Volume, files: [FileId]) {
+  require after.has_deleted(before, files)
+  claim after.deletes_only(before, files)
+  claim after.free_blocks() == before.free_blocks() + before.freed_by(files)
+
+  prove every file: FileId {
+    after.blocks_of(file) == if files.has(file) { [] } else { before.blocks_of(file) }
+  }
+
+  prove every block in 0..before.capacity {
+    Int(not after.is_in_use(block))
+      == Int(not before.is_in_use(block)) + Int(before.is_only_in(files, block))
+  } by {
+    prove every file: FileId {
+      after.has_block(file, block) == (before.has_block(file, block) and not files.has(file))
+    }
+  }
+
+  holds.count_parts(
+    before.all_blocks(),
+    block => not after.is_in_use(block),
+    block => not before.is_in_use(block),
+    block => before.is_only_in(files, block),
+  )
+}

@@ -22,18 +22,14 @@ pub proof fn count_steps(
   if count > 0 { count_steps(count - 1, start, end, step, f, g) }
 }
 
-pub proof fn count_adds(
-  count: Int,
-  whole: fn(Int) -> Bool,
-  f: fn(Int) -> Bool,
-  g: fn(Int) -> Bool,
+pub proof fn count_parts<T: Exact>(
+  items: [T],
+  whole: fn(T) -> Bool,
+  f: fn(T) -> Bool,
+  g: fn(T) -> Bool,
 ) {
-  require every n in 0..count { Int(whole(n)) == Int(f(n)) + Int(g(n)) }
-  decreases count
-  claim range_list(0, count).count(whole)
-    == range_list(0, count).count(f) + range_list(0, count).count(g)
-
-  if count > 0 { count_adds(count - 1, whole, f, g) }
+  require every item in items { Int(whole(item)) == Int(f(item)) + Int(g(item)) }
+  claim items.count(whole) == items.count(f) + items.count(g)
 }
 
 pub spec fn has_any(members: [u32], holders: [Holder]) -> Bool {
@@ -433,4 +429,50 @@ pub proof fn count_run(from: Int, start: Int, end: Int, counts: Bool, f: fn(Int)
   claim range_list(0, end).count(f) <= end
 
   if from < end { count_run(from, min(start, end - 1), end - 1, counts, f) }
+}
+
+proof fn add_up_holders(holders: [Holder], holds: [Hold], block: Int) {
+  require holders.all_distinct(holder => holder.profile)
+  require every holder in holders {
+    holder.references == references(holds, holder.profile, block)
+  }
+
+  decreases holders.size
+  claim holders.sum(holder => holder.references)
+    == holds.count(hold => hold.covers(block) and has_any([hold.profile], holders))
+
+  if holders.size > 0 {
+    last = holders[holders.size - 1]
+    rest = holders[..holders.size - 1]
+    add_up_holders(rest, holds, block)
+    unfold references(holds, last.profile, block)
+    count_parts(
+      holds,
+      hold => hold.covers(block) and has_any([hold.profile], holders),
+      hold => hold.covers(block) and has_any([hold.profile], rest),
+      hold => hold.profile == last.profile and hold.covers(block),
+    )
+  }
+}
+
+pub proof fn add_up_references(holders: [Holder], holds: [Hold], start: Int, end: Int) {
+  require lists_all(holders, holds, start, end)
+  claim every block in start..end {
+    holders.sum(holder => holder.references) == all_references(holds, block)
+  } by {
+    unfold lists(holders, holds, block)
+    add_up_holders(holders, holds, block)
+    prove every hold in holds {
+      if hold.covers(block) { has_any([hold.profile], holders) }
+    } by {
+      find_references(holds, hold.profile, block)
+    }
+
+    count_same(
+      holds,
+      hold => hold.covers(block) and has_any([hold.profile], holders),
+      hold => hold.covers(block),
+    )
+    unfold all_references(holds, block)
+  }
 }

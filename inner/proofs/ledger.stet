@@ -336,14 +336,14 @@ proof fn member_moves_totals(
     member_adds_block(ledger, group, profile, held, block, more, fewer)
   }
 
-  holds.count_adds(
-    capacity,
+  holds.count_parts(
+    range_list(0, capacity),
     block => holds.is_referenced(more, held, block),
     block => holds.is_referenced(fewer, held, block),
     block => ledger.adds_reference(group, profile, held, block),
   )
-  holds.count_adds(
-    capacity,
+  holds.count_parts(
+    range_list(0, capacity),
     block => holds.is_exclusive(more, held, block),
     block => holds.is_exclusive(fewer, held, block),
     block => ledger.adds_exclusive(group, profile, held, block),
