@@ -6,6 +6,19 @@ spec fn Volume.is_member(self, group: GroupId, profile: ProfileId) -> Bool {
   @groups.has(group) and @profiles.has(profile) and @ledger.is_in(group.slot, profile.slot)
 }
 
+spec fn Volume.keeps_members(self, before: Volume, group: GroupId) -> Bool {
+  every profile: ProfileId {
+    @is_member(group, profile) == before.is_member(group, profile)
+  }
+}
+
+spec fn Volume.changes_only_group(self, before: Volume, group: GroupId) -> Bool {
+  every other: GroupId {
+    other == group
+      or (@groups.has(other) == before.groups.has(other) and @keeps_members(before, other))
+  }
+}
+
 // Where each of a file's blocks is on the volume, in the file's order.
 spec fn File.blocks(self) -> List<Int> {
   claim result.size == @size by { blocks_have_size(@pieces) }
@@ -32,11 +45,14 @@ spec fn Volume.is_in_use(self, block: Int) -> Bool {
   any file: FileId { @has_block(file, block) }
 }
 
-// Whether no file has come, gone or changed its owner, and no other file's blocks have changed.
+spec fn Volume.keeps_file(self, before: Volume, file: FileId) -> Bool {
+  @owner_of(file) == before.owner_of(file) and @blocks_of(file) == before.blocks_of(file)
+}
+
+// Whether nothing has happened to any file, except to this one's blocks.
 spec fn Volume.changes_only(self, before: Volume, file: FileId) -> Bool {
-  every id: FileId {
-    @owner_of(id) == before.owner_of(id) and (id == file or @blocks_of(id) == before.blocks_of(id))
-  }
+  @owner_of(file) == before.owner_of(file)
+    and every other: FileId { other == file or @keeps_file(before, other) }
 }
 
 // Whether a file has gained this many blocks at its end, all different, that nobody was using.
@@ -89,12 +105,8 @@ spec fn Volume.is_only_in(self, files: [FileId], block: Int) -> Bool {
 
 // Whether these files have gone, and every other one is as it was.
 spec fn Volume.deletes_only(self, before: Volume, files: [FileId]) -> Bool {
-  every id: FileId {
-    if files.has(id) {
-      not @files.has(id)
-    } else {
-      @owner_of(id) == before.owner_of(id) and @blocks_of(id) == before.blocks_of(id)
-    }
+  every file: FileId {
+    if files.has(file) { not @files.has(file) } else { @keeps_file(before, file) }
   }
 }
 

@@ -82,10 +82,29 @@ pub type Volume {
       and @groups.keeps_ids_used(old @groups)
       and @files.keeps_ids_used(old @files)
   }
+  // Only the calls that are listed add, remove or change each kind of thing.
+  claim every pub method { @capacity == old @capacity }
+  claim every pub method except [add_profile, remove_profile] {
+    every profile: ProfileId { @profiles.has(profile) == (old @profiles).has(profile) }
+  }
+  claim every pub method except [add_group, disband] { identical(@groups, old @groups) }
+  claim every pub method except [add_group, disband, join, leave, remove_profile] {
+    every group: GroupId { @keeps_members(old self, group) }
+  }
+  claim every pub method except [
+    add_file,
+    download,
+    share,
+    share_part,
+    remove_file,
+    remove_profile,
+    clean_up,
+  ] { identical(@files, old @files) }
 
 // Memory depends on the number of runs, and not on the capacity.
 pub fn Volume.new(capacity: Size) -> Volume {
   claim result.capacity == capacity, result.free_blocks() == capacity
+  claim every target: Target { not result.has_target(target) }
 
   proof ledger.agrees_at_first(Ledger.new(), capacity)
   Volume { capacity, runs: Runs.new(capacity) }
@@ -103,6 +122,10 @@ pub fn Volume.free_blocks(self) -> Size {
 
 pub fn Volume.add_profile(edit self) -> ProfileId {
   claim not (old @profiles).has_used(result) and @profiles.has_used(result)
+  claim not (old @profiles).has(result)
+  claim every id: ProfileId {
+    @profiles.has(id) == (id == result or (old @profiles).has(id))
+  }
 
   profile = @profiles.add(Profile {})
   @ledger.add_profile(profile.slot)
@@ -114,9 +137,22 @@ pub fn Volume.add_profile(edit self) -> ProfileId {
 // freed.
 pub fn Volume.remove_profile(edit self, profile: ProfileId) -> Size fails Problem {
   claim succeeds == (old @profiles).has(profile)
+  claim if succeeds { result == (old self).profile_usage(profile).exclusive }
+  claim if succeeds { @deletes_only(old self, (old self).files_of(profile)) }
+  claim every id: ProfileId {
+    @profiles.has(id) == (id != profile and (old @profiles).has(id))
+  }
+
+  claim every group: GroupId {
+    every id: ProfileId {
+      @is_member(group, id) == (id != profile and (old self).is_member(group, id))
+    }
+  }
+
   claim if succeeds { @free_blocks() == (old self).free_blocks() + result }
 
   freed = @delete_files(@files_of(profile))
+  proof folder_frees_exclusive(old self, profile)
   spec emptied = @ledger
   proof empty_profile_holds_nothing(self, profile)
   _ = @profiles.remove(profile)
@@ -165,16 +201,35 @@ pub fn Volume.add_group(edit self, members: [ProfileId]) -> GroupId fails Proble
     not (old @groups).has_used(result) and @groups.has_used(result)
   }
 
+  claim succeeds == every member in members { (old @profiles).has(member) }
+  claim if succeeds {
+    not (old @groups).has(result)
+      and @groups.has(result)
+      and @changes_only_group(old self, result)
+      and every id: ProfileId { @is_member(result, id) == members.has(id) }
+  }
+
   for member in members { @check_profile(member) }
   group = @groups.add(Group {})
   @ledger.add_group(group.slot)
   proof ledger.agrees_after_edit(old @ledger, @ledger, @runs.held, @capacity)
-  for member in members { @set_member(group, member, true) }
+  spec begun = self
+  for done, member in members {
+    invariant identical(self, Volume { ..begun, ledger: @ledger }),
+      @changes_only_group(old self, group)
+    invariant every id: ProfileId { @is_member(group, id) == members[..done].has(id) }
+
+    @set_member(group, member, true)
+  }
+
   group
 }
 
 // Forgets a group. Its members keep their files.
 pub fn Volume.disband(edit self, group: GroupId) fails Problem {
+  claim succeeds == (old @groups).has(group)
+  claim not @groups.has(group), @changes_only_group(old self, group)
+
   @check_group(group)
   _ = @groups.remove(group)
   @ledger.remove_group(group.slot)
@@ -183,6 +238,13 @@ pub fn Volume.disband(edit self, group: GroupId) fails Problem {
 
 // Does nothing if the profile is already a member.
 pub fn Volume.join(edit self, group: GroupId, profile: ProfileId) fails Problem {
+  claim succeeds == ((old @groups).has(group) and (old @profiles).has(profile))
+  claim if succeeds {
+    @changes_only_group(old self, group) and every id: ProfileId {
+      @is_member(group, id) == (id == profile or (old self).is_member(group, id))
+    }
+  }
+
   @check_group(group)
   @check_profile(profile)
   @set_member(group, profile, true)
@@ -190,6 +252,13 @@ pub fn Volume.join(edit self, group: GroupId, profile: ProfileId) fails Problem 
 
 // Does nothing if the profile isn't a member.
 pub fn Volume.leave(edit self, group: GroupId, profile: ProfileId) fails Problem {
+  claim succeeds == ((old @groups).has(group) and (old @profiles).has(profile))
+  claim if succeeds {
+    @changes_only_group(old self, group) and every id: ProfileId {
+      @is_member(group, id) == (id != profile and (old self).is_member(group, id))
+    }
+  }
+
   @check_group(group)
   @check_profile(profile)
   @set_member(group, profile, false)
@@ -316,6 +385,14 @@ fn Volume.contribution(self, group: GroupId, profile: ProfileId) -> Usage {
 pub fn Volume.add_file(edit self, owner: ProfileId) -> FileId fails Problem {
   claim if succeeds {
     not (old @files).has_used(result) and @files.has_used(result)
+  }
+
+  claim succeeds == (old @profiles).has(owner)
+  claim if succeeds {
+    not (old @files).has(result)
+      and @owner_of(result) == owner
+      and @blocks_of(result) == []
+      and every other: FileId { other == result or @keeps_file(old self, other) }
   }
 
   @check_profile(owner)

@@ -532,3 +532,22 @@ proof fn deleting_frees(before: Volume, after: Volume, files: [FileId]) {
     block => before.is_only_in(files, block),
   )
 }
+
+proof fn folder_frees_exclusive(volume: Volume, profile: ProfileId) {
+  require volume.profiles.has(profile)
+
+  spec folder = volume.profiles.at(profile).folder
+  claim volume.freed_by(folder)
+    == volume.all_blocks().count(block => volume.is_only_for(profile, block))
+
+  prove every file: FileId { folder.has(file) == (volume.owner_of(file) == profile) }
+  prove every block in 0..volume.capacity {
+    volume.is_only_in(folder, block) == volume.is_only_for(profile, block)
+  }
+
+  count_same(
+    volume.all_blocks(),
+    block => volume.is_only_in(folder, block),
+    block => volume.is_only_for(profile, block),
+  )
+}
