@@ -152,7 +152,7 @@ pub fn Volume.remove_profile(edit self, profile: ProfileId) -> Size fails Proble
   claim if succeeds { @free_blocks() == (old self).free_blocks() + result }
 
   freed = @delete_files(@files_of(profile))
-  proof folder_frees_exclusive(old self, profile)
+  proof folder_frees_exclusive(old self, profile, (old @profiles).at(profile).folder)
   spec emptied = @ledger
   proof empty_profile_holds_nothing(self, profile)
   _ = @profiles.remove(profile)
@@ -710,6 +710,13 @@ pub fn Volume.plan_cleanup(self, targets: [Target]) -> Plan fails Problem {
 
   claim if succeeds { result.frees == @freed_by(result.files) }
 
+  // Exclusive space is what deleting all of a profile's or a group's files would free.
+  claim if succeeds and targets is [:profile(profile)] {
+    result.frees == @profile_usage(profile).exclusive
+  }
+
+  claim if succeeds and targets is [:group(group)] { result.frees == @group_usage(group).exclusive }
+
   var files = Set<FileId>(), owners = Set<ProfileId>()
   for done, target in targets {
     invariant every earlier in targets[..done] { earlier is :profile(_) or @has_target(earlier) }
@@ -739,6 +746,8 @@ pub fn Volume.plan_cleanup(self, targets: [Target]) -> Plan fails Problem {
 
   planned = files.into_list()
   frees = @would_free(planned)
+  proof if targets is [:profile(profile)] { folder_frees_exclusive(self, profile, planned) }
+  proof if targets is [:group(group)] { folders_free_exclusive(self, group, planned) }
   Plan { files: planned, frees }
 }
 

@@ -533,21 +533,34 @@ proof fn deleting_frees(before: Volume, after: Volume, files: [FileId]) {
   )
 }
 
-proof fn folder_frees_exclusive(volume: Volume, profile: ProfileId) {
-  require volume.profiles.has(profile)
-
-  spec folder = volume.profiles.at(profile).folder
-  claim volume.freed_by(folder)
+proof fn folder_frees_exclusive(volume: Volume, profile: ProfileId, files: [FileId]) {
+  require every file: FileId { files.has(file) == (volume.owner_of(file) == profile) }
+  claim volume.freed_by(files)
     == volume.all_blocks().count(block => volume.is_only_for(profile, block))
 
-  prove every file: FileId { folder.has(file) == (volume.owner_of(file) == profile) }
   prove every block in 0..volume.capacity {
-    volume.is_only_in(folder, block) == volume.is_only_for(profile, block)
+    volume.is_only_in(files, block) == volume.is_only_for(profile, block)
   }
 
   count_same(
     volume.all_blocks(),
-    block => volume.is_only_in(folder, block),
+    block => volume.is_only_in(files, block),
     block => volume.is_only_for(profile, block),
+  )
+}
+
+proof fn folders_free_exclusive(volume: Volume, group: GroupId, files: [FileId]) {
+  require every file: FileId { files.has(file) == volume.is_in_target(file, :group(group)) }
+  claim volume.freed_by(files)
+    == volume.all_blocks().count(block => volume.is_only_for_group(group, block))
+
+  prove every block in 0..volume.capacity {
+    volume.is_only_in(files, block) == volume.is_only_for_group(group, block)
+  }
+
+  count_same(
+    volume.all_blocks(),
+    block => volume.is_only_in(files, block),
+    block => volume.is_only_for_group(group, block),
   )
 }
