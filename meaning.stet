@@ -125,3 +125,10 @@ spec fn Volume.is_in_target(self, file: FileId, target: Target) -> Bool {
     :group(group) => @is_member(group, owner)
   }
 }
+
+// How many of a file's blocks a profile refers to.
+spec fn Volume.blocks_shared(self, file: FileId, profile: ProfileId) -> Int {
+  opaque
+
+  @all_blocks().count(block => @has_block(file, block) and @refers_to(profile, block))
+}

@@ -6,7 +6,7 @@ pub module
 
 part meaning, proofs/space
 
-import ./inner/holds { Hold, references }
+import ./inner/holds { Hold, Holder, references }
 import ./inner/ledger { Ledger }
 import ./inner/runs { Extent, Runs, depth_at }
 import ./inner/slots { Id, Slots }
@@ -548,19 +548,84 @@ pub fn Volume.layout(self, file: FileId) -> List<BlockRange> fails Problem {
 
 // Says who besides its owner refers to a file's blocks, starting with whoever shares the most.
 pub fn Volume.sharers_of(self, file: FileId) -> List<Sharer> fails Problem {
-  owner = @files.get(file)?.owner else fail :unknown_file
-  var shared = Map<u32, Size>(), sweep = @runs.sweep(@extents_of([file]))
-  while sweep.next(@runs) is some(run) {
-    for holder in run.holders {
-      if holder.profile != owner.slot { shared.get_or_insert(holder.profile, 0) += run.size }
+  claim succeeds == @files.has(file)
+  claim if succeeds {
+    every sharer in result {
+      @owner_of(file) != sharer.profile
+        and 0 < sharer.blocks == @blocks_shared(file, sharer.profile)
     }
   }
 
-  sharers = shared.map((slot, blocks) => {
-    Sharer { profile: @profiles.id_at(slot) else panic("a removed profile holds nothing"), blocks }
-  })
+  claim if succeeds {
+    every profile: ProfileId {
+      if @owner_of(file) != profile and @blocks_shared(file, profile) > 0 {
+        any sharer in result { sharer.profile == profile }
+      }
+    }
+  }
+
+  owner = @files.get(file)?.owner else fail :unknown_file
+  shared = @blocks_by_holder(file)
+  proof holders_are_sharers(self, file)
+  var sharers = List<Sharer>()
+  for slot, blocks in shared {
+    invariant every sharer in sharers {
+      sharer.profile != owner and 0 < sharer.blocks == @blocks_shared(file, sharer.profile)
+    }
+
+    invariant every profile: ProfileId {
+      if profile != owner and @blocks_shared(file, profile) > 0 and not _rest.has(profile.slot) {
+        any sharer in sharers { sharer.profile == profile }
+      }
+    }
+
+    if slot != owner.slot {
+      sharers.push(Sharer { profile: @profiles.id_at(slot) else never, blocks })
+    }
+  }
 
   sharers.sorted_by(sharer => -sharer.blocks)
+}
+
+// How many of a file's blocks each profile holds, by its slot.
+fn Volume.blocks_by_holder(self, file: FileId) -> Map<u32, Size> {
+  proved require @files.has(file)
+  claim @tallies(result, file, @capacity)
+
+  var shared = Map<u32, Size>(), sweep = @runs.sweep(@extents_of([file]))
+  spec extents = sweep.given
+  spec var counted = 0
+  proof extents_cover_file(self, file, extents)
+  while sweep.next(@runs) is some(run) {
+    invariant sweep.is_over(@runs), sweep.given == extents, counted == sweep.reached <= @capacity
+    invariant @tallies(shared, file, counted)
+    decreases @capacity - counted
+
+    proof run_adds_to_tallies(
+      self,
+      file,
+      run.holders,
+      counted,
+      sweep.reached - run.size,
+      sweep.reached,
+    )
+    for done, holder in run.holders {
+      invariant every slot: u32 {
+        is_done = any earlier in run.holders[..done] { earlier.profile == slot }
+        is_tally(
+          shared.get(slot),
+          @blocks_held(file, slot, if is_done { sweep.reached } else { counted }),
+        )
+      }
+
+      shared.get_or_insert(holder.profile, 0) += run.size
+    }
+
+    spec counted = sweep.reached
+  }
+
+  proof gap_adds_to_no_tally(self, file, counted)
+  shared
 }
 
 // Sharing lets a file grow longer than the volume.

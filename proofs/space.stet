@@ -564,3 +564,114 @@ proof fn folders_free_exclusive(volume: Volume, group: GroupId, files: [FileId])
     block => volume.is_only_for_group(group, block),
   )
 }
+
+spec fn Volume.is_held_in(self, file: FileId, who: u32, block: Int) -> Bool {
+  @has_block(file, block) and references(@runs.held, who, block) > 0
+}
+
+// How many of a file's blocks before `end` the profile in this slot holds.
+spec fn Volume.blocks_held(self, file: FileId, who: u32, end: Int) -> Int {
+  opaque
+
+  claim 0 <= result <= max(end, 0)
+
+  range_list(0, end).count(block => @is_held_in(file, who, block))
+}
+
+spec fn is_tally(tally: Size?, count: Int) -> Bool {
+  if tally is some(blocks) { 0 < blocks == count } else { count == 0 }
+}
+
+spec fn Volume.tallies(self, shared: Map<u32, Size>, file: FileId, end: Int) -> Bool {
+  every who: u32 { is_tally(shared.get(who), @blocks_held(file, who, end)) }
+}
+
+proof fn extents_cover_file(volume: Volume, file: FileId, extents: [Extent]) {
+  require volume.are_extents_of(extents, [file])
+  claim every block: Int {
+    (depth_at(extents, block) > 0) == volume.has_block(file, block)
+  } by {
+    file_is_held(volume, file, block)
+    prove (depth_at(extents, block) > 0) == any extent in extents { extent.covers(block) }
+  }
+}
+
+proof fn run_adds_to_tallies(
+  volume: Volume,
+  file: FileId,
+  holders: [Holder],
+  from: Size,
+  start: Size,
+  end: Size,
+) {
+  require from <= start < end, holds.lists_all(holders, volume.runs.held, start, end)
+  require every block in from..end { volume.has_block(file, block) == (block >= start) }
+  claim holders.all_distinct(holder => holder.profile)
+  claim every who: u32 {
+    is_holder = any holder in holders { holder.profile == who }
+    volume.blocks_held(file, who, end)
+      == volume.blocks_held(file, who, from) + if is_holder { end - start } else { 0 }
+  } by {
+    is_holder = any holder in holders { holder.profile == who }
+    prove every block in start..end {
+      (references(volume.runs.held, who, block) > 0) == is_holder
+    } by {
+      unfold holds.lists(holders, volume.runs.held, block)
+    }
+
+    holds.count_run(from, start, end, is_holder, block => volume.is_held_in(file, who, block))
+    unfold volume.blocks_held(file, who, end)
+    unfold volume.blocks_held(file, who, from)
+  }
+
+  unfold holds.lists(holders, volume.runs.held, start)
+}
+
+proof fn gap_adds_to_no_tally(volume: Volume, file: FileId, from: Size) {
+  require from <= volume.capacity,
+    every block in from..volume.capacity { not volume.has_block(file, block) }
+  claim every who: u32 {
+    volume.blocks_held(file, who, volume.capacity) == volume.blocks_held(file, who, from)
+  } by {
+    holds.count_run(
+      from,
+      volume.capacity,
+      volume.capacity,
+      false,
+      block => volume.is_held_in(file, who, block),
+    )
+    unfold volume.blocks_held(file, who, volume.capacity)
+    unfold volume.blocks_held(file, who, from)
+  }
+}
+
+proof fn holders_are_sharers(volume: Volume, file: FileId) {
+  claim every profile: ProfileId {
+    volume.blocks_shared(file, profile)
+      == if volume.profiles.has(profile) {
+        volume.blocks_held(file, profile.slot, volume.capacity)
+      } else {
+        0
+      }
+  } by {
+    prove every block in 0..volume.capacity {
+      volume.refers_to(profile, block)
+        == (volume.profiles.has(profile) and references(volume.runs.held, profile.slot, block) > 0)
+    } by {
+      holders_are_owners(volume, block)
+    }
+
+    unfold volume.blocks_shared(file, profile)
+    unfold volume.blocks_held(file, profile.slot, volume.capacity)
+  }
+
+  claim every who: u32 {
+    volume.profiles.is_filled(who) or volume.blocks_held(file, who, volume.capacity) == 0
+  } by {
+    prove every block in 0..volume.capacity { not volume.is_held_in(file, who, block) } by {
+      holders_are_owners(volume, block)
+    }
+
+    unfold volume.blocks_held(file, who, volume.capacity)
+  }
+}
