@@ -4,6 +4,9 @@
 
 pub module
 
+must only panic explicitly
+must terminate
+
 part meaning, proofs/space
 
 import ./inner/holds { Hold, Holder, references }

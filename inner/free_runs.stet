@@ -1,5 +1,4 @@
 // Finds a free run for a request in constant time, by keeping the free runs in bins by size.
-must only panic explicitly
 
 import ./limits { narrow }
 

@@ -1,6 +1,5 @@
 // Keeps the totals up to date, one changed run at a time. It knows profiles and groups by the
 // numbers of their slots.
-must only panic explicitly
 
 part proofs/ledger
 
@@ -346,7 +345,7 @@ spec fn has_grown(before: Usage, after: Usage, referenced: Int, exclusive: Int) 
 }
 
 pub spec fn Ledger.is_in(self, group: Int, profile: u32) -> Bool {
-  profile < @profiles.size and @profiles[profile].groups.has(group)
+  profile < @profiles.size and 0 <= group <= 1 << 56 and @profiles[profile].groups.has(group)
 }
 
 spec fn Ledger.has_any(self, group: Int, holders: [Holder]) -> Bool {

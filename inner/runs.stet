@@ -3,7 +3,6 @@
 // A file refers to an extent, which is a range of whole runs. Two runs stay apart only while some
 // extent begins or ends between them. So all the blocks of a run have the same references, and
 // there are never more runs than the extents need.
-must only panic explicitly
 
 part sweep, proofs/runs, proofs/sweep
 

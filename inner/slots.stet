@@ -2,7 +2,6 @@
 //
 // The library's IdMap doesn't show its slots' numbers, which back references and group bits need.
 // It also checks every slot on each add in a development build.
-must only panic explicitly
 
 import ./limits { narrow }
 

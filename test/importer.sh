@@ -20,6 +20,10 @@ as_an_app "$project/demo/main.stet" > src/main.stet
 stet run > "$work/printed"
 diff "$work/expected" "$work/printed"
 
+# An app proves the package's preconditions again, and infers less about them than this project does.
+echo "An app that uses the package can be proved."
+stet prove --thorough
+
 echo "The README's example prints the numbers in its comments."
 sed -n '/^```stet$/,/^```$/{/^```/!p;}' "$project/README.md" > src/main.stet
 sed -n 's|.*Console.print(.*// ||p' src/main.stet > "$work/expected"
