@@ -1,0 +1,56 @@
+// A volume with a few small things to update, among many that the updates have no reason to touch.
+// test/work.sh counts each call's work on it.
+import space { FileId, GroupId, ProfileId, Volume }
+
+pub data Crowded {
+  volume: Volume,
+  ann: ProfileId,    // Ann and Bo own the crowd.
+  cy: ProfileId,     // Cy has just `cartoon` and `clip`.
+  family: GroupId,   // Everyone.
+  parents: GroupId,  // Ann and Bo.
+  film: FileId,      // One of Ann's many.
+  epic: FileId,      // Ann's too. It's one extent, which Bo's clips cut into many runs.
+  scenes: FileId,    // Those clips, as one file of many extents.
+  cartoon: FileId,
+  clip: FileId,
+  middle: Size,  // A block in the middle of `scenes`, and well inside `epic`.
+}
+
+pub fn crowded(count: Int) -> Crowded {
+  var volume = Volume.new(100 * count)
+  [ann, bo, cy] = [volume.add_profile(), volume.add_profile(), volume.add_profile()]
+  [family, parents] = [volume.add_group([ann, bo, cy]), volume.add_group([ann, bo])]
+  [epic, scenes] = [volume.add_file(ann), volume.add_file(bo)]
+  volume.download(epic, 10 * count)
+  for scene in 0..count { volume.share_part(scenes, epic, 10 * scene, 4) }
+
+  // Every other film is deleted, so that the free space is in many runs too.
+  films = List.filled_by(2 * count, _ => volume.add_file(ann))
+  for film in films { volume.download(film, 10) }
+  for n in 0..count {
+    volume.share_part(volume.add_file(bo), films[2 * n], 2, 5)
+    _ = volume.remove_file(films[2 * n + 1])
+  }
+
+  [cartoon, clip] = [volume.add_file(cy), volume.add_file(cy)]
+  volume.download(cartoon, 8)
+  volume.share_part(clip, epic, 5 * count + 1, 12)
+
+  // A list takes time for all of its items when it grows, so give each one some room first.
+  spare = volume.add_profile()
+  for _ in 0..2 * count { volume.download(volume.add_file(spare), 3) }
+  _ = volume.remove_profile(spare)
+  Crowded {
+    volume,
+    ann,
+    cy,
+    family,
+    parents,
+    film: films[count / 2 * 2],
+    epic,
+    scenes,
+    cartoon,
+    clip,
+    middle: 2 * count + 1,
+  }
+}
