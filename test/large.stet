@@ -1,7 +1,8 @@
 // Times each kind of call on a small volume and on one of over a million runs, and checks the
-// answers. If an update did work for the runs that it doesn't affect, this would run for hours.
+// answers. If an update did work for the runs that it doesn't affect, it would pass its time limit.
 import random
 import space { FileId, ProfileId, Usage, Volume }
+import tasks
 
 const picture = 1000
 const audio = 50
@@ -105,7 +106,10 @@ fn check_removal(edit volume: Volume, profile: ProfileId) {
   check("a profile frees its exclusive space", volume.remove_profile(profile) == exclusive)
 }
 
+// Each volume takes under 3 s. The limit is on CPU time, so that a busy machine doesn't fail it.
+const limits = tasks.Limits { cpu: :total(30s) }
+
 fn main() {
-  for count in [3000, 300_000] { many_films(count) }
-  for count in [5000, 500_000] { many_clips(count) }
+  for count in [3000, 300_000] { tasks.isolated(limits: limits, () => many_films(count)) }
+  for count in [5000, 500_000] { tasks.isolated(limits: limits, () => many_clips(count)) }
 }
