@@ -1,6 +1,7 @@
 // Tracks the shared and exclusive space of profiles on a simulated volume.
 //
-// All sizes are in blocks. A call that fails changes nothing.
+// All sizes are in blocks. A call that fails changes nothing. The claims' words are defined in
+// meaning.stet, and `stet doc space.stet --code` prints this file without its proofs.
 
 pub module
 
@@ -71,6 +72,7 @@ pub type Volume {
   files: Slots<File> = Slots.new(),
   places: ProofOnly<List<Place>> = proof_only([]),  // Which piece has each extent, by its ticket.
 }
+  // The runs count exactly the files' pieces, and the ledger's totals are those of the runs.
   claim @runs.is_counted_by(@ledger), @runs.capacity == @capacity
   claim are_placed(@files, @runs.held, @places)
   claim are_filed(@files, @profiles)
@@ -109,7 +111,6 @@ pub fn Volume.new(capacity: Size) -> Volume {
   claim result.capacity == capacity, result.free_blocks() == capacity
   claim every target: Target { not result.has_target(target) }
 
-  proof ledger.agrees_at_first(Ledger.new(), capacity)
   Volume { capacity, runs: Runs.new(capacity) }
 }
 
@@ -216,15 +217,7 @@ pub fn Volume.add_group(edit self, members: [ProfileId]) -> GroupId fails Proble
   group = @groups.add(Group {})
   @ledger.add_group(group.slot)
   proof ledger.agrees_after_edit(old @ledger, @ledger, @runs.held, @capacity)
-  spec begun = self
-  for done, member in members {
-    invariant identical(self, Volume { ..begun, ledger: @ledger }),
-      @changes_only_group(old self, group)
-    invariant every id: ProfileId { @is_member(group, id) == members[..done].has(id) }
-
-    @set_member(group, member, true)
-  }
-
+  for member in members { @set_member(group, member, true) }
   group
 }
 
@@ -427,8 +420,6 @@ pub fn Volume.download(edit self, file: FileId, blocks: Size) fails Problem {
     invariant @has_lengthened(old self, file),
       left <= blocks,
       @free_blocks() == (old self).free_blocks() - (blocks - left)
-    invariant @files.at(file).size == (old @files).at(file).size + blocks - left
-    invariant @has_new_blocks(old self, file, blocks - left)
     decreases left
 
     spec before = self
@@ -450,7 +441,6 @@ fn Volume.download_extent(edit self, file: FileId, wanted: Size) -> Extent {
 
   proof files_are_held(self)
   extent = @runs.allocate(@files.at(file).owner.slot, wanted, edit @ledger)
-  proof @runs.holds_fit()
   place(edit @files, file, extent, edit @runs, edit @places, proof_only(@ledger))
   extent
 }
@@ -572,10 +562,6 @@ pub fn Volume.sharers_of(self, file: FileId) -> List<Sharer> fails Problem {
   proof holders_are_sharers(self, file)
   var sharers = List<Sharer>()
   for slot, blocks in shared {
-    invariant every sharer in sharers {
-      sharer.profile != owner and 0 < sharer.blocks == @blocks_shared(file, sharer.profile)
-    }
-
     invariant every profile: ProfileId {
       if profile != owner and @blocks_shared(file, profile) > 0 and not _rest.has(profile.slot) {
         any sharer in sharers { sharer.profile == profile }
@@ -642,8 +628,6 @@ fn Volume.extents_of(self, files: [FileId]) -> List<Extent> {
 
   var extents = List<Extent>()
   for done, file in files {
-    invariant @are_extents_of(extents, files[..done])
-
     for at, piece in @files.at(file).pieces {
       invariant @are_extents_up_to(extents, files[..done], file, at)
 
@@ -678,7 +662,6 @@ fn Volume.delete_file(edit self, id: FileId) {
   edit folder = @profiles.at(file.owner).folder
   folder.swap_remove(file.position)
   if folder.get(file.position) is some(moved) { @files.at(moved).position = file.position }
-  prove are_filed(@files, @profiles)
   prove have_same_contents(@files, old @files, [id])
   for done, piece in file.pieces {
     invariant @runs.is_counted_by(@ledger),

@@ -123,7 +123,6 @@ pub fn Ledger.contribution(self, group: u32, profile: u32, holders: [Holder], si
       0
     }
 
-  proof count_others(self, group, profile, holders)
   others_inside =
     holders.count(holder => holder.profile != profile and @is_member(group, holder.profile))
   Usage {

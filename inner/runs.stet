@@ -98,7 +98,6 @@ pub fn Runs.new(capacity: Size) -> Runs {
   end = Run { start: capacity, size: 0, previous: 0, next: 0, edges: 1 }
   var free = FreeRuns.new()
   if capacity > 0 { free.add(0, capacity) }
-  proof holds.nothing_is_held(capacity)
   Runs { free_blocks: capacity, runs: [whole, end], free, capacity: proof_only(capacity) }
 }
 
@@ -126,9 +125,6 @@ pub fn Runs.allocate(edit self, profile: u32, wanted: Size, edit ledger: Ledger)
   }
 
   spec more = @held + [extent.hold(profile)]
-  prove every block in extent.start..extent.end() { not holds.is_used(@held, block) } by {
-    holds.read_holders(@runs[id].holders, @held, block, [])
-  }
 
   prove is_searchable(@runs, @edged) by { free_run_is_uncovered(old self, id) }
   prove every other: u32 {
@@ -138,8 +134,6 @@ pub fn Runs.allocate(edit self, profile: u32, wanted: Size, edit ledger: Ledger)
   proof holds.add_hold(@held, extent.hold(profile))
   @free_blocks -= size
   @add_reference(id, profile, edit ledger, proof_only(more))
-  prove @is_binned()
-  prove is_searchable(@runs, @edged)
   @add_edges(id, @runs[id].next, proof_only(extent.hold(profile)))
   extent
 }
@@ -175,7 +169,6 @@ pub fn Runs.share(
       @edged == old @edged,
       @capacity == old @capacity,
       @free_blocks == old @free_blocks
-    invariant ledger.agrees(@held, @capacity), ledger.has_groups_of(old ledger)
     invariant left <= size,
       @held == if left == size { old @held } else { old @held + [whole.up_to(whole.end - left)] }
     invariant is_live(@runs, id),
@@ -222,10 +215,8 @@ pub fn Runs.release(edit self, profile: u32, extent: Extent, edit ledger: Ledger
     invariant is_live(@runs, id), @runs[id].start == whole.end - left
     decreases left
 
-    prove not cuts(@edged[at], @runs[id])
     spec fewer = (old @held).with_item_at(at, whole.from(@runs[id].end()))
     proof holds.replace_hold(@held, at, whole.from(@runs[id].end()))
-    prove fewer == @held.with_item_at(at, whole.from(@runs[id].end()))
     left -= @runs[id].size
     @drop_reference(id, profile, edit ledger, proof_only(fewer))
     id = @runs[id].next
@@ -254,7 +245,6 @@ pub fn Runs.join(edit self, front: Extent, back: Extent) -> Extent {
   @held = proof_only(holds.joined(@held, front.ticket.at, back.ticket.at))
   @edged = @held
   proof same_references_keep_holders(@runs, old @held, @held, @capacity)
-  prove @is_shaped()
   @drop_edge(back.first)  // The end of the front one.
   @drop_edge(back.first)  // The start of the back one.
   if @runs[back.first].edges > 0 { @add_to_index(back.first) }
@@ -334,14 +324,10 @@ inline fn Runs.drop_reference(
 
   edit run = @runs[id]
   prove references(@held, profile, run.start) > 0 and lists(run.holders, @held, run.start)
-  proof { unfold lists(run.holders, @held, run.start) }
-  proof ledger.read_totals(@held, @capacity)
   at = run.holders.find_where(holder => holder.profile == profile) else never
   run.holders[at].references -= 1
   if run.holders[at].references == 0 {
     run.holders.swap_remove(at)
-    prove run.holders == (old @runs)[id].holders.swap_removed(at)
-    proof holds.last_reference(change, profile, (old @runs)[id].holders, at)
     proof holds.change_moves_unused(change, profile, run.holders)
     ledger.record(profile, run.holders, -run.size, proof_only(change))
     if run.holders.is_empty() {

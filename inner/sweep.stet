@@ -66,7 +66,6 @@ pub inline fn Sweep.next(edit self, runs: Runs) -> Visit? {
     @begun += 1
   }
 
-  prove @begun == begun_by(@extents, run.start)
   depth = @begun - @ended
   while @ended < @ends.size and @ends[@ended] == run.start + run.size {
     invariant old @ended <= @ended <= ended_by(@ends, run.end())
@@ -74,7 +73,6 @@ pub inline fn Sweep.next(edit self, runs: Runs) -> Visit? {
     @ended += 1
   }
 
-  prove @ended == ended_by(@ends, run.end())
   @id = run.next
   @reached = proof_only(run.end())
   Visit { holders: run.holders, size: run.size, depth }

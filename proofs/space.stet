@@ -151,9 +151,6 @@ proof fn empty_profile_holds_nothing(volume: Volume, profile: ProfileId) {
   claim holds.holds_nothing(volume.runs.held, profile.slot)
 
   prove every hold in volume.runs.held { not hold.is_live() or hold.profile != profile.slot }
-  prove every block: Int { references(volume.runs.held, profile.slot, block) == 0 } by {
-    holds.find_references(volume.runs.held, profile.slot, block)
-  }
 }
 
 proof fn folder_covers_holds(volume: Volume, profile: ProfileId, extents: [Extent]) {
@@ -176,7 +173,6 @@ proof fn folder_covers_holds(volume: Volume, profile: ProfileId, extents: [Exten
     (depth_at(extents, block) > 0) == (references(held, profile.slot, block) > 0)
   } by {
     holds.find_references(held, profile.slot, block)
-    prove (depth_at(extents, block) > 0) == any extent in extents { extent.covers(block) }
   }
 }
 
@@ -197,9 +193,6 @@ proof fn blocks_split(pieces: [Piece]) {
   spec last = pieces[pieces.size - 1].extent
   claim blocks_in(pieces)
     == blocks_in(pieces[..pieces.size - 1]) + range_list(last.start, last.end())
-
-  unfold blocks_in(pieces)
-  unfold blocks_in(pieces[..pieces.size - 1])
 }
 
 proof fn blocks_have_size(pieces: [Piece]) {
@@ -225,7 +218,6 @@ proof fn piece_has_blocks(pieces: [Piece], at: Int, offset: Int, size: Int) {
   claim offset + size <= blocks_in(pieces).size
     and blocks_in(pieces)[offset..offset + size] == range_list(start, start + size)
 
-  blocks_split(pieces)
   blocks_have_size(pieces[..pieces.size - 1])
   if at < pieces.size - 1 {
     piece_has_blocks(pieces[..pieces.size - 1], at, offset, size)
@@ -237,7 +229,6 @@ proof fn some_piece_has_block(pieces: [Piece], block: Int) {
   claim blocks_in(pieces).has(block) == any piece in pieces { piece.extent.covers(block) }
 
   if pieces.size > 0 {
-    blocks_split(pieces)
     some_piece_has_block(pieces[..pieces.size - 1], block)
     last = pieces[pieces.size - 1].extent
     if last.covers(block) {
@@ -259,9 +250,6 @@ proof fn blocks_grow(before: [Piece], pieces: [Piece], extent: Extent) {
       and pieces[at].extent.end() == extent.end())
 
   claim blocks_in(pieces) == blocks_in(before) + range_list(extent.start, extent.end())
-
-  blocks_split(pieces)
-  if before.size == pieces.size { blocks_split(before) }
 }
 
 // A file has a block exactly when one of the extents that are placed in it does.
@@ -280,14 +268,6 @@ proof fn block_is_held(volume: Volume, who: u32, block: Int) {
   }
 
   holds.find_references(held, who, block)
-  prove every ticket, hold in held {
-    if hold.covers(block) {
-      volume.has_block(volume.places[ticket].file, block)
-        and volume.owner_of(volume.places[ticket].file)?.slot == hold.profile
-    }
-  } by {
-    file_is_held(volume, volume.places[ticket].file, block)
-  }
 
   prove every file: FileId {
     if volume.has_block(file, block) and volume.owner_of(file)?.slot == who {
@@ -304,12 +284,6 @@ proof fn files_are_held(volume: Volume) {
   claim every block: Int { holds.is_used(held, block) == volume.is_in_use(block) }
 
   prove every block: Int { holds.is_used(held, block) == volume.is_in_use(block) } by {
-    prove every who: u32 {
-      if references(held, who, block) > 0 { volume.is_in_use(block) }
-    } by {
-      block_is_held(volume, who, block)
-    }
-
     prove every file: FileId {
       if volume.has_block(file, block) { holds.is_used(held, block) }
     } by {
@@ -348,12 +322,6 @@ proof fn free_blocks_are_counted(volume: Volume) {
 
   volume.runs.holds_fit()
   files_are_held(volume)
-  count_same(
-    volume.all_blocks(),
-    block => not holds.is_used(volume.runs.held, block),
-    block => not volume.is_in_use(block),
-  )
-  unfold holds.unused(volume.runs.held, volume.capacity)
 }
 
 // The runs' holders are the profiles that refer to a block, by their slots.
@@ -368,13 +336,6 @@ proof fn holders_are_owners(volume: Volume, block: Int) {
     if references(held, who, block) > 0 {
       any profile: ProfileId { profile.slot == who and volume.refers_to(profile, block) }
     }
-  }
-
-  prove every profile: ProfileId {
-    volume.refers_to(profile, block)
-      == (volume.profiles.has(profile) and references(held, profile.slot, block) > 0)
-  } by {
-    block_is_held(volume, profile.slot, block)
   }
 
   prove every who: u32 {
@@ -412,8 +373,6 @@ proof fn profile_is_counted(volume: Volume, profile: ProfileId) {
     block => holds.is_exclusive([profile.slot], held, block),
     block => volume.is_only_for(profile, block),
   )
-  unfold holds.referenced([profile.slot], held, volume.capacity)
-  unfold holds.exclusive([profile.slot], held, volume.capacity)
 }
 
 proof fn group_is_counted(volume: Volume, group: GroupId) {
@@ -444,8 +403,6 @@ proof fn group_is_counted(volume: Volume, group: GroupId) {
     block => holds.is_exclusive(members, held, block),
     block => volume.is_only_for_group(group, block),
   )
-  unfold holds.referenced(members, held, volume.capacity)
-  unfold holds.exclusive(members, held, volume.capacity)
 }
 
 spec fn Volume.names_owner(self, target: Target, owner: ProfileId) -> Bool {
@@ -490,8 +447,6 @@ proof fn depth_says_who_has_block(volume: Volume, files: [FileId], extents: [Ext
       == (0 < depth_at(extents, block) == holds.all_references(held, block))
   } by {
     extents_are_among_holds(extents, held, block)
-    unfold depth_at(extents, block)
-    unfold holds.all_references(held, block)
     prove every file: FileId {
       volume.has_block(file, block)
         == any ticket, hold in held { volume.places[ticket].file == file and hold.covers(block) }
@@ -502,8 +457,6 @@ proof fn depth_says_who_has_block(volume: Volume, files: [FileId], extents: [Ext
     prove every ticket, hold in held {
       if hold.covers(block) { volume.has_block(volume.places[ticket].file, block) }
     }
-
-    prove volume.is_in_use(block) == (holds.all_references(held, block) > 0)
   }
 }
 
@@ -512,25 +465,10 @@ proof fn deleting_frees(before: Volume, after: Volume, files: [FileId]) {
   claim after.deletes_only(before, files)
   claim after.free_blocks() == before.free_blocks() + before.freed_by(files)
 
-  prove every file: FileId {
-    after.blocks_of(file) == if files.has(file) { [] } else { before.blocks_of(file) }
-  }
-
   prove every block in 0..before.capacity {
     Int(not after.is_in_use(block))
       == Int(not before.is_in_use(block)) + Int(before.is_only_in(files, block))
-  } by {
-    prove every file: FileId {
-      after.has_block(file, block) == (before.has_block(file, block) and not files.has(file))
-    }
   }
-
-  holds.count_parts(
-    before.all_blocks(),
-    block => not after.is_in_use(block),
-    block => not before.is_in_use(block),
-    block => before.is_only_in(files, block),
-  )
 }
 
 proof fn folder_frees_exclusive(volume: Volume, profile: ProfileId, files: [FileId]) {
@@ -541,12 +479,6 @@ proof fn folder_frees_exclusive(volume: Volume, profile: ProfileId, files: [File
   prove every block in 0..volume.capacity {
     volume.is_only_in(files, block) == volume.is_only_for(profile, block)
   }
-
-  count_same(
-    volume.all_blocks(),
-    block => volume.is_only_in(files, block),
-    block => volume.is_only_for(profile, block),
-  )
 }
 
 proof fn folders_free_exclusive(volume: Volume, group: GroupId, files: [FileId]) {
@@ -557,12 +489,6 @@ proof fn folders_free_exclusive(volume: Volume, group: GroupId, files: [FileId])
   prove every block in 0..volume.capacity {
     volume.is_only_in(files, block) == volume.is_only_for_group(group, block)
   }
-
-  count_same(
-    volume.all_blocks(),
-    block => volume.is_only_in(files, block),
-    block => volume.is_only_for_group(group, block),
-  )
 }
 
 spec fn Volume.is_held_in(self, file: FileId, who: u32, block: Int) -> Bool {
@@ -592,7 +518,6 @@ proof fn extents_cover_file(volume: Volume, file: FileId, extents: [Extent]) {
     (depth_at(extents, block) > 0) == volume.has_block(file, block)
   } by {
     file_is_held(volume, file, block)
-    prove (depth_at(extents, block) > 0) == any extent in extents { extent.covers(block) }
   }
 }
 
@@ -613,18 +538,9 @@ proof fn run_adds_to_tallies(
       == volume.blocks_held(file, who, from) + if is_holder { end - start } else { 0 }
   } by {
     is_holder = any holder in holders { holder.profile == who }
-    prove every block in start..end {
-      (references(volume.runs.held, who, block) > 0) == is_holder
-    } by {
-      unfold holds.lists(holders, volume.runs.held, block)
-    }
 
     holds.count_run(from, start, end, is_holder, block => volume.is_held_in(file, who, block))
-    unfold volume.blocks_held(file, who, end)
-    unfold volume.blocks_held(file, who, from)
   }
-
-  unfold holds.lists(holders, volume.runs.held, start)
 }
 
 proof fn gap_adds_to_no_tally(volume: Volume, file: FileId, from: Size) {
@@ -632,16 +548,6 @@ proof fn gap_adds_to_no_tally(volume: Volume, file: FileId, from: Size) {
     every block in from..volume.capacity { not volume.has_block(file, block) }
   claim every who: u32 {
     volume.blocks_held(file, who, volume.capacity) == volume.blocks_held(file, who, from)
-  } by {
-    holds.count_run(
-      from,
-      volume.capacity,
-      volume.capacity,
-      false,
-      block => volume.is_held_in(file, who, block),
-    )
-    unfold volume.blocks_held(file, who, volume.capacity)
-    unfold volume.blocks_held(file, who, from)
   }
 }
 
@@ -660,18 +566,11 @@ proof fn holders_are_sharers(volume: Volume, file: FileId) {
     } by {
       holders_are_owners(volume, block)
     }
-
-    unfold volume.blocks_shared(file, profile)
-    unfold volume.blocks_held(file, profile.slot, volume.capacity)
   }
 
   claim every who: u32 {
     volume.profiles.is_filled(who) or volume.blocks_held(file, who, volume.capacity) == 0
   } by {
-    prove every block in 0..volume.capacity { not volume.is_held_in(file, who, block) } by {
-      holders_are_owners(volume, block)
-    }
-
-    unfold volume.blocks_held(file, who, volume.capacity)
+    prove every block in 0..volume.capacity { not volume.is_held_in(file, who, block) }
   }
 }

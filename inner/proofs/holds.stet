@@ -46,34 +46,12 @@ pub proof fn read_holders(holders: [Holder], holds: [Hold], block: Int, members:
   claim is_used(holds, block) == (holders.size > 0)
   claim is_referenced(members, holds, block) == has_any(members, holders)
   claim is_exclusive(members, holds, block) == (holders.size > 0 and has_all(members, holders))
-
-  unfold lists(holders, holds, block)
-  if holders.size > 0 { prove references(holds, holders[0].profile, block) > 0 }
-}
-
-proof fn read_change(change: Change, profile: u32, others: [Holder], block: Int, members: [u32]) {
-  require change.is_by(profile, others), change.start <= block < change.end
-  claim is_referenced(members, change.more, block)
-    == (has_any(members, others) or members.has(profile))
-  claim is_exclusive(members, change.more, block)
-    == (has_all(members, others) and members.has(profile))
-
-  unfold lists(others, change.fewer, block)
-  prove references(change.more, profile, block) > 0
-  prove every other in others { references(change.more, other.profile, block) > 0 }
 }
 
 pub spec fn are_alike(a: [Hold], b: [Hold], block: Int) -> Bool {
   every who: u32 {
     (references(a, who, block) > 0) == (references(b, who, block) > 0)
   }
-}
-
-proof fn alike_blocks_count_alike(a: [Hold], b: [Hold], block: Int, members: [u32]) {
-  require are_alike(a, b, block)
-  claim is_used(a, block) == is_used(b, block)
-  claim is_referenced(members, a, block) == is_referenced(members, b, block)
-  claim is_exclusive(members, a, block) == is_exclusive(members, b, block)
 }
 
 // What a change does to the totals of any set of profiles.
@@ -96,13 +74,6 @@ pub proof fn change_moves_totals(change: Change, profile: u32, others: [Holder],
       and Int(is_exclusive(members, change.more, block))
         == Int(is_exclusive(members, change.fewer, block))
           + (if change.start <= block < change.end { step } else { 0 })
-  } by {
-    if change.start <= block < change.end {
-      read_holders(others, change.fewer, block, members)
-      read_change(change, profile, others, block, members)
-    } else {
-      alike_blocks_count_alike(change.more, change.fewer, block, members)
-    }
   }
 
   count_steps(
@@ -121,10 +92,6 @@ pub proof fn change_moves_totals(change: Change, profile: u32, others: [Holder],
     block => is_exclusive(members, change.fewer, block),
     block => is_exclusive(members, change.more, block),
   )
-  unfold referenced(members, change.more, change.capacity)
-  unfold referenced(members, change.fewer, change.capacity)
-  unfold exclusive(members, change.more, change.capacity)
-  unfold exclusive(members, change.fewer, change.capacity)
 }
 
 pub proof fn change_moves_unused(change: Change, profile: u32, others: [Holder]) {
@@ -132,19 +99,6 @@ pub proof fn change_moves_unused(change: Change, profile: u32, others: [Holder])
   claim unused(change.fewer, change.capacity)
     == unused(change.more, change.capacity)
       + if others.size == 0 { change.end - change.start } else { 0 }
-
-  prove every block in 0..change.capacity {
-    Int(not is_used(change.fewer, block))
-      == Int(not is_used(change.more, block))
-        + (if change.start <= block < change.end { Int(others.size == 0) } else { 0 })
-  } by {
-    if change.start <= block < change.end {
-      read_holders(others, change.fewer, block, [])
-      prove references(change.more, profile, block) > 0
-    } else {
-      alike_blocks_count_alike(change.more, change.fewer, block, [])
-    }
-  }
 
   count_steps(
     change.capacity,
@@ -154,8 +108,6 @@ pub proof fn change_moves_unused(change: Change, profile: u32, others: [Holder])
     block => not is_used(change.more, block),
     block => not is_used(change.fewer, block),
   )
-  unfold unused(change.more, change.capacity)
-  unfold unused(change.fewer, change.capacity)
 }
 
 // The totals depend on who holds each block, and not on how often.
@@ -169,25 +121,7 @@ pub proof fn alike_holds_count_alike(a: [Hold], b: [Hold], capacity: Size, membe
     is_used(a, block) == is_used(b, block)
       and is_referenced(members, a, block) == is_referenced(members, b, block)
       and is_exclusive(members, a, block) == is_exclusive(members, b, block)
-  } by {
-    alike_blocks_count_alike(a, b, block, members)
   }
-
-  count_same(
-    range_list(0, capacity),
-    block => not is_used(a, block),
-    block => not is_used(b, block),
-  )
-  count_same(
-    range_list(0, capacity),
-    block => is_referenced(members, a, block),
-    block => is_referenced(members, b, block),
-  )
-  count_same(
-    range_list(0, capacity),
-    block => is_exclusive(members, a, block),
-    block => is_exclusive(members, b, block),
-  )
 }
 
 // Profiles that hold nothing make no difference to a set's totals.
@@ -203,49 +137,15 @@ pub proof fn alike_members_count_alike(a: [u32], b: [u32], holds: [Hold], capaci
   prove every block in 0..capacity {
     is_exclusive(a, holds, block) == is_exclusive(b, holds, block)
   }
-
-  count_same(
-    range_list(0, capacity),
-    block => is_referenced(a, holds, block),
-    block => is_referenced(b, holds, block),
-  )
-  count_same(
-    range_list(0, capacity),
-    block => is_exclusive(a, holds, block),
-    block => is_exclusive(b, holds, block),
-  )
 }
 
 pub proof fn idle_members_count_nothing(members: [u32], holds: [Hold], capacity: Size) {
   require every who in members { holds_nothing(holds, who) }
   claim referenced(members, holds, capacity) == 0, exclusive(members, holds, capacity) == 0
-
-  count_range(range_list(0, capacity), block => is_referenced(members, holds, block))
-  count_range(range_list(0, capacity), block => is_exclusive(members, holds, block))
 }
 
 pub spec fn holds_nothing(holds: [Hold], profile: u32) -> Bool {
   every block: Int { references(holds, profile, block) == 0 }
-}
-
-pub proof fn nothing_is_held(capacity: Size) {
-  claim unused([], capacity) == capacity
-  claim every block: Int { edges_at([], block) == 0 and lists([], [], block) }
-
-  prove every who: u32 {
-    every block: Int { references([], who, block) == 0 }
-  }
-
-  prove every block: Int { not is_used([], block) }
-
-  count_steps(capacity, 0, capacity, 1, _ => false, block => not is_used([], block))
-  unfold unused([], capacity)
-}
-
-pub proof fn find_edges(holds: [Hold], block: Int) {
-  claim (edges_at(holds, block) == 0) == every hold in holds { not hold.has_edge(block) }
-
-  unfold edges_at(holds, block)
 }
 
 pub spec fn have_same_references(a: [Hold], block: Int, b: [Hold], other_block: Int) -> Bool {
@@ -255,19 +155,6 @@ pub spec fn have_same_references(a: [Hold], block: Int, b: [Hold], other_block: 
 pub proof fn no_edge_parts_references(holds: [Hold], before: Int, block: Int) {
   require edges_at(holds, block) == 0, before == block - 1
   claim have_same_references(holds, before, holds, block)
-
-  find_edges(holds, block)
-  prove every who: u32 {
-    references(holds, who, before) == references(holds, who, block)
-  } by {
-    count_same(
-      holds,
-      hold => hold.profile == who and hold.covers(before),
-      hold => hold.profile == who and hold.covers(block),
-    )
-    unfold references(holds, who, before)
-    unfold references(holds, who, block)
-  }
 }
 
 // Two blocks have the same back references exactly when the same extents cover them.
@@ -280,9 +167,6 @@ pub proof fn list_carries_over(
 ) {
   require lists(holders, a, block)
   claim lists(holders, b, other_block) == have_same_references(a, block, b, other_block)
-
-  unfold lists(holders, a, block)
-  unfold lists(holders, b, other_block)
 }
 
 pub proof fn add_hold(holds: [Hold], hold: Hold) {
@@ -297,9 +181,6 @@ pub proof fn lengthen_hold(holds: [Hold], hold: Hold, end: Int, new_end: Int) {
 
   spec before = if end == hold.start { holds } else { holds + [hold.up_to(end)] }
   claim adds(holds + [hold.up_to(new_end)], before, hold.profile, end, new_end)
-
-  add_hold(holds, hold.up_to(end))
-  add_hold(holds, hold.up_to(new_end))
 }
 
 pub proof fn replace_hold(holds: [Hold], at: Int, hold: Hold) {
@@ -335,17 +216,11 @@ pub proof fn join_holds(holds: [Hold], front: Int, back: Int) {
     edges_at(joined(holds, front, back), block)
       == edges_at(holds, block) - 2 * Int(block == holds[back].start)
   }
-
-  whole = holds[front].up_to(holds[back].end)
-  replace_hold(holds, front, whole)
-  replace_hold(holds.with_item_at(front, whole), back, holds[back].released())
 }
 
 pub proof fn find_references(holds: [Hold], profile: u32, block: Int) {
   claim (references(holds, profile, block) > 0)
     == any hold in holds { hold.profile == profile and hold.covers(block) }
-
-  unfold references(holds, profile, block)
 }
 
 pub spec fn Change.adds(self, profile: u32) -> Bool {
@@ -361,31 +236,6 @@ pub proof fn first_reference(change: Change, profile: u32, others: [Holder]) {
 
   spec holders = others + [Holder { profile, references: 1 }]
   claim lists_all(holders, change.more, change.start, change.end)
-
-  prove every block in change.start..change.end { lists(holders, change.more, block) } by {
-    unfold lists(others, change.fewer, block)
-    prove holders[others.size].profile == profile
-    prove every at, other in others { holders[at] == other }
-    unfold lists(holders, change.more, block)
-  }
-}
-
-pub proof fn last_reference(change: Change, profile: u32, holders: [Holder], at: Int) {
-  require change.adds(profile), lists_all(holders, change.more, change.start, change.end)
-  require 0 <= at < holders.size, holders[at] == Holder { profile, references: 1 }
-
-  spec others = holders.swap_removed(at)
-  claim change.is_by(profile, others)
-
-  unfold lists(holders, change.more, change.start)
-  prove every n, holder in holders {
-    n == at or others[if n == others.size { at } else { n }] == holder
-  }
-
-  prove every block in change.start..change.end { lists(others, change.fewer, block) } by {
-    unfold lists(holders, change.more, block)
-    unfold lists(others, change.fewer, block)
-  }
 }
 
 // A profile that refers to a run twice holds it just as one that refers to it once does.
@@ -408,15 +258,6 @@ pub proof fn repeat_reference(
     lists_all(more, change.more, change.start, change.end)
   claim every block: Int {
     are_alike(change.fewer, change.more, block) and are_alike(change.more, change.fewer, block)
-  }
-
-  prove every block in change.start..change.end {
-    lists(fewer, change.fewer, block)
-      and lists(more, change.more, block)
-      and references(change.fewer, profile, block) > 0
-  } by {
-    unfold lists(fewer, change.fewer, block)
-    unfold lists(more, change.more, block)
   }
 }
 
@@ -442,16 +283,8 @@ proof fn add_up_holders(holders: [Holder], holds: [Hold], block: Int) {
     == holds.count(hold => hold.covers(block) and has_any([hold.profile], holders))
 
   if holders.size > 0 {
-    last = holders[holders.size - 1]
     rest = holders[..holders.size - 1]
     add_up_holders(rest, holds, block)
-    unfold references(holds, last.profile, block)
-    count_parts(
-      holds,
-      hold => hold.covers(block) and has_any([hold.profile], holders),
-      hold => hold.covers(block) and has_any([hold.profile], rest),
-      hold => hold.profile == last.profile and hold.covers(block),
-    )
   }
 }
 
@@ -460,19 +293,11 @@ pub proof fn add_up_references(holders: [Holder], holds: [Hold], start: Int, end
   claim every block in start..end {
     holders.sum(holder => holder.references) == all_references(holds, block)
   } by {
-    unfold lists(holders, holds, block)
     add_up_holders(holders, holds, block)
     prove every hold in holds {
       if hold.covers(block) { has_any([hold.profile], holders) }
     } by {
       find_references(holds, hold.profile, block)
     }
-
-    count_same(
-      holds,
-      hold => hold.covers(block) and has_any([hold.profile], holders),
-      hold => hold.covers(block),
-    )
-    unfold all_references(holds, block)
   }
 }

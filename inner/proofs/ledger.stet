@@ -73,11 +73,7 @@ proof fn change_fits(ledger: Ledger, change: Change, profile: u32, others: [Hold
     ledger.agrees(if blocks > 0 { change.fewer } else { change.more }, change.capacity)
   claim ledger.can_move(profile, others, blocks), others.all_distinct(other => other.profile)
 
-  unfold ledger.agrees(if blocks > 0 { change.fewer } else { change.more }, change.capacity)
   unfold holds.lists(others, change.fewer, change.start)
-  prove every other in others {
-    references(change.more, other.profile, change.start) > 0 and ledger.has_profile(other.profile)
-  }
 
   totals_move(change, profile, others, blocks, [profile])
   if others.size == 1 {
@@ -96,7 +92,6 @@ proof fn change_fits(ledger: Ledger, change: Change, profile: u32, others: [Hold
       ),
     )
   } by {
-    members_are_in(ledger, group, others)
     totals_move(change, profile, others, blocks, ledger.members(group))
   }
 }
@@ -133,14 +128,12 @@ proof fn agrees_after_change(
 
   claim moved.agrees(after, change.capacity)
 
-  unfold ledger.agrees(before, change.capacity)
   prove every who: u32 {
     if moved.has_profile(who) {
       moved.profiles[who].usage.counts([who], after, change.capacity)
     }
   } by {
     totals_move(change, profile, others, blocks, [who])
-    prove holds.has_all([who], others) == others.all(other => other.profile == who)
   }
 
   prove every group, usage in moved.groups {
@@ -155,15 +148,12 @@ proof fn agrees_after_change(
       change.capacity,
     )
   }
-
-  unfold moved.agrees(after, change.capacity)
 }
 
 pub proof fn agrees_with_alike(ledger: Ledger, a: [Hold], b: [Hold], capacity: Size) {
   require ledger.agrees(a, capacity), every block: Int { holds.are_alike(a, b, block) }
   claim ledger.agrees(b, capacity)
 
-  unfold ledger.agrees(a, capacity)
   prove every who: u32 {
     if ledger.has_profile(who) { ledger.profiles[who].usage.counts([who], b, capacity) }
   } by {
@@ -175,21 +165,12 @@ pub proof fn agrees_with_alike(ledger: Ledger, a: [Hold], b: [Hold], capacity: S
   } by {
     holds.alike_holds_count_alike(a, b, capacity, ledger.members(group))
   }
-
-  unfold ledger.agrees(b, capacity)
 }
 
 // Covers adding or removing a profile that holds nothing, or a group that then has no members.
 pub proof fn agrees_after_edit(ledger: Ledger, edited: Ledger, held: [Hold], capacity: Size) {
   require ledger.agrees(held, capacity), edited.is_harmless_edit(ledger, held)
   claim edited.agrees(held, capacity)
-
-  unfold ledger.agrees(held, capacity)
-  prove every who: u32 {
-    if edited.has_profile(who) { edited.profiles[who].usage.counts([who], held, capacity) }
-  } by {
-    if not ledger.has_profile(who) { holds.idle_members_count_nothing([who], held, capacity) }
-  }
 
   prove every group, usage in edited.groups {
     usage.counts(edited.members(group), held, capacity)
@@ -200,8 +181,6 @@ pub proof fn agrees_after_edit(ledger: Ledger, edited: Ledger, held: [Hold], cap
       holds.alike_members_count_alike(ledger.members(group), edited.members(group), held, capacity)
     }
   }
-
-  unfold edited.agrees(held, capacity)
 }
 
 spec fn Ledger.is_empty_group(self, group: Int) -> Bool {
@@ -241,40 +220,6 @@ pub proof fn Ledger.read_totals(self, held: [Hold], capacity: Size) {
 
   claim every who: u32 {
     every block: Int { references(held, who, block) == 0 or @has_profile(who) }
-  }
-
-  unfold @agrees(held, capacity)
-}
-
-pub proof fn agrees_at_first(ledger: Ledger, capacity: Size) {
-  require identical(ledger, Ledger {})
-  claim ledger.agrees([], capacity)
-
-  unfold ledger.agrees([], capacity)
-}
-
-proof fn count_others(ledger: Ledger, group: u32, profile: u32, holders: [Holder]) {
-  require every holder in holders { ledger.has_profile(holder.profile) }
-  require holders.all_distinct(holder => holder.profile),
-    any holder in holders { holder.profile == profile }
-
-  spec inside =
-    holders.count(holder => holder.profile != profile and ledger.is_member(group, holder.profile))
-  claim (inside == 0) == every holder in holders {
-    holder.profile == profile or not ledger.is_in(group, holder.profile)
-  }
-
-  claim (inside == holders.size - 1) == every holder in holders {
-    holder.profile == profile or ledger.is_in(group, holder.profile)
-  }
-
-  if holders.find_where(holder => holder.profile == profile) is some(at) {
-    count_differs_at(
-      holders,
-      at,
-      holder => holder.profile != profile and ledger.is_member(group, holder.profile),
-      holder => holder.profile == profile or ledger.is_in(group, holder.profile),
-    )
   }
 }
 
@@ -318,7 +263,6 @@ proof fn member_moves_totals(
     == holds.exclusive(fewer, held, capacity)
       + range_list(0, capacity).count(block => ledger.adds_exclusive(group, profile, held, block))
 
-  unfold ledger.agrees(held, capacity)
   holds.alike_members_count_alike(
     ledger.members(group),
     if ledger.is_in(group, profile) { more } else { fewer },
@@ -348,10 +292,6 @@ proof fn member_moves_totals(
     block => holds.is_exclusive(fewer, held, block),
     block => ledger.adds_exclusive(group, profile, held, block),
   )
-  unfold holds.referenced(more, held, capacity)
-  unfold holds.referenced(fewer, held, capacity)
-  unfold holds.exclusive(more, held, capacity)
-  unfold holds.exclusive(fewer, held, capacity)
 }
 
 proof fn member_adds_block(
@@ -408,7 +348,6 @@ proof fn agrees_after_joining(
 
   claim edited.agrees(held, capacity)
 
-  unfold ledger.agrees(held, capacity)
   prove every other, usage in edited.groups {
     usage.counts(edited.members(other), held, capacity)
   } by {
@@ -419,8 +358,6 @@ proof fn agrees_after_joining(
       capacity,
     )
   }
-
-  unfold edited.agrees(held, capacity)
 }
 
 // A run's back references say what each of its blocks adds to a group.
@@ -447,10 +384,5 @@ pub proof fn Ledger.read_run(
     })
       and @adds_exclusive(group, profile, held, block)
         == every holder in holders { holder.profile == profile or @is_in(group, holder.profile) }
-  } by {
-    unfold holds.lists(holders, held, block)
   }
-
-  @read_totals(held, capacity)
-  unfold holds.lists(holders, held, start)
 }

@@ -157,8 +157,6 @@ spec fn is_split(runs: [Run], before: [Run], id: u32, rest: u32, kept: Size) -> 
 proof fn no_edge_inside(all: Runs, id: u32, block: Int) {
   require all.is_shaped(), is_live(all.runs, id), all.runs[id].start < block < all.runs[id].end()
   claim needed_edges(all.edged, all.capacity, block) == 0
-
-  holds.find_edges(all.edged, block)
 }
 
 // A run with no edge has the same holders as the one before it.
@@ -176,13 +174,8 @@ proof fn can_merge(all: Runs, id: u32) {
   claim (all.runs[run.previous].holders.size == 0) == (run.holders.size == 0)
 
   before = all.runs[run.previous]
-  holds.find_edges(all.edged, run.start)
   holds.no_edge_parts_references(all.held, run.start - 1, run.start)
   holds.list_carries_over(before.holders, all.held, run.start - 1, all.held, run.start)
-  prove every block in run.start..run.end() { lists(before.holders, all.held, block) } by {
-    holds.list_carries_over(run.holders, all.held, run.start, all.held, block)
-    holds.list_carries_over(before.holders, all.held, run.start, all.held, block)
-  }
 
   holds.read_holders(before.holders, all.held, run.start, [])
   holds.read_holders(run.holders, all.held, run.start, [])
@@ -214,24 +207,12 @@ proof fn only_one_run_changes(
     or adds(held_before, held, profile, runs[id].start, runs[id].end())
   require holds.lists_all(runs[id].holders, held, runs[id].start, runs[id].end())
   claim has_holders(runs, held)
-
-  prove every other_id, other in before {
-    every block in other.start..other.end() { other_id == id or lists(other.holders, held, block) }
-  } by {
-    holds.list_carries_over(other.holders, held_before, block, held, block)
-  }
 }
 
 proof fn same_references_keep_holders(runs: [Run], before: [Hold], held: [Hold], capacity: Size) {
   require has_holders(runs, before),
     every block: Int { holds.have_same_references(before, block, held, block) }
   claim has_holders(runs, held), holds.unused(held, capacity) == holds.unused(before, capacity)
-
-  prove every run in runs {
-    every block in run.start..run.end() { lists(run.holders, held, block) }
-  } by {
-    holds.list_carries_over(run.holders, before, block, held, block)
-  }
 
   holds.alike_holds_count_alike(before, held, capacity, [])
 }
@@ -251,7 +232,6 @@ proof fn covered_run_has_holders(all: Runs, id: u32, at: Int, block: Int) {
   claim all.runs[id].holders.size > 0
 
   holds.find_references(all.held, all.held[at].profile, block)
-  holds.read_holders(all.runs[id].holders, all.held, block, [])
 }
 
 proof fn free_run_is_uncovered(all: Runs, id: u32) {
@@ -274,6 +254,4 @@ pub proof fn Runs.holds_fit(self) {
   }
 
   claim @free_blocks == holds.unused(@held, @capacity)
-
-  unfold @is_valid()
 }

@@ -53,12 +53,7 @@ proof fn count_is_rank<T: Exact>(items: [T], key: fn(T) -> Int, limit: Int) {
     (at < items.count(each => key(each) <= limit)) == (key(item) <= limit)
   }
 
-  if items.size > 0 {
-    count_is_rank(items[..items.size - 1], key, limit)
-    prove items.count(each => key(each) <= limit)
-      == items[..items.size - 1].count(each => key(each) <= limit)
-        + Int(key(items[items.size - 1]) <= limit)
-  }
+  if items.size > 0 { count_is_rank(items[..items.size - 1], key, limit) }
 }
 
 proof fn depth_is_difference(extents: [Extent], block: Int) {
@@ -122,47 +117,17 @@ proof fn sweep_steps(all: Runs, sweep: Sweep) {
     id < all.runs.size and is_next_run(all, sweep, all.runs[id])
   }
 
-  unfold all.is_valid()
-  unfold sweep.is_over(all)
-  if sweep.ended == ends.size {
-    prove every block in sweep.reached..all.capacity { ended_by(ends, block) == ends.size } by {
-      if ends.size > 0 { prove ends[ends.size - 1] <= block }
-    }
-  } else {
+  if sweep.ended < ends.size {
     run = all.runs[if sweep.begun == sweep.ended { extents[sweep.begun].first } else { sweep.id }]
     prove ends[sweep.ended] > sweep.reached
-    prove run.size > 0 and run.start >= sweep.reached
-    prove every block in sweep.reached - 1..run.start {
-      begun_by(extents, block) == sweep.begun
-    } by {
-      if sweep.begun > 0 { prove extents[sweep.begun - 1].start <= block }
-    }
 
-    prove begun_by(extents, run.start - 1) == sweep.begun
     prove ended_by(ends, run.start) == sweep.ended by {
       if sweep.ended > 0 { prove ends[sweep.ended - 1] <= run.start }
-    }
-
-    prove ends[sweep.ended] >= run.end()
-    prove every block in sweep.reached..run.end() { ended_by(ends, block) == sweep.ended } by {
-      if sweep.ended > 0 { prove ends[sweep.ended - 1] <= block }
     }
 
     prove every extent in extents { not run.start < extent.start < run.end() }
     prove every block in run.start..run.end() {
       begun_by(extents, block) == begun_by(extents, run.start)
-    } by {
-      if begun_by(extents, block) > 0 {
-        prove extents[begun_by(extents, block) - 1].start <= run.start
-      }
-
-      if begun_by(extents, run.start) > 0 {
-        prove extents[begun_by(extents, run.start) - 1].start <= block
-      }
-    }
-
-    prove begun_by(extents, run.start) >= sweep.begun by {
-      if sweep.begun > 0 { prove extents[sweep.begun - 1].start <= run.start }
     }
   }
 }
