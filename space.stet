@@ -536,7 +536,10 @@ pub fn Volume.layout(self, file: FileId) -> List<BlockRange> fails Problem {
   }
 
   found = @files.get(file) else fail :unknown_file
-  found.pieces.map(piece => BlockRange { start: piece.extent.start, size: piece.extent.size })
+  ranges =
+    found.pieces.map(piece => BlockRange { start: piece.extent.start, size: piece.extent.size })
+  proof ranges_have_blocks(ranges, found.pieces)  // The search is slow without this.
+  ranges
 }
 
 // Says who besides its owner refers to a file's blocks, starting with whoever shares the most.

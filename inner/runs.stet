@@ -248,6 +248,17 @@ pub fn Runs.join(edit self, front: Extent, back: Extent) -> Extent {
   @drop_edge(back.first)  // The end of the front one.
   @drop_edge(back.first)  // The start of the back one.
   if @runs[back.first].edges > 0 { @add_to_index(back.first) }
+
+  // Only the boundary between the two is newly inside an extent. The search is slow without this.
+  prove every id, run in @runs {
+    if run.size > 0 {
+      is_live(old @runs, id)
+        and run.start == (old @runs)[id].start
+        and run.is_indexed == (id == back.first or (old @runs)[id].is_indexed)
+    }
+  }
+
+  proof join_is_searchable(old self, @runs, front.ticket.at, back.ticket.at)
   prove @is_sound()
   Extent { ..front, size: front.size + back.size }
 }

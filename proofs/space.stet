@@ -224,6 +224,22 @@ proof fn piece_has_blocks(pieces: [Piece], at: Int, offset: Int, size: Int) {
   }
 }
 
+proof fn ranges_have_blocks(ranges: [BlockRange], pieces: [Piece]) {
+  require ranges.size == pieces.size
+  require every at, range in ranges {
+    range.start == pieces[at].extent.start and range.size == pieces[at].extent.size
+  }
+
+  decreases pieces.size
+  claim ranges.flat_map(range => range_list(range.start, range.start + range.size))
+    == blocks_in(pieces)
+
+  if pieces.size > 0 {
+    blocks_split(pieces)
+    ranges_have_blocks(ranges[..ranges.size - 1], pieces[..pieces.size - 1])
+  }
+}
+
 proof fn some_piece_has_block(pieces: [Piece], block: Int) {
   decreases pieces.size
   claim blocks_in(pieces).has(block) == any piece in pieces { piece.extent.covers(block) }

@@ -255,3 +255,19 @@ pub proof fn Runs.holds_fit(self) {
 
   claim @free_blocks == holds.unused(@held, @capacity)
 }
+
+proof fn join_is_searchable(before: Runs, runs: [Run], front: Int, back: Int) {
+  spec held = before.held
+
+  require before.is_valid(), 0 <= front < held.size, 0 <= back < held.size
+  require held[front].is_live(), held[back].is_live(), held[front].end == held[back].start
+  require every id, run in runs {
+    if run.size > 0 {
+      is_live(before.runs, id)
+        and run.start == before.runs[id].start
+        and run.is_indexed == (id == held[back].first or before.runs[id].is_indexed)
+    }
+  }
+
+  claim is_searchable(runs, holds.joined(held, front, back))
+}
