@@ -210,6 +210,7 @@ fn Pair.expect_agreement(self) {
     expect @volume.group_usage(group.id) == @model.usage(group.members)
     expect @volume.plan_cleanup([:group(group.id)]).frees == @model.usage(group.members).exclusive
     expect Set.of(@volume.members_of(group.id)) == Set.of(group.members)
+    expect @volume.members_of(group.id).size == Set.of(group.members).size
   }
 
   if @model.files.last() is some(file) {
@@ -220,7 +221,9 @@ fn Pair.expect_agreement(self) {
       if other != file.owner and blocks > 0 { expected[other] = blocks }
     }
 
-    expect Map.of(@volume.sharers_of(file.id), each => (each.profile, Int(each.blocks))) == expected
+    sharers = @volume.sharers_of(file.id)
+    expect Map.of(sharers, each => (each.profile, Int(each.blocks))) == expected
+    expect sharers.map(each => Int(each.blocks)) == expected.values().sorted().reversed()
   }
 
   // Each downloaded block has one place on the volume, which no other block has.
