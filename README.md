@@ -81,30 +81,57 @@ test/large.stet gave these times on one core, with 8 profiles in 12 groups:
 | Plan a group's cleanup, for each file | 0.2 µs | 0.2 µs |
 | Do that cleanup, for each file | 0.4 µs | 1.6 µs |
 
-The larger volume, of 1.5 million runs, takes about 350 MB.
+The larger volume, of 1.5 million runs, takes about 350 MB. These times are averages, since a list
+now and then grows and moves all of its items.
 
 ## What's proved
-These hold for every call that returns or is refused. That no call panics is only tested.
-- A call that's refused changes nothing.
-- When one run gains or loses a holder, every profile's and group's totals move by exactly what the
-  definitions above say. That each such change is reported, with the right holders, is only tested.
-- Removing a file, removing a profile and cleaning up each return the amount by which
-  `free_blocks()` rose. A download lowers it by the blocks asked for, and sharing leaves it alone.
-- A download into a file that exists is refused only if `free_blocks()` is too small, or the file
-  would pass 2^56 blocks.
-- A new profile, group or file never gets an id that the volume has given out before, even for one
-  that has been removed. That lists, plans and sharers give back the right ids is only tested.
+These hold after any sequence of calls. The claims are in space.stet, and meaning.stet defines their
+words by looking at each file's blocks, one at a time.
+- **The totals.** A profile's or a group's referenced total is the number of blocks that its files
+  have, each counted once. Its exclusive total is the number of those that nobody else's file has.
+  That's also so after a join, a leave or a removal.
+- **Plans.** Planning succeeds exactly when every target exists. A plan names just its targets'
+  files, and promises the blocks that are in those and in no others. For one profile or one group,
+  that's its exclusive total.
+- **Cleanups.** A cleanup succeeds exactly when the plan's files all exist and would still free what
+  it promised, which a fresh plan's do. It then returns that amount, `free_blocks()` rises by it,
+  and the plan's files are gone. Every other file is as it was. Removing a file or a profile
+  likewise deletes nothing else, and returns what it freed.
+- **Free space.** `free_blocks()` is the number of blocks that no file has. A download adds the
+  number of blocks asked for, all different, that no file had. It's refused only if the file has
+  gone, too few are free, or the file would pass 2^56 blocks.
+- **Sharing.** A file gains exactly the source's blocks that were asked for, in order, even if it's
+  its own source. No other file changes, and no space is used. A share is refused only if one of the
+  files has gone, the blocks are past the source's end, or the file would pass 2^56 blocks.
+- **Members.** A group has the members that it was given, as changed by joins, leaves and removed
+  profiles. No call adds, removes or changes anything but what the table above says.
+- **Lists.** `files_of`, `members_of` and `sharers_of` list the right ids, and `sharers_of` gives
+  the right number of blocks for each. `layout` and `file_size` describe the file's blocks.
+- **Refusals.** A call that's refused changes nothing. Apart from the cases above, a call is refused
+  exactly when one of its ids names nothing.
+- **Ids.** A new profile, group or file never gets an id that the volume has given out before, even
+  for one that has been removed.
+- **Panics.** Every loop in the package ends, and no index or sum in it goes out of range. It panics
+  only if it has to count past 32 bits, as with 2^32 files, runs or references to one run, or past
+  2^63 ids. The proofs don't cover running out of memory, or a panic inside Stet's own libraries,
+  whose claims they assume.
+
+`stet add` still warns of 2 calls of `panic`, 1 guard and 2 loops, which it says the claims may rule
+out. After the full proof, only those two limits are left. Adding the package runs its proofs, which
+can take a minute.
 
 ## What's only tested
-Generated histories are compared, after every step, with a plain model that numbers each block and
-counts from nothing (tests/model.tests). That checks:
-- that the totals are right from end to end, including after a group's members change
-- that a cleanup frees exactly what its plan promised, and deletes only the plan's files
-- that no block is given out while a file still needs it, and none is lost
+- **That an update touches only the affected runs.** test/work.sh counts the work of each call that
+  changes the volume, and of plans, totals and sharers, on two volumes of which one is 32 times as
+  crowded. The count takes in reads, and may differ only by about what a search of the index costs.
+  test/large.stet makes over a million updates within a limit on CPU time.
+- That there are never more runs than the extents need, and that a download is met in few pieces.
+- Which `Problem` a refused call fails with, the order of `sharers_of`, and that it and `members_of`
+  list a profile only once.
 
-That an update touches only the affected runs is tested by comparing the runs before and after one,
-and by making over a million updates on large volumes.
+Generated histories are also compared, after every step, with a plain model that numbers each block
+and counts from nothing (tests/model.tests). It shares no definition with the claims.
 
-test/importer.sh adds the package to a separate program, and runs the example above, the demo and
-everything in tests/ there. It also checks that the compiler refuses a made-up id or plan, and one
-kind of id used as another.
+test/importer.sh adds the package to a separate program, proves that, and runs the example above,
+the demo and everything in tests/ there. It also checks that the compiler refuses a made-up id or
+plan, and one kind of id used as another.
