@@ -21,7 +21,8 @@ stet run > "$work/printed"
 diff "$work/expected" "$work/printed"
 
 # An app proves the package's preconditions again, and infers less about them than this project does.
-echo "An app that uses the package can be proved."
+echo "An app that uses the package can be proved, even if it says that every loop has to end."
+{ echo 'must terminate'; as_an_app "$project/demo/main.stet"; } > src/main.stet
 stet prove --thorough
 
 echo "The README's example prints the numbers in its comments."
