@@ -12,7 +12,8 @@ as_an_app() { sed 's|^import space |import family/space |' "$1"; }
 stet build demo/main.stet -o "$work/demo"
 stet new "$work/app" tool empty
 cd "$work/app"
-stet add "$project" family/space
+stet add "$project" family/space > "$work/added"
+cat "$work/added"
 
 echo "The demo prints what it does inside the project."
 as_an_app "$project/demo/main.stet" > src/main.stet
@@ -24,6 +25,20 @@ diff "$work/expected" "$work/printed"
 echo "An app that uses the package can be proved, even if it says that every loop has to end."
 { echo 'must terminate'; as_an_app "$project/demo/main.stet"; } > src/main.stet
 stet prove --thorough
+
+echo "So can one that makes every call."
+for call in $(sed -n 's/^pub fn Volume\.\([a-z_]*\)(.*/\1/p' "$project/space.stet"); do
+  if ! grep -q "[Vv]olume\.$call(" "$project/test/every_call.stet"; then
+    echo "test/every_call.stet doesn't call $call."
+    exit 1
+  fi
+done
+as_an_app "$project/test/every_call.stet" > src/main.stet
+stet prove --thorough
+
+# The proofs would allow a new call of `panic`, since a claim says nothing of a call that panics.
+echo "Adding the package warns of no loop, and only of the limits that the README gives."
+grep -F 'has 2 calls of `panic` and 1 unproved guard that could panic.' "$work/added"
 
 echo "The README's example prints the numbers in its comments."
 sed -n '/^```stet$/,/^```$/{/^```/!p;}' "$project/README.md" > src/main.stet

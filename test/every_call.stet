@@ -1,0 +1,35 @@
+// Makes each of the package's calls. An app's proof covers only the code that the app reaches, so
+// test/importer.sh proves this one as an app, and checks that no call is missing from it.
+must only panic explicitly
+must terminate
+
+import space { Usage, Volume }
+
+data WrongAnswer { what: Text }
+
+fn check(what: Str, is_right: Bool) {
+  if not is_right { fail WrongAnswer { what } }
+}
+
+fn main() {
+  var volume = Volume.new(100)
+  [bo, cy] = [volume.add_profile(), volume.add_profile()]
+  [film, spare, clip] = [volume.add_file(bo), volume.add_file(bo), volume.add_file(cy)]
+  volume.download(film, 60)
+  volume.share(spare, film)
+  volume.share_part(clip, film, 10, 20)
+  check("the clip's size", volume.file_size(clip) == 20 and volume.layout(clip).size == 1)
+  check("the film's sharers", volume.sharers_of(film).map(sharer => sharer.profile) == [cy])
+  check("Bo's totals", volume.profile_usage(bo) == Usage { referenced: 60, exclusive: 40 })
+  check("the spare copy", volume.remove_file(spare) == 0 and volume.files_of(bo) == [film])
+
+  group = volume.add_group([bo])
+  volume.join(group, cy)
+  volume.leave(group, bo)
+  check("the members", volume.members_of(group) == [cy])
+  check("their totals", volume.group_usage(group) == Usage { referenced: 20, exclusive: 0 })
+  volume.disband(group)
+
+  check("the cleanup", volume.clean_up(volume.plan_cleanup([:profile(bo)])) == 40)
+  check("the rest", volume.remove_profile(cy) == 20 and volume.free_blocks() == 100)
+}
