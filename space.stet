@@ -12,6 +12,7 @@ part meaning, proofs/space
 
 import ./inner/holds { Hold, Holder, references }
 import ./inner/ledger { Ledger }
+import ./inner/limits { Stride }
 import ./inner/runs { Extent, Runs, depth_at }
 import ./inner/slots { Id, Slots }
 
@@ -332,7 +333,7 @@ fn Volume.contribution(self, group: GroupId, profile: ProfileId) -> Usage {
       .count(block => @ledger.adds_reference(group.slot, profile.slot, held, block))
     invariant total.exclusive == range_list(0, counted)
       .count(block => @ledger.adds_exclusive(group.slot, profile.slot, held, block))
-    decreases @capacity - counted
+    decreases (1 << 56) - sweep.reached
 
     spec start = sweep.reached - run.size
     proof @ledger.read_run(
@@ -425,7 +426,7 @@ pub fn Volume.download(edit self, file: FileId, blocks: Size) fails Problem {
     spec before = self
     extent = @download_extent(file, left)
     proof new_blocks_add_up(old self, before, self, file, blocks - left, extent)
-    left -= extent.size
+    left -= Stride(extent.size)
   }
 }
 
@@ -485,7 +486,7 @@ pub fn Volume.share_part(edit self, file: FileId, source: FileId, offset: Size, 
     decreases end - at
 
     piece = @files.at(source).pieces[next]
-    size = min(end, piece.end()) - at
+    size = Stride(min(end, piece.end()) - at)
     proof piece_has_blocks(@files.at(source).pieces, next, at, size)
     prove @blocks_of(source)[at..at + size] == wanted[at..at + size]
     _ = @share_extent(file, piece.extent, at - piece.offset, size)
@@ -591,7 +592,7 @@ fn Volume.blocks_by_holder(self, file: FileId) -> Map<u32, Size> {
   while sweep.next(@runs) is some(run) {
     invariant sweep.is_over(@runs), sweep.given == extents, counted == sweep.reached <= @capacity
     invariant @tallies(shared, file, counted)
-    decreases @capacity - counted
+    decreases (1 << 56) - sweep.reached
 
     proof run_adds_to_tallies(
       self,
@@ -835,7 +836,7 @@ fn Volume.would_free(self, files: [FileId]) -> Size {
   while sweep.next(@runs) is some(run) {
     invariant sweep.is_over(@runs), sweep.given == extents, counted == sweep.reached <= @capacity
     invariant freed == range_list(0, counted).count(block => @is_only_in(files, block))
-    decreases @capacity - counted
+    decreases (1 << 56) - sweep.reached
 
     is_freed = run.depth == run.holders.sum(holder => i128(holder.references))
     spec start = sweep.reached - run.size

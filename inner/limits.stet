@@ -1,5 +1,10 @@
-// Ids and counts have 32 bits, to keep runs small. It takes tens of gigabytes to use them up.
+// The ranges that the package's numbers stay in.
 
+// How far a loop over blocks moves in one pass. An app with `must terminate` checks each loop
+// without this package's longer claims, so a type has to say that the loop moves.
+pub type Stride = Size where it > 0
+
+// Ids and counts have 32 bits, to keep runs small. It takes tens of gigabytes to use them up.
 pub inline fn narrow(count: Size) -> u32 {
   claim result == count
 

@@ -10,7 +10,7 @@ import sorted { SortedMap }
 import ./free_runs { FreeRuns }
 import ./holds { Change, Hold, Holder, adds, edges_at, lists, references }
 import ./ledger { Ledger }
-import ./limits { narrow }
+import ./limits { Stride, narrow }
 
 type Run {
   start: Size,
@@ -180,7 +180,7 @@ pub fn Runs.share(
     proof covered_run_has_holders(self, id, source.ticket.at, whole.end - left)
     if @runs[id].size > left { _ = @cut(id, left) }
     proof holds.lengthen_hold(old @held, whole, whole.end - left, @runs[id].end())
-    left -= @runs[id].size
+    left -= Stride(@runs[id].size)
     @add_reference(
       id,
       profile,
@@ -217,7 +217,7 @@ pub fn Runs.release(edit self, profile: u32, extent: Extent, edit ledger: Ledger
 
     spec fewer = (old @held).with_item_at(at, whole.from(@runs[id].end()))
     proof holds.replace_hold(@held, at, whole.from(@runs[id].end()))
-    left -= @runs[id].size
+    left -= Stride(@runs[id].size)
     @drop_reference(id, profile, edit ledger, proof_only(fewer))
     id = @runs[id].next
   }

@@ -8,7 +8,7 @@ pub type Sweep {
   ended: Size = 0,
   id: u32 = 0,  // The next run, if an extent goes on into it.
   pub readonly given: ProofOnly<List<Extent>>,
-  pub readonly reached: ProofOnly<Size> = proof_only(0),  // Where the last visited run ends.
+  pub readonly reached: Size = 0,  // Where the last visited run ends.
 }
 
 // A run, and how many of the extents cover it.
@@ -37,6 +37,8 @@ pub fn Runs.sweep(self, take extents: List<Extent>) -> Sweep {
   Sweep { extents, ends, given: proof_only(given) }
 }
 
+// A loop over this says `decreases (1 << 56) - sweep.reached`. An app with `must terminate` needs
+// that line, even if this project's proof doesn't.
 pub inline fn Sweep.next(edit self, runs: Runs) -> Visit? {
   from runs
   proved require runs.is_valid(), @is_over(runs)
@@ -74,6 +76,6 @@ pub inline fn Sweep.next(edit self, runs: Runs) -> Visit? {
   }
 
   @id = run.next
-  @reached = proof_only(run.end())
+  @reached += Stride(run.start + run.size - @reached)
   Visit { holders: run.holders, size: run.size, depth }
 }
