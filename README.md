@@ -50,9 +50,13 @@ demo/main.stet is a longer example, with a table of a family's totals. Build and
 | `sharers_of(f)` | Says who else refers to a file's blocks, and to how many. |
 | `files_of(p)`, `members_of(g)`, `file_size(f)`, `layout(f)` | List what's there. |
 
+A plan promises which files go and how much that frees, and not which blocks. It doesn't notice
+changes that cancel out, or a member who leaves its group. If those matter, plan again.
+
 A call that's refused fails with a `Problem`. A size is a `Size`, from 0 to 2^56, so check a number
 from outside with `Size.of(n)`. Use an id or a plan only with the volume that it came from, since
-another volume may take it for one of its own.
+another volume may take it for one of its own. A copy of a volume knows the ids so far, and from
+then on is another volume. So if you go back to a saved copy, drop the ids and plans made since.
 
 The volume is in memory, and names are the app's to keep, as in a `Map<ProfileId, Text>`. Ids of one
 kind can be compared with `==`, and used as a Map's keys or a Set's members. So can cleanup targets,

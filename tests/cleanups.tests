@@ -65,3 +65,27 @@ test "a target that has gone is refused" {
   expect volume.plan_cleanup([:profile(family.bo)]) fails :unknown_profile
   expect volume.plan_cleanup([:file(family.french), :file(family.english)]) fails :unknown_file
 }
+
+// These two are as NOTES.md's first open question describes.
+
+test "a plan goes ahead if it frees as much as it promised, though of other blocks" {
+  var family = new_family()
+  edit volume = family.volume
+  plan = volume.plan_cleanup([:profile(family.bo)])
+  _ = volume.remove_file(family.french)
+  kept = volume.add_file(family.cy)
+  volume.share_part(kept, family.english, 10, 100)
+
+  // Bo's audio was to go. What goes is the last copy of the picture's first 10 blocks.
+  expect volume.clean_up(plan) == 10 and volume.free_blocks() == 900
+  expect volume.profile_usage(family.cy) == Usage { referenced: 100, exclusive: 100 }
+}
+
+test "a group's plan still deletes the files of a member who has since left" {
+  var family = new_family()
+  edit volume = family.volume
+  children = volume.add_group([family.bo, family.cy])
+  plan = volume.plan_cleanup([:group(children)])
+  volume.leave(children, family.cy)
+  expect volume.clean_up(plan) == 130 and volume.files_of(family.cy).is_empty()
+}

@@ -87,6 +87,12 @@ test "a removed id keeps its name, and no new id takes it" {
   expect app.volume.profile_usage(app.bo) fails :unknown_profile
 }
 
+test "a copy of a volume keeps the ids so far, and then gives out the same new ones" {
+  var app = new_app(), twin = copy app.volume
+  expect twin.remove_file(app.english) == 200 and app.volume.file_size(app.english) == 3200
+  expect twin.add_profile() == app.volume.add_profile()
+}
+
 test "a set of targets has each one once" {
   app = new_app()
   listed = app.volume.files_of(app.bo)[0]
