@@ -59,6 +59,9 @@ test "a removed id doesn't name whatever comes next" {
   expect volume.download(film, 1) fails :unknown_file
   expect volume.share(film, other) fails :unknown_file
   expect volume.share(other, film) fails :unknown_file
+  expect volume.share_part(film, other, 0, 0) fails :unknown_file
+  expect volume.share_part(other, film, 0, 0) fails :unknown_file
+  expect volume.file_size(film) fails :unknown_file
   expect volume.layout(film) fails :unknown_file
   expect volume.sharers_of(film) fails :unknown_file
   expect volume.remove_file(film) fails :unknown_file
@@ -86,6 +89,8 @@ test "the largest volume can be filled and shared, but no file grows past it" {
   expect volume.layout(ending) == [BlockRange { start: largest - 1, size: 1 }]
   expect volume.profile_usage(ann) == Usage { referenced: largest, exclusive: largest - 1 }
   expect volume.share(ending, film) fails :file_too_large
+  expect volume.share_part(ending, film, 0, largest) fails :file_too_large
+  expect volume.download(film, 1) fails :file_too_large
   expect volume.share_part(ending, film, largest, 1) fails :outside_file
 }
 

@@ -35,6 +35,7 @@ test "a new group or profile inherits nothing from a removed one" {
   expect volume.group_usage(first) fails :unknown_group
   expect volume.members_of(first) fails :unknown_group
   expect volume.join(first, ann) fails :unknown_group
+  expect volume.leave(first, ann) fails :unknown_group
   expect volume.disband(first) fails :unknown_group
 
   volume.join(second, ann)
@@ -42,6 +43,7 @@ test "a new group or profile inherits nothing from a removed one" {
   bo = volume.add_profile()
   volume.download(volume.add_file(bo), 4)
   expect volume.group_usage(second) == Usage {} and volume.members_of(second).is_empty()
+  expect volume.join(second, ann) fails :unknown_profile
   expect volume.leave(second, ann) fails :unknown_profile
   expect volume.add_group([bo, ann]) fails :unknown_profile
 }
