@@ -75,6 +75,12 @@ So an update's work follows the runs that it affects and how many profiles hold 
 of a sorted index where part of a download is shared. Joining or leaving a group visits that
 profile's runs, and a plan visits the runs of its files. Nothing depends on the number of blocks.
 
+Two other costs show only far beyond a family's needs:
+- Sharing or deleting visits a run once for each time that the files have it, and each repeat takes
+  memory.
+- `disband`, `members_of` and a plan for a group look at every profile, and a changed run may take a
+  step for every 64 groups on the volume.
+
 test/large.stet gave these times on one core, with 8 profiles in 12 groups:
 
 | | 9,000 files | 900,000 files |
@@ -115,20 +121,20 @@ words by looking at each file's blocks, one at a time.
   exactly when one of its ids names nothing.
 - **Ids.** A new profile, group or file never gets an id that the volume has given out before, even
   for one that has been removed.
-- **Panics.** Every loop in the package ends, and no index or sum in it goes out of range. It panics
-  only if it has to count past 32 bits, as with 2^32 files, runs or references to one run, or past
-  2^63 ids. The proofs don't cover running out of memory, or a panic inside Stet's own libraries,
-  whose claims they assume.
+- **Loops and ranges.** Every loop in the package ends, so an app may say `must terminate`. No index
+  or sum in it goes out of range, short of 2^63 ids.
 
-`stet add` still warns of 2 calls of `panic`, 1 guard and 2 loops, which it says the claims may rule
-out. After the full proof, only those two limits are left. Adding the package runs its proofs, which
-can take a minute.
+These rules say nothing of a call that panics or runs out of memory, and they assume the claims of
+Stet's own libraries. The package has one call of `panic`, for a count past 32 bits, as with 2^32
+files, runs or references to one run. Stet's sorted map has another. With the limit on ids, those
+are the 2 calls of `panic` and 1 guard that `stet add` warns of. Adding the package runs its proofs,
+which can take a minute.
 
 ## What's only tested
 - **That an update touches only the affected runs.** test/work.sh counts the work of each call that
-  changes the volume, and of plans, totals and sharers, on two volumes of which one is 32 times as
-  crowded. The count takes in reads, and may differ only by about what a search of the index costs.
-  test/large.stet makes over a million updates within a limit on CPU time.
+  changes the volume, and of plans, totals and sharers, on two volumes of which one has 32 times as
+  many files and runs. The count takes in reads, and may differ only by about what a search of the
+  index costs. test/large.stet makes over a million updates within a limit on CPU time.
 - That there are never more runs than the extents need, and that a download is met in few pieces.
 - Which `Problem` a refused call fails with, the order of `sharers_of`, and that it and `members_of`
   list a profile only once.
@@ -136,6 +142,7 @@ can take a minute.
 Generated histories are also compared, after every step, with a plain model that numbers each block
 and counts from nothing (tests/model.tests). It shares no definition with the claims.
 
-test/importer.sh adds the package to a separate program, proves that, and runs the example above,
-the demo and everything in tests/ there. It also checks that the compiler refuses a made-up id or
-plan, and one kind of id used as another.
+test/importer.sh adds the package to a separate program, and runs the example above, the demo and
+everything in tests/ there. It proves an app that makes every call, under `must terminate`. It also
+checks what `stet add` warns of, and that the compiler refuses a made-up id or plan, and one kind of
+id used as another.
