@@ -66,8 +66,6 @@ test "a target that has gone is refused" {
   expect volume.plan_cleanup([:file(family.french), :file(family.english)]) fails :unknown_file
 }
 
-// These two are as NOTES.md's first open question describes.
-
 test "a plan goes ahead if it frees as much as it promised, though of other blocks" {
   var family = new_family()
   edit volume = family.volume
@@ -81,11 +79,12 @@ test "a plan goes ahead if it frees as much as it promised, though of other bloc
   expect volume.profile_usage(family.cy) == Usage { referenced: 100, exclusive: 100 }
 }
 
-test "a group's plan still deletes the files of a member who has since left" {
+test "a group's plan doesn't delete the files of a member who has since left" {
   var family = new_family()
   edit volume = family.volume
   children = volume.add_group([family.bo, family.cy])
   plan = volume.plan_cleanup([:group(children)])
   volume.leave(children, family.cy)
-  expect volume.clean_up(plan) == 130 and volume.files_of(family.cy).is_empty()
+  expect volume.clean_up(plan) fails :stale_plan
+  expect volume.files_of(family.cy) == [family.french]
 }
