@@ -45,7 +45,7 @@ spec fn Volume.is_in_use(self, block: Int) -> Bool {
   any file: FileId { @has_block(file, block) }
 }
 
-spec fn Volume.keeps_file(self, before: Volume, file: FileId) -> Bool {
+internal spec fn Volume.keeps_file(self, before: Volume, file: FileId) -> Bool {
   @owner_of(file) == before.owner_of(file) and @blocks_of(file) == before.blocks_of(file)
 }
 
@@ -124,6 +124,10 @@ spec fn Volume.is_in_target(self, file: FileId, target: Target) -> Bool {
     :profile(profile) => owner == profile
     :group(group) => @is_member(group, owner)
   }
+}
+
+internal spec fn Volume.is_covered(self, file: FileId, targets: [Target]) -> Bool {
+  any target in targets { @is_in_target(file, target) }
 }
 
 // How many of a file's blocks a profile refers to.

@@ -1,5 +1,5 @@
 // Rules about several calls, written as an app would make them.
-import ./space { Target, Volume }
+import ./space { FileId, Target, Volume }
 
 // A plan that's carried out at once is never refused, and frees what it promised.
 pub fn keeps_a_fresh_promise(edit volume: Volume, targets: [Target]) -> Bool {
@@ -9,4 +9,15 @@ pub fn keeps_a_fresh_promise(edit volume: Volume, targets: [Target]) -> Bool {
   free_before = volume.free_blocks()
   _ = volume.clean_up(plan) catch _ { return false }
   volume.free_blocks() - free_before == plan.frees
+}
+
+// Makes a plan on the volume as it was, and carries it out on the volume as it is. They can be any
+// two volumes, so these rules hold whatever happened in between.
+pub fn confirm_later(then: Volume, targets: [Target], edit now: Volume) {
+  // A file that no target covers any more is left alone.
+  claim every file: FileId {
+    now.keeps_file(old now, file) or (old now).is_covered(file, targets)
+  }
+
+  _ = now.clean_up(then.plan_cleanup(targets))
 }

@@ -39,10 +39,23 @@ fn Model.is_target(self, file: PlainFile, target: Target) -> Bool {
   }
 }
 
+fn Model.covered_by(self, targets: [Target]) -> List<PlainFile> {
+  @files.filter(file => targets.any(target => @is_target(file, target)))
+}
+
 // Finds out by doing it to a copy.
 fn Model.would_free(self, files: [FileId]) -> Int {
   var trial = copy self
   trial.delete(file => files.has(file.id))
+}
+
+// A plan, and what the model knew when it was made.
+data Planned { plan: Plan, targets: List<Target> }
+
+fn Model.allows(self, planned: Planned) -> Bool {
+  covered = @covered_by(planned.targets)
+  planned.plan.files.all(id => covered.any(file => file.id == id))
+    and @would_free(planned.plan.files) == planned.plan.frees
 }
 
 // A pick chooses among the things that exist, so that most steps do something.
@@ -66,7 +79,7 @@ type Step =
 type Pair {
   volume: Volume,
   model: Model,
-  plan: Plan? = none,
+  planned: Planned? = none,
   issued: Set<Target> = Set(),  // Every id so far, even if what it names has been removed.
 }
 
@@ -171,16 +184,16 @@ fn Pair.step(edit self, step: Step) {
     :plan(picks) => {
       targets = picks.filter_map(pick => model.target(pick))
       plan = volume.plan_cleanup(targets)
-      doomed = model.files.filter(file => targets.any(target => model.is_target(file, target)))
+      doomed = model.covered_by(targets)
       expect Set.of(plan.files) == Set.of(doomed.map(file => file.id))
       expect plan.files.size == doomed.size and plan.frees == model.would_free(plan.files)
-      @plan = plan
+      @planned = Planned { plan, targets }
     }
     // Any steps may have come since the plan, including this one.
     :clean_up => {
-      plan = @plan else return
-      if plan.files.all(id => model.files.any(file => file.id == id))
-          and model.would_free(plan.files) == plan.frees {
+      planned = @planned else return
+      plan = planned.plan
+      if model.allows(planned) {
         expect volume.clean_up(plan) == model.delete(file => plan.files.has(file.id))
       } else {
         expect volume.clean_up(plan) fails :stale_plan
@@ -281,6 +294,21 @@ test "the volume agrees with the model through a long history" (seed: u32) {
   file = pair.volume.add_file(pair.volume.add_profile())
   pair.volume.download(file, 80)
   expect pair.volume.layout(file).size == 1
+}
+
+// A history seldom tries a plan that has only just gone stale, or only just come right again.
+test "a waiting plan is refused exactly when the model says, after each change" (seed: u32) {
+  set_time_limit(120s)
+  var pair = Pair.new(40), rng = random.new(seed)
+  for _ in 0..20 {
+    pair.step(:plan(List.filled_by(rng.between(1, 3), _ => Pick(rng.below(16)))))
+    for _ in 0..8 {
+      pair.step(random_step(edit rng))
+      var trial = copy pair
+      trial.step(:clean_up)
+      expect trial.volume.free_blocks() == trial.model.free_blocks()
+    }
+  }
 }
 
 // A profile's groups are bits, 64 to a word, and profiles differ in how many words they have.
