@@ -4,9 +4,8 @@
 1. **Should a plan be refused whenever it would delete something other than it first would have?**
    Only its files and the amount are checked. Say that Bo has two episodes of one size, Cy shares
    the first, and a plan for Bo promises the second's space. If Cy then drops the first and shares
-   the second, the plan goes ahead, and takes the last copy of the first. A group's plan also
-   deletes the files of a member who has left since. The alternative is for a plan to remember its
-   blocks and members, and to be refused more often.
+   the second, the plan goes ahead, and takes the last copy of the first. The alternative is for
+   a plan to remember its blocks, and to be refused more often.
 2. **Should a volume be copyable?** It is, which suits undo and trying things out. But both copies
    give out the same new ids. So after an app goes back to a saved copy, a plan for Bo's newer file
    can delete a file of Cy's that has the same id and frees as much. The alternative is to forbid
@@ -34,6 +33,7 @@
 8. An app can't make up an id or a plan, or use one kind of id as another.
 9. Everything that the README and the demo show works in a separate program that imports the
    package.
+10. A cleanup never deletes a file that none of its targets covers any more.
 
 ## Other rules
 - Groups don't nest. A larger group lists the members of a smaller one.

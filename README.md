@@ -51,7 +51,7 @@ demo/main.stet is a longer example, with a table of a family's totals. Build and
 | `files_of(p)`, `members_of(g)`, `file_size(f)`, `layout(f)` | List what's there. |
 
 A plan promises which files go and how much that frees, and not which blocks. It doesn't notice
-changes that cancel out, or a member who leaves its group. If those matter, plan again.
+changes that cancel out. If those matter, plan again.
 
 A call that's refused fails with a `Problem`. A size is a `Size`, from 0 to 2^56, so check a number
 from outside with `Size.of(n)`. Use an id or a plan only with the volume that it came from, since

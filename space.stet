@@ -47,8 +47,11 @@ pub data Sharer { profile: ProfileId, blocks: Size }
 pub type Target = file(FileId) | profile(ProfileId) | group(GroupId)
 
 // A proposed cleanup: the files that it would delete, and how many blocks that would free.
-pub type Plan { pub readonly files: List<FileId>, pub readonly frees: Size }
+pub type Plan { pub readonly files: List<FileId>, pub readonly frees: Size, targets: List<Target> }
   claim @files.all_distinct(file => file)
+
+// Without this, only code in this project could compare plans or use them as keys.
+Plan is Equal
 
 pub table Problem | message: Str {
   unknown_profile | "there's no such profile"
@@ -763,7 +766,9 @@ pub fn Volume.plan_cleanup(self, targets: [Target]) -> Plan fails Problem {
     }
   }
 
-  claim if succeeds { result.frees == @freed_by(result.files) }
+  claim if succeeds {
+    result.frees == @freed_by(result.files) and result.targets == targets
+  }
 
   // Exclusive space is what deleting all of a profile's or a group's files would free.
   claim if succeeds and targets is [:profile(profile)] {
@@ -803,25 +808,48 @@ pub fn Volume.plan_cleanup(self, targets: [Target]) -> Plan fails Problem {
   frees = @would_free(planned)
   proof if targets is [:profile(profile)] { folder_frees_exclusive(self, profile, planned) }
   proof if targets is [:group(group)] { folders_free_exclusive(self, group, planned) }
-  Plan { files: planned, frees }
+  Plan { files: planned, frees, targets }
 }
 
 // Deletes a plan's files, and returns how many blocks that freed, which is always `plan.frees`. If
-// the volume has changed so that it wouldn't be, or one of the files has gone, it fails with
-// :stale_plan. Files that were added since the plan was made are never deleted.
+// the volume has changed so that it wouldn't be, or one of the files has gone or is no longer
+// covered by a target, it fails with :stale_plan. Files that the plan doesn't list are never
+// deleted.
 pub fn Volume.clean_up(edit self, plan: Plan) -> Size fails Problem {
   claim succeeds
-    == ((every file in plan.files { (old @files).has(file) })
+    == ((every file in plan.files { (old self).is_covered(file, plan.targets) })
       and (old self).freed_by(plan.files) == plan.frees)
   claim if succeeds { @free_blocks() == (old self).free_blocks() + result }
   claim if succeeds { result == plan.frees }
   claim if succeeds { @deletes_only(old self, plan.files) }
 
-  if not plan.files.all(file => @files.has(file)) or @would_free(plan.files) != plan.frees {
+  if not @are_covered(plan.files, plan.targets) or @would_free(plan.files) != plan.frees {
     fail :stale_plan
   }
 
   @delete_files(plan.files)
+}
+
+// Whether each file exists, and is a target, or belongs to one or to a member of one. This starts
+// from the files, since the targets may have gained any number of others.
+fn Volume.are_covered(self, files: [FileId], targets: [Target]) -> Bool {
+  claim result == every file in files { @is_covered(file, targets) }
+
+  named = Set.of(targets)
+
+  // A disbanded group's slot may be another group's by now.
+  groups =
+    named.filter_map(target => if target is :group(id) and @groups.has(id) { id } else { none })
+  prove every group: GroupId {
+    groups.has(group) == (targets.has(:group(group)) and @groups.has(group))
+  }
+
+  files.all(file => {
+    owner = @files.get(file)?.owner else return false
+    named.has(:file(file))
+      or named.has(:profile(owner))
+      or groups.any(group => @ledger.is_member(group.slot, owner.slot))
+  })
 }
 
 // A run is freed when the files account for every reference to it.

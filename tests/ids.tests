@@ -56,6 +56,14 @@ test "an app can tell which files a plan would delete" {
   expect Set.of(for_children.files) == Set.of([app.english, app.french])
 }
 
+test "an app can compare plans, and use them as keys" {
+  app = new_app()
+  for_bo = app.volume.plan_cleanup([:profile(app.bo)])
+  for_cy = app.volume.plan_cleanup([:profile(app.cy)])
+  expect for_bo == app.volume.plan_cleanup([:profile(app.bo)]) and for_bo != for_cy
+  expect Set.of([for_bo, for_cy, for_bo]).size == 2
+}
+
 test "two groups with the same members have different ids" {
   var app = new_app()
   twins = app.volume.add_group([app.bo, app.cy])
