@@ -66,7 +66,7 @@ test "a target that has gone is refused" {
   expect volume.plan_cleanup([:file(family.french), :file(family.english)]) fails :unknown_file
 }
 
-test "a plan goes ahead if it frees as much as it promised, though of other blocks" {
+test "a plan is refused if it would free as much as it promised, but of other blocks" {
   var family = new_family()
   edit volume = family.volume
   plan = volume.plan_cleanup([:profile(family.bo)])
@@ -74,9 +74,10 @@ test "a plan goes ahead if it frees as much as it promised, though of other bloc
   kept = volume.add_file(family.cy)
   volume.share_part(kept, family.english, 10, 100)
 
-  // Bo's audio was to go. What goes is the last copy of the picture's first 10 blocks.
-  expect volume.clean_up(plan) == 10 and volume.free_blocks() == 900
-  expect volume.profile_usage(family.cy) == Usage { referenced: 100, exclusive: 100 }
+  // Bo's audio was to go. What would go now is the last copy of the picture's first 10 blocks.
+  expect volume.clean_up(plan) fails :stale_plan
+  expect volume.free_blocks() == 890
+  expect volume.profile_usage(family.cy) == Usage { referenced: 100, exclusive: 0 }
 }
 
 test "a group's plan doesn't delete the files of a member who has since left" {

@@ -88,3 +88,56 @@ test "targets and members with no file in a plan may go" {
   expect volume.clean_up(empty) == 0 and volume.free_blocks() == 4600
   expect volume.clean_up(plan) == 3400
 }
+
+test "a plan is refused if it would now take the last copy of another episode" {
+  var volume = Volume.new(8000)
+  [bo, cy] = [volume.add_profile(), volume.add_profile()]
+  [first, second] = [add_download(edit volume, bo, 100), add_download(edit volume, bo, 100)]
+  watching = volume.add_file(cy)
+  volume.share(watching, first)
+  plan = volume.plan_cleanup([:profile(bo)])
+  expect plan.frees == 100
+  _ = volume.remove_file(watching)
+  volume.share(volume.add_file(cy), second)
+  expect volume.clean_up(plan) fails :stale_plan
+  expect volume.free_blocks() == 7800
+
+  fresh = volume.plan_cleanup([:profile(bo)])
+  expect fresh.frees == 100 and volume.clean_up(fresh) == 100 and volume.free_blocks() == 7900
+}
+
+test "a plan is refused if a share and a download cancel out" {
+  var family = new_family()
+  edit volume = family.volume
+  plan = volume.plan_cleanup([:profile(family.bo)])
+  expect plan.frees == 200
+  volume.share_part(family.french, family.english, 3000, 50)
+  volume.download(family.english, 50)
+  expect volume.profile_usage(family.bo).exclusive == 200
+  expect volume.clean_up(plan) fails :stale_plan
+  expect volume.free_blocks() == 4550
+}
+
+test "a plan goes ahead after its blocks are cut into other runs" {
+  var family = new_family()
+  edit volume = family.volume
+  plan = volume.plan_cleanup([:profile(family.bo)])
+  expect plan.frees == 200
+  volume.share_part(family.english, family.english, 3050, 100)
+  clip = volume.add_file(family.cy)
+  volume.share_part(clip, family.english, 3020, 40)
+  _ = volume.remove_file(clip)
+  cartoon = add_download(edit volume, family.bo, 50)
+  expect volume.clean_up(plan) == 200
+  expect volume.files_of(family.bo) == [cartoon] and volume.free_blocks() == 4750
+}
+
+test "a plan goes ahead after its runs are joined" {
+  var volume = Volume.new(8000)
+  bo = volume.add_profile()
+  [film, spare] = [add_download(edit volume, bo, 100), volume.add_file(bo)]
+  volume.share_part(spare, film, 0, 40)
+  plan = volume.plan_cleanup([:profile(bo)])
+  volume.share_part(spare, film, 40, 60)
+  expect volume.layout(spare).size == 1 and volume.clean_up(plan) == 100
+}
