@@ -41,7 +41,7 @@ spec fn Volume.owner_of(self, file: FileId) -> ProfileId? { @files.get(file)?.ow
 
 spec fn Volume.has_block(self, file: FileId, block: Int) -> Bool { @blocks_of(file).has(block) }
 
-spec fn Volume.is_in_use(self, block: Int) -> Bool {
+internal spec fn Volume.is_in_use(self, block: Int) -> Bool {
   any file: FileId { @has_block(file, block) }
 }
 
@@ -99,7 +99,7 @@ spec fn Volume.freed_by(self, files: [FileId]) -> Int {
   @all_blocks().count(block => @is_only_in(files, block))
 }
 
-spec fn Volume.is_only_in(self, files: [FileId], block: Int) -> Bool {
+internal spec fn Volume.is_only_in(self, files: [FileId], block: Int) -> Bool {
   @is_in_use(block) and every file: FileId { files.has(file) or not @has_block(file, block) }
 }
 

@@ -19,5 +19,15 @@ pub fn confirm_later(then: Volume, targets: [Target], edit now: Volume) {
     now.keeps_file(old now, file) or (old now).is_covered(file, targets)
   }
 
+  // It frees the very blocks that it would have freed at first, or it changes nothing.
+  claim if succeeds {
+    files = then.plan_cleanup(targets).files
+    every block: Int {
+      ((old now).is_in_use(block) and not now.is_in_use(block)) == then.is_only_in(files, block)
+    }
+  } else {
+    identical(now, old now)
+  }
+
   _ = now.clean_up(then.plan_cleanup(targets))
 }

@@ -44,18 +44,19 @@ fn Model.covered_by(self, targets: [Target]) -> List<PlainFile> {
 }
 
 // Finds out by doing it to a copy.
-fn Model.would_free(self, files: [FileId]) -> Int {
+fn Model.would_free(self, files: [FileId]) -> Set<Int> {
   var trial = copy self
-  trial.delete(file => files.has(file.id))
+  _ = trial.delete(file => files.has(file.id))
+  blocks_in(@files).difference(blocks_in(trial.files))
 }
 
 // A plan, and what the model knew when it was made.
-data Planned { plan: Plan, targets: List<Target> }
+data Planned { plan: Plan, targets: List<Target>, blocks: Set<Int> }
 
 fn Model.allows(self, planned: Planned) -> Bool {
   covered = @covered_by(planned.targets)
   planned.plan.files.all(id => covered.any(file => file.id == id))
-    and @would_free(planned.plan.files) == planned.plan.frees
+    and @would_free(planned.plan.files) == planned.blocks
 }
 
 // A pick chooses among the things that exist, so that most steps do something.
@@ -186,8 +187,9 @@ fn Pair.step(edit self, step: Step) {
       plan = volume.plan_cleanup(targets)
       doomed = model.covered_by(targets)
       expect Set.of(plan.files) == Set.of(doomed.map(file => file.id))
-      expect plan.files.size == doomed.size and plan.frees == model.would_free(plan.files)
-      @planned = Planned { plan, targets }
+      blocks = model.would_free(plan.files)
+      expect plan.files.size == doomed.size and plan.frees == blocks.size
+      @planned = Planned { plan, targets, blocks }
     }
     // Any steps may have come since the plan, including this one.
     :clean_up => {
@@ -309,6 +311,19 @@ test "a waiting plan is refused exactly when the model says, after each change" 
       expect trial.volume.free_blocks() == trial.model.free_blocks()
     }
   }
+}
+
+// Random changes seldom cancel out, so here one clip of a file is swapped for another of its size.
+test "a plan notices which blocks are shared, and not only how many" {
+  var pair = Pair.new(40)
+  size = each(1..=3)
+  pair.step(:add_file(1))
+  pair.step(:share_part(3, 0, each(0, 3, 5, 8), size))
+  pair.step(:plan([0]))
+  pair.step(:remove_file(3))
+  pair.step(:share_part(each(0..3), 0, each(0, 3, 5, 8), size))
+  pair.step(:clean_up)
+  pair.expect_agreement()
 }
 
 // A profile's groups are bits, 64 to a word, and profiles differ in how many words they have.
