@@ -1,19 +1,14 @@
 # Notes
 
 ## Open questions about the spec
-1. **Should a plan be refused whenever it would delete something other than it first would have?**
-   Only its files and the amount are checked. Say that Bo has two episodes of one size, Cy shares
-   the first, and a plan for Bo promises the second's space. If Cy then drops the first and shares
-   the second, the plan goes ahead, and takes the last copy of the first. The alternative is for
-   a plan to remember its blocks, and to be refused more often.
-2. **Should a volume be copyable?** It is, which suits undo and trying things out. But both copies
+1. **Should a volume be copyable?** It is, which suits undo and trying things out. But both copies
    give out the same new ids. So after an app goes back to a saved copy, a plan for Bo's newer file
    can delete a file of Cy's that has the same id and frees as much. The alternative is to forbid
    copies.
-3. **Will a volume ever have thousands of profiles or groups?** It's built for a family. `disband`,
+2. **Will a volume ever have thousands of profiles or groups?** It's built for a family. `disband`,
    `members_of` and a plan for a group look at every profile, so with 40,000 groups of one, a plan
    for them all takes 10 s. The alternative is to keep a list of each group's members too.
-4. **Will files repeat the same blocks thousands of times?** Each repeat is stored, and is walked
+3. **Will files repeat the same blocks thousands of times?** Each repeat is stored, and is walked
    when it's shared or deleted. Deleting a file that has a film 40,000 times, with 40,000 clips cut
    from that film, takes 12 s. Sharing a file with itself doubles its memory, so about 30 such calls
    use up a machine's, and none is refused. The alternatives are to delete in one pass, as a plan
@@ -23,7 +18,8 @@
 1. A block counts once in a total, however many files or members share it.
 2. A block is exclusive to a profile or a group exactly when it's in use and nobody outside refers
    to it.
-3. A cleanup returns exactly the space that it promised.
+3. A cleanup returns exactly the space that it promised. It frees exactly the blocks that its plan
+   would have freed when it was made, or it's refused and changes nothing.
 4. Nobody loses a block that one of their files still needs, and no block is lost to the volume:
    each is either free or in use.
 5. An update touches only the runs that it affects, however much else is on the volume.
@@ -40,8 +36,5 @@
 - The app says which blocks are shared. The simulated blocks have no contents to compare.
 - Joining a group twice, or leaving one that the profile isn't in, does nothing.
 - A group may be empty, and stays when its last member is removed.
-- A plan names the files that were there when it was made, and is refused if one of them has gone.
-- A plan that would now free more than it promised is refused too, since it might take the last copy
-  of a film. One that would free the same amount of other blocks isn't.
 - Downloading or sharing no blocks does nothing, but an offset past the source's end is refused.
 - A file's size counts a block as often as the file has it, so a file can be longer than the volume.

@@ -46,12 +46,19 @@ demo/main.stet is a longer example, with a table of a family's totals. Build and
 | `share(f, source)`, `share_part(f, source, offset, blocks)` | Adds another file's blocks to the end of a file, and uses no space. |
 | `profile_usage(p)`, `group_usage(g)`, `free_blocks()` | Read the totals, in constant time. |
 | `plan_cleanup(targets)` | Says what deleting any mix of `:file(f)`, `:profile(p)` and `:group(g)` would free. |
-| `clean_up(plan)` | Deletes the plan's files. The profiles and groups stay. If the volume has changed so that the promise can't be kept exactly, it fails with `:stale_plan`: plan again. |
+| `clean_up(plan)` | Deletes the plan's files. The profiles and groups stay. If the plan no longer means what it did, it fails with `:stale_plan`: plan again. |
 | `sharers_of(f)` | Says who else refers to a file's blocks, and to how many. |
 | `files_of(p)`, `members_of(g)`, `file_size(f)`, `layout(f)` | List what's there. |
 
-A plan promises which files go and how much that frees, and not which blocks. It doesn't notice
-changes that cancel out. If those matter, plan again.
+A plan lists the files that its targets cover when it's made, and never deletes any other. It's
+carried out exactly when all of these are true:
+- Each of its files still exists.
+- Each is still covered by one of its targets: the file itself, its owner, or a group that its owner
+  is in now. A disbanded group covers nothing.
+- Deleting them would free the very same blocks as when it was made, and not only as many.
+
+Only how things stood then and how they stand now matter, so a change that has been undone spoils
+nothing. A plan of no files returns 0.
 
 A call that's refused fails with a `Problem`. A size is a `Size`, from 0 to 2^56, so check a number
 from outside with `Size.of(n)`. Use an id or a plan only with the volume that it came from, since

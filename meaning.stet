@@ -103,6 +103,11 @@ internal spec fn Volume.is_only_in(self, files: [FileId], block: Int) -> Bool {
   @is_in_use(block) and every file: FileId { files.has(file) or not @has_block(file, block) }
 }
 
+// Whether these are all the blocks that are in these files and in no others.
+spec fn Volume.frees_just(self, files: [FileId], blocks: BlockSet) -> Bool {
+  every block: Int { blocks.has(block) == @is_only_in(files, block) }
+}
+
 // Whether these files have gone, and every other one is as it was.
 spec fn Volume.deletes_only(self, before: Volume, files: [FileId]) -> Bool {
   every file: FileId {

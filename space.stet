@@ -10,6 +10,7 @@ must terminate
 
 part meaning, proofs/space
 
+import ./inner/block_set { BlockSet }
 import ./inner/holds { Hold, Holder, references }
 import ./inner/ledger { Ledger }
 import ./inner/limits { Stride }
@@ -47,8 +48,13 @@ pub data Sharer { profile: ProfileId, blocks: Size }
 pub type Target = file(FileId) | profile(ProfileId) | group(GroupId)
 
 // A proposed cleanup: the files that it would delete, and how many blocks that would free.
-pub type Plan { pub readonly files: List<FileId>, pub readonly frees: Size, targets: List<Target> }
-  claim @files.all_distinct(file => file)
+pub type Plan {
+  pub readonly files: List<FileId>,
+  pub readonly frees: Size,
+  targets: List<Target>,
+  blocks: BlockSet,  // The ones that it would free.
+}
+  claim @files.all_distinct(file => file), @frees == @blocks.size
 
 // Without this, only code in this project could compare plans or use them as keys.
 Plan is Equal
@@ -766,8 +772,9 @@ pub fn Volume.plan_cleanup(self, targets: [Target]) -> Plan fails Problem {
     }
   }
 
+  claim if succeeds { result.frees == @freed_by(result.files) }
   claim if succeeds {
-    result.frees == @freed_by(result.files) and result.targets == targets
+    result.targets == targets and @frees_just(result.files, result.blocks)
   }
 
   // Exclusive space is what deleting all of a profile's or a group's files would free.
@@ -805,27 +812,27 @@ pub fn Volume.plan_cleanup(self, targets: [Target]) -> Plan fails Problem {
   }
 
   planned = files.into_list()
-  frees = @would_free(planned)
+  blocks = @would_free(planned)
   proof if targets is [:profile(profile)] { folder_frees_exclusive(self, profile, planned) }
   proof if targets is [:group(group)] { folders_free_exclusive(self, group, planned) }
-  Plan { files: planned, frees, targets }
+  Plan { files: planned, frees: blocks.size, targets, blocks }
 }
 
-// Deletes a plan's files, and returns how many blocks that freed, which is always `plan.frees`. If
-// the volume has changed so that it wouldn't be, or one of the files has gone or is no longer
-// covered by a target, it fails with :stale_plan. Files that the plan doesn't list are never
-// deleted.
+// Deletes a plan's files, and returns how many blocks that freed, which is always `plan.frees`. It
+// fails with :stale_plan if one of the files has gone or is no longer covered by a target, or if
+// deleting them wouldn't free the very same blocks. It never deletes a file that isn't listed.
 pub fn Volume.clean_up(edit self, plan: Plan) -> Size fails Problem {
   claim succeeds
     == ((every file in plan.files { (old self).is_covered(file, plan.targets) })
-      and (old self).freed_by(plan.files) == plan.frees)
+      and (old self).frees_just(plan.files, plan.blocks))
   claim if succeeds { @free_blocks() == (old self).free_blocks() + result }
   claim if succeeds { result == plan.frees }
   claim if succeeds { @deletes_only(old self, plan.files) }
 
-  if not @are_covered(plan.files, plan.targets) or @would_free(plan.files) != plan.frees {
-    fail :stale_plan
-  }
+  if not @are_covered(plan.files, plan.targets) { fail :stale_plan }
+  blocks = @would_free(plan.files)
+  proof block_set.same_blocks_are_equal(blocks, plan.blocks)
+  if blocks != plan.blocks { fail :stale_plan }
 
   @delete_files(plan.files)
 }
@@ -853,21 +860,27 @@ fn Volume.are_covered(self, files: [FileId], targets: [Target]) -> Bool {
 }
 
 // A run is freed when the files account for every reference to it.
-fn Volume.would_free(self, files: [FileId]) -> Size {
+fn Volume.would_free(self, files: [FileId]) -> BlockSet {
   proved require files.all_distinct(file => file), every file in files { @files.has(file) }
-  claim result == @freed_by(files)
+  claim result.size == @freed_by(files), @frees_just(files, result)
 
-  var freed = 0, sweep = @runs.sweep(@extents_of(files))
+  proof blocks_are_on_volume(self)
+  var freed = BlockSet.new(), sweep = @runs.sweep(@extents_of(files))
   spec extents = sweep.given
   spec var counted = 0
   proof depth_says_who_has_block(self, files, extents)
   while sweep.next(@runs) is some(run) {
     invariant sweep.is_over(@runs), sweep.given == extents, counted == sweep.reached <= @capacity
-    invariant freed == range_list(0, counted).count(block => @is_only_in(files, block))
+    invariant freed.size == range_list(0, counted).count(block => @is_only_in(files, block))
+    invariant freed.end() <= counted,
+      every block: Int {
+        freed.has(block) == (block < counted and @is_only_in(files, block))
+      }
+
     decreases (1 << 56) - sweep.reached
 
     is_freed = run.depth == run.holders.sum(holder => i128(holder.references))
-    spec start = sweep.reached - run.size
+    start = sweep.reached - run.size
     proof holds.add_up_references(run.holders, @runs.held, start, sweep.reached)
     proof holds.count_run(
       counted,
@@ -876,7 +889,7 @@ fn Volume.would_free(self, files: [FileId]) -> Size {
       is_freed,
       block => @is_only_in(files, block),
     )
-    if is_freed { freed += run.size }
+    if is_freed { freed.push(start, sweep.reached) }
     spec counted = sweep.reached
   }
 

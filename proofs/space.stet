@@ -308,6 +308,19 @@ proof fn files_are_held(volume: Volume) {
   }
 }
 
+proof fn blocks_are_on_volume(volume: Volume) {
+  claim every block: Int {
+    if volume.is_in_use(block) { 0 <= block < volume.capacity }
+  } by {
+    volume.runs.holds_fit()
+    prove every file: FileId {
+      if volume.has_block(file, block) { 0 <= block < volume.capacity }
+    } by {
+      file_is_held(volume, file, block)
+    }
+  }
+}
+
 proof fn new_blocks_add_up(
   first: Volume,
   before: Volume,
