@@ -141,3 +141,31 @@ test "a plan goes ahead after its runs are joined" {
   volume.share_part(spare, film, 40, 60)
   expect volume.layout(spare).size == 1 and volume.clean_up(plan) == 100
 }
+
+test "after going back to a saved copy, a plan doesn't delete someone else's file" {
+  var volume = Volume.new(8000)
+  [bo, cy] = [volume.add_profile(), volume.add_profile()]
+  saved = copy volume
+  film = add_download(edit volume, bo, 500)
+  plans = [volume.plan_cleanup([:file(film)]), volume.plan_cleanup([:profile(bo)])]
+
+  volume = saved
+  cartoon = add_download(edit volume, cy, 500)
+  for plan in plans {
+    expect volume.clean_up(plan) fails :stale_plan
+    expect volume.files_of(cy) == [cartoon] and volume.free_blocks() == 7500
+  }
+}
+
+test "nor does it if the plan's targets cover the other owner too" {
+  var volume = Volume.new(8000)
+  [bo, cy] = [volume.add_profile(), volume.add_profile()]
+  children = volume.add_group([bo, cy])
+  saved = copy volume
+  _ = add_download(edit volume, bo, 500)
+  plan = volume.plan_cleanup([:group(children)])
+
+  volume = saved
+  _ = add_download(edit volume, cy, 500)
+  expect volume.clean_up(plan) fails :stale_plan
+}
