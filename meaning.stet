@@ -37,7 +37,7 @@ spec fn Volume.blocks_of(self, file: FileId) -> List<Int> {
 }
 
 // This is none if there's no such file.
-spec fn Volume.owner_of(self, file: FileId) -> ProfileId? { @files.get(file)?.owner }
+internal spec fn Volume.owner_of(self, file: FileId) -> ProfileId? { @files.get(file)?.owner }
 
 spec fn Volume.has_block(self, file: FileId, block: Int) -> Bool { @blocks_of(file).has(block) }
 
@@ -115,7 +115,7 @@ spec fn Volume.deletes_only(self, before: Volume, files: [FileId]) -> Bool {
   }
 }
 
-spec fn Volume.has_target(self, target: Target) -> Bool {
+internal spec fn Volume.has_target(self, target: Target) -> Bool {
   match target {
     :file(file) => @files.has(file)
     :profile(profile) => @profiles.has(profile)

@@ -51,11 +51,11 @@ fn Model.would_free(self, files: [FileId]) -> Set<Int> {
 }
 
 // A plan, and what the model knew when it was made.
-data Planned { plan: Plan, targets: List<Target>, blocks: Set<Int> }
+data Planned { plan: Plan, targets: List<Target>, files: List<PlainFile>, blocks: Set<Int> }
 
 fn Model.allows(self, planned: Planned) -> Bool {
   covered = @covered_by(planned.targets)
-  planned.plan.files.all(id => covered.any(file => file.id == id))
+  planned.files.all(was => covered.any(file => file.id == was.id and file.owner == was.owner))
     and @would_free(planned.plan.files) == planned.blocks
 }
 
@@ -189,7 +189,7 @@ fn Pair.step(edit self, step: Step) {
       expect Set.of(plan.files) == Set.of(doomed.map(file => file.id))
       blocks = model.would_free(plan.files)
       expect plan.files.size == doomed.size and plan.frees == blocks.size
-      @planned = Planned { plan, targets, blocks }
+      @planned = Planned { plan, targets, files: doomed, blocks }
     }
     // Any steps may have come since the plan, including this one.
     :clean_up => {
@@ -324,6 +324,20 @@ test "a plan notices which blocks are shared, and not only how many" {
   pair.step(:share_part(each(0..3), 0, each(0, 3, 5, 8), size))
   pair.step(:clean_up)
   pair.expect_agreement()
+}
+
+// Both copies give out the same new ids and blocks, but perhaps to different profiles.
+test "a plan from a copy of the volume is refused exactly when the model says" {
+  var first = Pair.new(40), second = copy first
+  first.step(:add_file(each(0..3)))
+  second.step(:add_file(each(0..3)))
+  blocks = each(0, 5)
+  first.step(:download(3, blocks))
+  second.step(:download(3, blocks))
+  first.step(:plan([each(3, 10, 11, 12, 13, 14)]))
+  second.planned = first.planned
+  second.step(:clean_up)
+  second.expect_agreement()
 }
 
 // A profile's groups are bits, 64 to a word, and profiles differ in how many words they have.
