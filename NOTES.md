@@ -3,8 +3,7 @@
 ## Open questions about the spec
 1. **Should a volume be copyable?** It is, which suits undo and trying things out. But both copies
    give out the same new ids. So after an app goes back to a saved copy, a plan for Bo's newer file
-   can delete a file of Cy's that has the same id and frees as much. The alternative is to forbid
-   copies.
+   can delete another of his that has the same id and blocks. The alternative is to forbid copies.
 2. **Will a volume ever have thousands of profiles or groups?** It's built for a family. `disband`,
    `members_of` and a plan for a group look at every profile, so with 40,000 groups of one, a plan
    for them all takes 10 s. The alternative is to keep a list of each group's members too.
@@ -30,6 +29,9 @@
 9. Everything that the README and the demo show works in a separate program that imports the
    package.
 10. A cleanup never deletes a file that none of its targets covers any more.
+11. A plan is carried out exactly when each of its files still exists with the same owner, each is
+    still covered by one of its targets, and deleting them would free the very same blocks. So a
+    fresh one always is.
 
 ## Other rules
 - Groups don't nest. A larger group lists the members of a smaller one.

@@ -52,7 +52,7 @@ demo/main.stet is a longer example, with a table of a family's totals. Build and
 
 A plan lists the files that its targets cover when it's made, and never deletes any other. It's
 carried out exactly when all of these are true:
-- Each of its files still exists.
+- Each of its files still exists, and belongs to the same profile as when the plan was made.
 - Each is still covered by one of its targets: the file itself, its owner, or a group that its owner
   is in now. A disbanded group covers nothing.
 - Deleting them would free the very same blocks as when it was made, and not only as many.
@@ -64,6 +64,7 @@ A call that's refused fails with a `Problem`. A size is a `Size`, from 0 to 2^56
 from outside with `Size.of(n)`. Use an id or a plan only with the volume that it came from, since
 another volume may take it for one of its own. A copy of a volume knows the ids so far, and from
 then on is another volume. So if you go back to a saved copy, drop the ids and plans made since.
+The three conditions above catch some such plans, but can't catch them all.
 
 The volume is in memory, and names are the app's to keep, as in a `Map<ProfileId, Text>`. Ids of one
 kind can be compared with `==`, and used as a Map's keys or a Set's members. So can cleanup targets,

@@ -39,6 +39,10 @@ spec fn Volume.blocks_of(self, file: FileId) -> List<Int> {
 // This is none if there's no such file.
 internal spec fn Volume.owner_of(self, file: FileId) -> ProfileId? { @files.get(file)?.owner }
 
+spec fn Volume.are_owned_by(self, files: [FileId], owners: [ProfileId]) -> Bool {
+  files.size == owners.size and every at, file in files { @owner_of(file) == owners[at] }
+}
+
 spec fn Volume.has_block(self, file: FileId, block: Int) -> Bool { @blocks_of(file).has(block) }
 
 internal spec fn Volume.is_in_use(self, block: Int) -> Bool {

@@ -51,10 +51,11 @@ pub type Target = file(FileId) | profile(ProfileId) | group(GroupId)
 pub type Plan {
   pub readonly files: List<FileId>,
   pub readonly frees: Size,
+  owners: List<ProfileId>,  // Whose each file was. A copy of a volume may give its id to another's.
   targets: List<Target>,
   blocks: BlockSet,  // The ones that it would free.
 }
-  claim @files.all_distinct(file => file), @frees == @blocks.size
+  claim @files.all_distinct(file => file), @owners.size == @files.size, @frees == @blocks.size
 
 // Without this, only code in this project could compare plans or use them as keys.
 Plan is Equal
@@ -774,7 +775,9 @@ pub fn Volume.plan_cleanup(self, targets: [Target]) -> Plan fails Problem {
 
   claim if succeeds { result.frees == @freed_by(result.files) }
   claim if succeeds {
-    result.targets == targets and @frees_just(result.files, result.blocks)
+    result.targets == targets
+      and @are_owned_by(result.files, result.owners)
+      and @frees_just(result.files, result.blocks)
   }
 
   // Exclusive space is what deleting all of a profile's or a group's files would free.
@@ -815,19 +818,30 @@ pub fn Volume.plan_cleanup(self, targets: [Target]) -> Plan fails Problem {
   blocks = @would_free(planned)
   proof if targets is [:profile(profile)] { folder_frees_exclusive(self, profile, planned) }
   proof if targets is [:group(group)] { folders_free_exclusive(self, group, planned) }
-  Plan { files: planned, frees: blocks.size, targets, blocks }
+  Plan {
+    files: planned,
+    frees: blocks.size,
+    owners: planned.map(file => @files.at(file).owner),
+    targets,
+    blocks,
+  }
 }
 
 // Deletes a plan's files, and returns how many blocks that freed, which is always `plan.frees`. It
-// fails with :stale_plan if one of the files has gone or is no longer covered by a target, or if
-// deleting them wouldn't free the very same blocks. It never deletes a file that isn't listed.
+// fails with :stale_plan if one of the files has gone, has another owner or is no longer covered by
+// a target, or if deleting them wouldn't free the very same blocks. It deletes no other file.
 pub fn Volume.clean_up(edit self, plan: Plan) -> Size fails Problem {
   claim succeeds
-    == ((every file in plan.files { (old self).is_covered(file, plan.targets) })
+    == ((old self).are_owned_by(plan.files, plan.owners)
+      and (every file in plan.files { (old self).is_covered(file, plan.targets) })
       and (old self).frees_just(plan.files, plan.blocks))
   claim if succeeds { @free_blocks() == (old self).free_blocks() + result }
   claim if succeeds { result == plan.frees }
   claim if succeeds { @deletes_only(old self, plan.files) }
+
+  for at, file in plan.files {
+    if @files.get(file)?.owner != plan.owners[at] { fail :stale_plan }
+  }
 
   if not @are_covered(plan.files, plan.targets) { fail :stale_plan }
   blocks = @would_free(plan.files)
@@ -837,9 +851,10 @@ pub fn Volume.clean_up(edit self, plan: Plan) -> Size fails Problem {
   @delete_files(plan.files)
 }
 
-// Whether each file exists, and is a target, or belongs to one or to a member of one. This starts
-// from the files, since the targets may have gained any number of others.
+// Whether each file is a target, or belongs to one or to a member of one. This starts from the
+// files, since the targets may have gained any number of others.
 fn Volume.are_covered(self, files: [FileId], targets: [Target]) -> Bool {
+  proved require every file in files { @files.has(file) }
   claim result == every file in files { @is_covered(file, targets) }
 
   named = Set.of(targets)
@@ -852,7 +867,7 @@ fn Volume.are_covered(self, files: [FileId], targets: [Target]) -> Bool {
   }
 
   files.all(file => {
-    owner = @files.get(file)?.owner else return false
+    owner = @files.at(file).owner
     named.has(:file(file))
       or named.has(:profile(owner))
       or groups.any(group => @ledger.is_member(group.slot, owner.slot))
