@@ -139,10 +139,11 @@ are the 2 calls of `panic` and 1 guard that `stet add` warns of. Adding the pack
 which can take a minute.
 
 ## What's only tested
-- **That an update touches only the affected runs.** test/work.sh counts the work of each call that
-  changes the volume, and of plans, totals and sharers, on two volumes of which one has 32 times as
-  many files and runs. The count takes in reads, and may differ only by about what a search of the
-  index costs. test/large.stet makes over a million updates within a limit on CPU time.
+- **That an update touches only what it affects.** test/work.sh counts the work of each call that
+  changes the volume, and of totals, sharers and plans for files and profiles, on two volumes of
+  which one has 32 times as many files and runs. It does so again, for all but `disband`, with
+  32,000 more profiles and groups. The count takes in reads, and may differ only by about what a
+  search of the index costs. test/large.stet makes over a million updates within a limit on CPU time.
 - That there are never more runs than the extents need, and that a download is met in few pieces.
 - Which `Problem` a refused call fails with, the order of `sharers_of`, and that it and `members_of`
   list a profile only once.

@@ -1,6 +1,6 @@
 // A volume with a few small things to update, among many that the updates have no reason to touch.
 // test/work.sh counts each call's work on it.
-import space { FileId, GroupId, ProfileId, Volume }
+import space { FileId, GroupId, Plan, ProfileId, Volume }
 
 pub data Crowded {
   volume: Volume,
@@ -13,13 +13,19 @@ pub data Crowded {
   scenes: FileId,    // Those clips, as one file of many extents.
   cartoon: FileId,
   clip: FileId,
-  middle: Size,  // A block in the middle of `scenes`, and well inside `epic`.
+  middle: Size,      // A block in the middle of `scenes`, and well inside `epic`.
+  early_plan: Plan,  // For Ann and the family, made when they had one file between them.
 }
 
-pub fn crowded(count: Int) -> Crowded {
+// `idle` is how many more profiles and groups it has, which have nothing to do with the rest.
+pub fn crowded(count: Int, idle: Int = 0) -> Crowded {
   var volume = Volume.new(100 * count)
   [ann, bo, cy] = [volume.add_profile(), volume.add_profile(), volume.add_profile()]
   [family, parents] = [volume.add_group([ann, bo, cy]), volume.add_group([ann, bo])]
+  volume.download(volume.add_file(bo), 6)
+  early_plan = volume.plan_cleanup([:profile(ann), :group(family)])
+  for _ in 0..idle { _ = volume.add_group([volume.add_profile()]) }
+
   [epic, scenes] = [volume.add_file(ann), volume.add_file(bo)]
   volume.download(epic, 10 * count)
   for scene in 0..count { volume.share_part(scenes, epic, 10 * scene, 4) }
@@ -52,5 +58,21 @@ pub fn crowded(count: Int) -> Crowded {
     cartoon,
     clip,
     middle: 2 * count + 1,
+    early_plan,
   }
+}
+
+// Bo and Cy have the same film in two languages, among `idle` profiles that have no files.
+pub data TwoChildren { volume: Volume, english: FileId, french: FileId }
+
+pub fn two_children(idle: Int) -> TwoChildren {
+  var volume = Volume.new(8000)
+  [bo, cy] = [volume.add_profile(), volume.add_profile()]
+  [english, french] = [volume.add_file(bo), volume.add_file(cy)]
+  volume.download(english, 3200)
+  volume.share_part(french, english, 0, 3000)
+  volume.download(french, 200)
+  _ = volume.add_group([bo, cy])
+  for _ in 0..idle { _ = volume.add_profile() }
+  TwoChildren { volume, english, french }
 }

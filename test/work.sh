@@ -1,12 +1,40 @@
 #!/bin/sh
-# An update touches only the runs that it affects. So each call has to do about the same work on a
-# volume that's 32 times as crowded. The count takes in reads, and is the same on every machine.
+# An update touches only what it affects. So each call has to do about the same work on a volume
+# that has far more of everything else. The count takes in reads, and is the same on every machine.
 set -eu
 
-calls='add_profile()
+# A search of the sorted index may cost a few thousand more units. A walk of the crowd would cost at
+# least 31,000 more.
+allowed=5000
+
+# Takes lines for `stet eval`. The first makes a small volume and a large one, and each of the rest
+# is a call that carries on from the line that it's indented under.
+compare() {
+  echo "$1" | stet eval test/crowded.stet --cost | awk -v allowed=$allowed -v lines="$(echo "$1" | wc -l)" '
+    /=> (fails|false)|PANIC|error/ { print; failed = 1 }
+    /^ *it\.volume/ { call = $0; sub(/ =>.*/, "", call); depth = index($0, "it") - 1 }
+    /cost for (0|1000):/ { small[depth + 0] = $4 }
+    /cost for 32000:/ {
+      large[depth + 0] = $4
+      counted += 1
+      if (depth == 0) { next }
+
+      # Each cost includes that of the lines that lead to it.
+      on_small = small[depth] - small[depth - 2]
+      on_large = large[depth] - large[depth - 2]
+      printf "%6d %6d %s\n", on_small, on_large, call
+      if (on_large > on_small + allowed) { print "That grows with the volume."; failed = 1 }
+    }
+    END {
+      if (counted != lines) { print "Only " counted + 0 " of " lines " lines were counted."; failed = 1 }
+      exit failed
+    }'
+}
+
+calls=$(sed 's/^/  it.volume./' <<END
+add_profile()
 remove_profile(it.cy)
 add_group([it.cy])
-disband(it.parents)
 join(it.parents, it.cy)
 leave(it.family, it.cy)
 add_file(it.ann)
@@ -21,32 +49,26 @@ remove_file(it.film)
 remove_file(it.clip)
 plan_cleanup([:file(it.film), :profile(it.cy)]).frees
 clean_up(it.volume.plan_cleanup([:file(it.film), :profile(it.cy)]))
+clean_up(it.early_plan)
 sharers_of(it.clip).size
 profile_usage(it.ann)
 group_usage(it.family)
-free_blocks()'
+free_blocks()
+END
+)
 
-# A search of the sorted index may cost a few thousand more units. A walk of the crowd would cost at
-# least 31,000 more.
-allowed=5000
+echo "With 32 times as many files and runs:"
+compare "var it = crowded(each(1000, 32000)); true
+$calls
+  it.volume.disband(it.parents)"
 
-{
-  echo 'var it = crowded(each(1000, 32000)); true'
-  echo "$calls" | sed 's/^/  it.volume./'
-} | stet eval test/crowded.stet --cost | awk -v allowed=$allowed -v calls="$(echo "$calls" | wc -l)" '
-  /=> fails|PANIC|error/ { print; failed = 1 }
-  /^  it\.volume/ { call = $0; sub(/ =>.*/, "", call) }
-  /cost for 1000:/ { small = $4 }
-  /cost for 32000:/ {
-    # Each cost includes that of making the volume, which comes first.
-    if (call == "") { small_setup = small; large_setup = $4; next }
-    small -= small_setup
-    large = $4 - large_setup
-    printf "%6d %6d %s\n", small, large, call
-    if (large > small + allowed) { print "That grows with the volume."; failed = 1 }
-    counted += 1
-  }
-  END {
-    if (counted != calls) { print "Only " counted + 0 " of " calls " calls were counted."; failed = 1 }
-    exit failed
-  }'
+# This leaves out `disband`, which looks at every profile, as the README says.
+echo "With 32,000 more profiles and groups:"
+compare "var it = crowded(1000, idle: each(0, 32000)); true
+$calls"
+
+echo "Two children, with 32,000 more profiles:"
+compare 'var it = two_children(idle: each(0, 32000)); true
+  it.volume.download(it.french, 4)
+    it.volume.share_part(it.french, it.english, 3100, 5)
+      it.volume.remove_file(it.french) == 204'
