@@ -1,7 +1,7 @@
 // Times each kind of call on a small volume and on one of over a million runs, and checks the
 // answers. If an update did work for the runs that it doesn't affect, it would pass its time limit.
 import random
-import space { FileId, ProfileId, Usage, Volume }
+import space { FileId, ProfileId, Target, Usage, Volume }
 import tasks
 
 const picture = 1000
@@ -101,6 +101,27 @@ fn many_clips(count: Int) {
   report("delete everything, for each clip", count, start)
 }
 
+// A plan has a target for each of its files, and none of the blocks that it would free lie
+// together.
+fn many_targets(count: Int) {
+  Console.print("{count.with_commas()} files, each a target of one plan")
+  var volume = Volume.new(20 * count), targets = List<Target>()
+  [ann, bo] = [volume.add_profile(), volume.add_profile()]
+  for _ in 0..count {
+    film = volume.add_file(ann)
+    volume.download(film, 20)
+    volume.share_part(volume.add_file(bo), film, 0, 10)
+    targets.push(:file(film))
+  }
+
+  start = Clock.monotonic()
+  check(
+    "the files free their own halves",
+    volume.clean_up(volume.plan_cleanup(targets)) == 10 * count,
+  )
+  report("plan and delete them, for each file", count, start)
+}
+
 fn check_removal(edit volume: Volume, profile: ProfileId) {
   exclusive = volume.profile_usage(profile).exclusive
   check("a profile frees its exclusive space", volume.remove_profile(profile) == exclusive)
@@ -112,4 +133,5 @@ const limits = tasks.Limits { cpu: :total(30s) }
 fn main() {
   for count in [3000, 300_000] { tasks.isolated(limits: limits, () => many_films(count)) }
   for count in [5000, 500_000] { tasks.isolated(limits: limits, () => many_clips(count)) }
+  for count in [5000, 500_000] { tasks.isolated(limits: limits, () => many_targets(count)) }
 }
