@@ -1,17 +1,7 @@
 # Notes
 
 ## Open questions about the spec
-1. **Should a volume be copyable?** It is, which suits undo and trying things out. But both copies
-   give out the same new ids. So after an app goes back to a saved copy, a plan for Bo's newer file
-   can delete another of his that has the same id and blocks. The alternative is to forbid copies.
-2. **Will a volume ever have thousands of profiles or groups?** It's built for a family. `disband`,
-   `members_of` and a plan for a group look at every profile, so with 40,000 groups of one, a plan
-   for them all takes 10 s. The alternative is to keep a list of each group's members too.
-3. **Will files repeat the same blocks thousands of times?** Each repeat is stored, and is walked
-   when it's shared or deleted. Deleting a file that has a film 40,000 times, with 40,000 clips cut
-   from that film, takes 12 s. Sharing a file with itself doubles its memory, so about 30 such calls
-   use up a machine's, and none is refused. The alternatives are to delete in one pass, as a plan
-   counts, and to limit a file's pieces.
+None.
 
 ## Rules that must always hold
 1. A block counts once in a total, however many files or members share it.
@@ -21,7 +11,8 @@
    would have freed when it was made, or it's refused and changes nothing.
 4. Nobody loses a block that one of their files still needs, and no block is lost to the volume:
    each is either free or in use.
-5. An update touches only the runs that it affects, however much else is on the volume.
+5. An update touches only what it affects, however much else is on the volume, apart from the costs
+   that the README gives. Making a plan and carrying it out visit only its own files' runs.
 6. A call that's refused changes nothing.
 7. Two ids from one volume are equal exactly when they name the same profile, group or file. A
    removed one's id never equals a later one's.
@@ -38,5 +29,7 @@
 - The app says which blocks are shared. The simulated blocks have no contents to compare.
 - Joining a group twice, or leaving one that the profile isn't in, does nothing.
 - A group may be empty, and stays when its last member is removed.
+- Two plans are equal only if they have the same targets in the same order, and the same files,
+  owners and blocks.
 - Downloading or sharing no blocks does nothing, but an offset past the source's end is refused.
 - A file's size counts a block as often as the file has it, so a file can be longer than the volume.

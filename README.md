@@ -83,11 +83,13 @@ So an update's work follows the runs that it affects and how many profiles hold 
 of a sorted index where part of a download is shared. Joining or leaving a group visits that
 profile's runs, and a plan visits the runs of its files. Nothing depends on the number of blocks.
 
-Two other costs show only far beyond a family's needs:
+The package is for a family's number of profiles and groups. Two other costs show only far beyond a
+family's needs:
 - Sharing or deleting visits a run once for each time that the files have it, and each repeat takes
-  memory.
-- `disband`, `members_of` and a plan for a group look at every profile, and a changed run may take a
-  step for every 64 groups on the volume.
+  memory. There's no limit on repeats.
+- `disband`, `members_of` and making a plan for a group look at every profile, and a changed run may
+  take a step for every 64 groups on the volume. Carrying out a plan may check each of its files
+  against each of its groups.
 
 test/large.stet gave these times on one core, with 8 profiles in 12 groups:
 
@@ -103,18 +105,21 @@ The larger volume, of 1.5 million runs, takes about 350 MB. These times are aver
 now and then grows and moves all of its items.
 
 ## What's proved
-These hold after any sequence of calls. The claims are in space.stet, and meaning.stet defines their
-words by looking at each file's blocks, one at a time.
+These hold after any sequence of calls. The claims are in space.stet and proved.stet, and
+meaning.stet defines their words by looking at each file's blocks, one at a time.
 - **The totals.** A profile's or a group's referenced total is the number of blocks that its files
   have, each counted once. Its exclusive total is the number of those that nobody else's file has.
   That's also so after a join, a leave or a removal.
 - **Plans.** Planning succeeds exactly when every target exists. A plan names just its targets'
   files, and promises the blocks that are in those and in no others. For one profile or one group,
   that's its exclusive total.
-- **Cleanups.** A cleanup succeeds exactly when the plan's files all exist and would still free what
-  it promised, which a fresh plan's do. It then returns that amount, `free_blocks()` rises by it,
-  and the plan's files are gone. Every other file is as it was. Removing a file or a profile
-  likewise deletes nothing else, and returns what it freed.
+- **Cleanups.** Whatever has happened since a plan was made, it's carried out exactly when the three
+  conditions above are true, so a fresh one always is. It then frees the very blocks that it would
+  have at first, returns the amount that it promised, and `free_blocks()` rises by that. The plan's
+  files are gone, and every other file is as it was. No file goes that the targets no longer cover,
+  or that has another owner. Removing a file or a profile likewise deletes nothing else, and returns
+  what it freed. These claims know a file by its id and a block by its place, so they can't tell a
+  copy's file from another with the same id, owner and blocks.
 - **Free space.** `free_blocks()` is the number of blocks that no file has. A download adds the
   number of blocks asked for, all different, that no file had. It's refused only if the file has
   gone, too few are free, or the file would pass 2^56 blocks.
@@ -143,13 +148,15 @@ which can take a minute.
   changes the volume, and of totals, sharers and plans for files and profiles, on two volumes of
   which one has 32 times as many files and runs. It does so again, for all but `disband`, with
   32,000 more profiles and groups. The count takes in reads, and may differ only by about what a
-  search of the index costs. test/large.stet makes over a million updates within a limit on CPU time.
+  search of the index costs. test/large.stet makes over a million updates within a limit on CPU
+  time.
 - That there are never more runs than the extents need, and that a download is met in few pieces.
 - Which `Problem` a refused call fails with, the order of `sharers_of`, and that it and `members_of`
   list a profile only once.
 
 Generated histories are also compared, after every step, with a plain model that numbers each block
-and counts from nothing (tests/model.tests). It shares no definition with the claims.
+and counts from nothing (tests/model.tests). It shares no definition with the claims, and also says
+which waiting plans should be refused.
 
 test/importer.sh adds the package to a separate program, and runs the example above, the demo and
 everything in tests/ there. It proves an app that makes every call, under `must terminate`. It also
