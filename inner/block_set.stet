@@ -67,17 +67,7 @@ proof fn spans_are_unique(a: [Span], b: [Span]) {
 
   if a.size > 0 {
     [last, other] = [a[a.size - 1], b[b.size - 1]]
-    prove last.end == other.end
     prove not covers(a, last.start - 1) and not covers(b, other.start - 1)
-    prove last.start == other.start
-    prove every block: Int {
-      covers(a[..a.size - 1], block) == (covers(a, block) and block < last.start)
-    }
-
-    prove every block: Int {
-      covers(b[..b.size - 1], block) == (covers(b, block) and block < last.start)
-    }
-
     spans_are_unique(a[..a.size - 1], b[..b.size - 1])
   }
 }

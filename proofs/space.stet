@@ -312,7 +312,6 @@ proof fn blocks_are_on_volume(volume: Volume) {
   claim every block: Int {
     if volume.is_in_use(block) { 0 <= block < volume.capacity }
   } by {
-    volume.runs.holds_fit()
     prove every file: FileId {
       if volume.has_block(file, block) { 0 <= block < volume.capacity }
     } by {
