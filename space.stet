@@ -51,7 +51,9 @@ pub type Target = file(FileId) | profile(ProfileId) | group(GroupId)
 pub type Plan {
   pub readonly files: List<FileId>,
   pub readonly frees: Size,
-  owners: List<ProfileId>,  // Whose each file was. A copy of a volume may give its id to another's.
+
+  // How things stood when it was made, for `clean_up` to check.
+  owners: List<ProfileId>,  // One for each file. In a copy of a volume, an id can have another.
   targets: List<Target>,
   blocks: BlockSet,  // The ones that it would free.
 }

@@ -157,7 +157,7 @@ test "after going back to a saved copy, a plan doesn't delete someone else's fil
   }
 }
 
-test "nor does it if the plan's targets cover the other owner too" {
+test "a file's owner has to be the same, even if the plan's group has both" {
   var volume = Volume.new(8000)
   [bo, cy] = [volume.add_profile(), volume.add_profile()]
   children = volume.add_group([bo, cy])
