@@ -23,6 +23,14 @@ None.
 11. A plan is carried out exactly when each of its files still exists with the same owner, each is
     still covered by one of its targets, and deleting them would free the very same blocks. So a
     fresh one always is.
+12. No call ever raises a referenced total and leaves it above its limit.
+13. A call is refused as over a limit only if it really would break one, and nothing else is wrong
+    with it. Only a download, a share or a join can be.
+14. What the app is told of a profile's room, of what's in a call's way and of what a cleanup would
+    leave is exactly what happens if it goes ahead at once.
+15. A limit ends with its profile or group, and no later one inherits it.
+16. Checking limits and answering those questions visit only the runs concerned, and don't slow down
+    with other people's files or limits, apart from the costs that the README gives.
 
 ## Other rules
 - Groups don't nest. A larger group lists the members of a smaller one.
@@ -33,3 +41,6 @@ None.
   owners and blocks.
 - Downloading or sharing no blocks does nothing, but an offset past the source's end is refused.
 - A file's size counts a block as often as the file has it, so a file can be longer than the volume.
+- Setting a limit replaces any earlier one, and clearing a limit that isn't there does nothing.
+- Asked what a plan would leave, the package refuses an unknown id only for the profile or group
+  that's asked about. A file or a target of the plan that has gone counts as it does in a cleanup.
