@@ -25,8 +25,11 @@ pub type ProfileId = Id<Profile>
 pub type GroupId = Id<Group>
 pub type FileId = Id<File>
 
-pub type Profile { folder: List<FileId> = [] }
-pub type Group {}
+pub type Profile { folder: List<FileId> = [], limit: Size? = none }
+pub type Group { limit: Size? = none }
+
+// Whoever has totals, and may have a limit.
+pub type Party = profile(ProfileId) | group(GroupId)
 
 pub type File {
   owner: ProfileId,
@@ -105,7 +108,9 @@ pub type Volume {
   claim every pub method except [add_profile, remove_profile] {
     every profile: ProfileId { @profiles.has(profile) == (old @profiles).has(profile) }
   }
-  claim every pub method except [add_group, disband] { identical(@groups, old @groups) }
+  claim every pub method except [add_group, disband] {
+    every group: GroupId { @groups.has(group) == (old @groups).has(group) }
+  }
   claim every pub method except [add_group, disband, join, leave, remove_profile] {
     every group: GroupId { @keeps_members(old self, group) }
   }
@@ -912,4 +917,38 @@ fn Volume.would_free(self, files: [FileId]) -> BlockSet {
 
   proof holds.count_run(counted, @capacity, @capacity, false, block => @is_only_in(files, block))
   freed
+}
+
+// Limits
+
+// Limits a referenced total. The limit may be below the present total, and reserves no space.
+pub fn Volume.set_limit(edit self, party: Party, limit: Size) fails Problem {
+  @put_limit(party, limit)
+}
+
+// Does nothing if there's no limit.
+pub fn Volume.clear_limit(edit self, party: Party) fails Problem { @put_limit(party, none) }
+
+// This is none if there's no limit.
+pub fn Volume.limit_of(self, party: Party) -> Size? fails Problem {
+  @check_party(party)
+  match party {
+    :profile(profile) => @profiles.at(profile).limit
+    :group(group) => @groups.at(group).limit
+  }
+}
+
+fn Volume.put_limit(edit self, party: Party, limit: Size?) {
+  @check_party(party)
+  match party {
+    :profile(profile) => @profiles.at(profile).limit = limit
+    :group(group) => @groups.at(group).limit = limit
+  }
+}
+
+fn Volume.check_party(self, party: Party) {
+  match party {
+    :profile(profile) => @check_profile(profile)
+    :group(group) => @check_group(group)
+  }
 }

@@ -28,6 +28,10 @@ fn main() {
   volume.leave(group, bo)
   check("the members", volume.members_of(group) == [cy])
   check("their totals", volume.group_usage(group) == Usage { referenced: 20, exclusive: 0 })
+
+  volume.set_limit(:group(group), 25)
+  check("their limit", volume.limit_of(:group(group)) == 25)
+  volume.clear_limit(:group(group))
   volume.disband(group)
 
   check("the cleanup", volume.clean_up(volume.plan_cleanup([:profile(bo)])) == 40)

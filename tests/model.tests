@@ -1,7 +1,7 @@
 // Runs the package beside a plain model, which numbers every block that's ever downloaded and works
 // out each answer from nothing, in the spec's words.
 import random
-import space { FileId, GroupId, Plan, ProfileId, Target, Usage, Volume }
+import space { FileId, GroupId, Party, Plan, ProfileId, Target, Usage, Volume }
 
 data PlainFile { id: FileId, owner: ProfileId, blocks: List<Int> = [] }
 data PlainGroup { id: GroupId, members: List<ProfileId> }
@@ -12,6 +12,7 @@ type Model {
   profiles: List<ProfileId> = [],
   groups: List<PlainGroup> = [],
   files: List<PlainFile> = [],
+  limits: Map<Party, Int> = Map(),  // A removed one's limit stays here, where no new id finds it.
 }
 
 fn blocks_in(files: [PlainFile]) -> Set<Int> { Set.of(files.flat_map(file => copy file.blocks)) }
@@ -22,6 +23,22 @@ fn Model.usage(self, members: [ProfileId]) -> Usage {
   inside = blocks_in(@files.filter(file => members.has(file.owner)))
   outside = blocks_in(@files.filter(file => not members.has(file.owner)))
   Usage { referenced: inside.size, exclusive: inside.count(block => not outside.has(block)) }
+}
+
+fn Model.parties(self) -> List<Party> {
+  @profiles.map(id => Party.profile(id)) + @groups.map(group => Party.group(group.id))
+}
+
+fn Model.members(self, party: Party) -> List<ProfileId> {
+  match party {
+    :profile(id) => [id]
+    :group(id) => @groups.filter(group => group.id == id).flat_map(group => copy group.members)
+  }
+}
+
+fn Model.referenced(self, party: Party) -> Int {
+  members = @members(party)
+  blocks_in(@files.filter(file => members.has(file.owner))).size
 }
 
 // Deletes the files that match, and returns how much more is free.
@@ -76,6 +93,8 @@ type Step =
   | remove_file(Pick)
   | plan(List<Pick>)
   | clean_up
+  | set_limit(Pick, Pick)
+  | clear_limit(Pick)
 
 type Pair {
   volume: Volume,
@@ -201,6 +220,18 @@ fn Pair.step(edit self, step: Step) {
         expect volume.clean_up(plan) fails :stale_plan
       }
     }
+    // The limit is near the present total, on either side of it, so that it's likely to matter.
+    :set_limit(pick, size_pick) => {
+      party = model.party(pick) else return
+      limit = max(model.referenced(party) + size_pick - 4, 0)
+      volume.set_limit(party, limit)
+      model.limits[party] = limit
+    }
+    :clear_limit(pick) => {
+      party = model.party(pick) else return
+      volume.clear_limit(party)
+      _ = model.limits.swap_remove(party)
+    }
   }
 }
 
@@ -212,8 +243,17 @@ fn Model.target(self, pick: Pick) -> Target? {
   }
 }
 
+fn Model.party(self, pick: Pick) -> Party? {
+  if pick < 8 {
+    :profile(@profiles[try position(@profiles, pick)])
+  } else {
+    :group(@groups[@groups.size - 1 - try position(@groups, pick)].id)
+  }
+}
+
 fn Pair.expect_agreement(self) {
   expect @volume.free_blocks() == @model.free_blocks()
+  for party in @model.parties() { expect @volume.limit_of(party) == @model.limits.get(party) }
   for profile in @model.profiles {
     expect @volume.profile_usage(profile) == @model.usage([profile])
     expect @volume.plan_cleanup([:profile(profile)]).frees == @model.usage([profile]).exclusive
