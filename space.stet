@@ -65,6 +65,12 @@ pub type Plan {
 // Without this, only code in this project could compare plans or use them as keys.
 Plan is Equal
 
+// A call that could raise a total, with its arguments.
+pub type Request = download(FileId, Size)
+
+// A limit that a call would break, and by how much: the total that there would be, less the limit.
+pub data Excess { party: Party, blocks: Size }
+
 pub table Problem | message: Str {
   unknown_profile | "there's no such profile"
   unknown_group   | "there's no such group"
@@ -73,6 +79,7 @@ pub table Problem | message: Str {
   outside_file    | "those blocks are past the end of the file"
   file_too_large  | "a file can't have more than 2^56 blocks"
   stale_plan      | "the volume has changed, so the plan can't free what it promised"
+  over_limit      | "that would take a profile or a group over its limit"
 }
 
 Problem is Shown {
@@ -430,8 +437,7 @@ pub fn Volume.download(edit self, file: FileId, blocks: Size) fails Problem {
     @changes_only(old self, file) and @has_new_blocks(old self, file, blocks)
   }
 
-  @check_growth(file, blocks)
-  if blocks > @free_blocks() { fail :no_room }
+  @check_request(:download(file, blocks))
 
   var left = blocks
   while left > 0 {
@@ -935,6 +941,75 @@ pub fn Volume.limit_of(self, party: Party) -> Size? fails Problem {
   match party {
     :profile(profile) => @profiles.at(profile).limit
     :group(group) => @groups.at(group).limit
+  }
+}
+
+// Says which limits a call would break, starting with the largest excess. The list is empty exactly
+// when the call would go ahead. If it would be refused for another reason, this fails as it would.
+pub fn Volume.limits_broken_by(self, request: Request) -> List<Excess> fails Problem {
+  var broken = List<Excess>()
+  for party in @limited_parties(request) {
+    if @excess(request, party) is some(blocks) { broken.push(Excess { party, blocks }) }
+  }
+
+  broken.sort_by(excess => -excess.blocks)
+  broken
+}
+
+// How many new blocks a profile could download into an empty file now.
+pub fn Volume.room_for(self, profile: ProfileId) -> Size fails Problem {
+  @check_profile(profile)
+  var room = @free_blocks()
+  for party in @limits_on(profile) { room = min(room, max(@headroom(party), 0)) }
+  room
+}
+
+// Fails if there's any reason to refuse a call.
+fn Volume.check_request(self, request: Request) {
+  if not @limits_broken_by(request).is_empty() { fail Problem.over_limit }
+}
+
+// Those whose limits a call is checked against. Fails if there's another reason to refuse it.
+fn Volume.limited_parties(self, request: Request) -> List<Party> {
+  match request {
+    :download(file, blocks) => {
+      @check_growth(file, blocks)
+      if blocks > @free_blocks() { fail Problem.no_room }
+      @limits_on(@files.at(file).owner)
+    }
+  }
+}
+
+// Those of a profile and its groups that have limits.
+fn Volume.limits_on(self, profile: ProfileId) -> List<Party> {
+  var parties = List<Party>(), from = 0
+  if @profiles.at(profile).limit is not none { parties.push(:profile(profile)) }
+  while @ledger.first_group(profile.slot, from) is some(slot) {
+    group = @groups.id_at(slot) else never
+    if @groups.at(group).limit is not none { parties.push(:group(group)) }
+    from = Int(slot) + 1
+  }
+
+  parties
+}
+
+// This is none if the call would keep to the party's limit.
+fn Volume.excess(self, request: Request, party: Party) -> Size? {
+  headroom = @headroom(party)
+  gain = match request {
+    :download(_, blocks) => blocks
+  }
+
+  if gain > max(headroom, 0) { gain - headroom } else { none }
+}
+
+// What's left under a limit, which is negative if the total is above it.
+fn Volume.headroom(self, party: Party) -> Int { (@limit_of(party) else never) - @referenced(party) }
+
+fn Volume.referenced(self, party: Party) -> Size {
+  match party {
+    :profile(profile) => @profile_usage(profile).referenced
+    :group(group) => @group_usage(group).referenced
   }
 }
 

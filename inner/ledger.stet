@@ -101,6 +101,13 @@ pub fn Ledger.is_member(self, group: u32, profile: u32) -> Bool {
   @profiles[profile].groups.has(group)
 }
 
+// The first group that a profile is in, among those numbered `from` or more.
+pub fn Ledger.first_group(self, profile: u32, from: Int) -> u32? {
+  proved require @has_profile(profile)
+
+  u32(try @profiles[profile].groups.first_from(from))
+}
+
 // What one of a profile's runs adds to a group's totals when the profile is a member, beyond what
 // it adds when the profile isn't.
 pub fn Ledger.contribution(self, group: u32, profile: u32, holders: [Holder], size: Size) -> Usage {

@@ -31,6 +31,8 @@ fn main() {
 
   volume.set_limit(:group(group), 25)
   check("their limit", volume.limit_of(:group(group)) == 25)
+  check("Cy's room", volume.room_for(cy) == 5)
+  check("what's in her way", volume.limits_broken_by(:download(clip, 6)).size == 1)
   volume.clear_limit(:group(group))
   volume.disband(group)
 

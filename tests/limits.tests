@@ -1,4 +1,4 @@
-import space { FileId, GroupId, Party, ProfileId, Volume }
+import space { Excess, FileId, GroupId, Party, ProfileId, Volume }
 
 // Bo and Cy have the same 3000 blocks of picture, and 200 blocks each of their own audio.
 data Family { bo: ProfileId, cy: ProfileId, english: FileId, french: FileId, children: GroupId }
@@ -13,6 +13,8 @@ fn new_family() -> (Volume, Family) {
   children = volume.add_group([bo, cy])
   (volume, Family { bo, cy, english, french, children })
 }
+
+fn over(party: Party, blocks: Size) -> Excess { Excess { party, blocks } }
 
 test "a limit of any size can be set, replaced and cleared, and takes no space" {
   var (volume, family) = new_family()
@@ -48,5 +50,53 @@ test "a limit ends with its profile or group, and no later one inherits it" {
   expect volume.set_limit(:group(children), 1) fails :unknown_group
   expect volume.clear_limit(:group(children)) fails :unknown_group
   expect volume.limit_of(:profile(dee)) is none and volume.limit_of(:group(alone)) is none
+  expect volume.room_for(bo) fails :unknown_profile
+  expect volume.room_for(dee) == 4800
   volume.download(volume.add_file(dee), 4800)
+}
+
+test "a download has to fit under its owner's limit and its owner's groups'" {
+  var (volume, family) = new_family()
+  Family { bo, cy, english, children, .. } = family
+  volume.set_limit(:profile(bo), 3500)
+  volume.set_limit(:group(children), 3600)
+  expect volume.room_for(bo) == 200 and volume.room_for(cy) == 200
+  expect volume.limits_broken_by(:download(english, 301))
+    == [over(:group(children), 101), over(:profile(bo), 1)]
+  expect volume.download(english, 201) fails :over_limit
+  expect volume.free_blocks() == 4600 and volume.file_size(english) == 3200
+
+  expect volume.limits_broken_by(:download(english, 200)).is_empty()
+  volume.download(english, 200)
+  expect volume.room_for(bo) == 0
+  volume.clear_limit(:group(children))
+  expect volume.room_for(bo) == 100 and volume.room_for(cy) == 4400
+}
+
+test "a call that's wrong in another way keeps that problem" {
+  var (volume, family) = new_family()
+  Family { bo, english, .. } = family
+  volume.set_limit(:profile(bo), 0)
+  gone = volume.add_file(bo)
+  _ = volume.remove_file(gone)
+  expect volume.download(english, 4601) fails :no_room
+  expect volume.limits_broken_by(:download(english, 4601)) fails :no_room
+  expect volume.download(english, 1 << 56) fails :file_too_large
+  expect volume.limits_broken_by(:download(english, 1 << 56)) fails :file_too_large
+  expect volume.download(gone, 1) fails :unknown_file
+  expect volume.limits_broken_by(:download(gone, 1)) fails :unknown_file
+}
+
+test "the largest volume can be asked about, with limits of nothing and of everything" {
+  var volume = Volume.new(1 << 56)
+  bo = volume.add_profile()
+  [alone, also] = [volume.add_group([bo]), volume.add_group([bo])]
+  film = volume.add_file(bo)
+  volume.set_limit(:profile(bo), 1 << 56)
+  expect volume.room_for(bo) == 1 << 56
+  volume.set_limit(:group(alone), 0)
+  volume.set_limit(:group(also), 0)
+  tied = volume.limits_broken_by(:download(film, 1 << 56))
+  expect tied.size == 2
+  expect Set.of(tied) == Set.of([over(:group(alone), 1 << 56), over(:group(also), 1 << 56)])
 }

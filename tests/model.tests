@@ -1,7 +1,7 @@
 // Runs the package beside a plain model, which numbers every block that's ever downloaded and works
 // out each answer from nothing, in the spec's words.
 import random
-import space { FileId, GroupId, Party, Plan, ProfileId, Target, Usage, Volume }
+import space { FileId, GroupId, Party, Plan, ProfileId, Request, Target, Usage, Volume }
 
 data PlainFile { id: FileId, owner: ProfileId, blocks: List<Int> = [] }
 data PlainGroup { id: GroupId, members: List<ProfileId> }
@@ -39,6 +39,26 @@ fn Model.members(self, party: Party) -> List<ProfileId> {
 fn Model.referenced(self, party: Party) -> Int {
   members = @members(party)
   blocks_in(@files.filter(file => members.has(file.owner))).size
+}
+
+// The limits that would be broken if things became as they are in `after`, and by how much.
+fn Model.excesses(self, after: Model) -> Map<Party, Int> {
+  var excesses = Map<Party, Int>()
+  for party, limit in @limits {
+    total = after.referenced(party)
+    if total > @referenced(party) and total > limit { excesses[party] = total - limit }
+  }
+
+  excesses
+}
+
+fn Model.room(self, profile: ProfileId) -> Int {
+  var room = @free_blocks()
+  for party, limit in @limits {
+    if @members(party).has(profile) { room = min(room, limit - @referenced(party)) }
+  }
+
+  max(room, 0)
 }
 
 // Deletes the files that match, and returns how much more is free.
@@ -127,6 +147,26 @@ fn expect_new(edit issued: Set<Target>, id: Target) {
   issued.add(id)
 }
 
+fn make_call(edit volume: Volume, request: Request) {
+  match request {
+    :download(file, blocks) => volume.download(file, blocks)
+  }
+}
+
+// Asks what's in a call's way, and then makes it. `after` is the model as the call would leave it.
+fn attempt(edit volume: Volume, edit model: Model, request: Request, take after: Model) {
+  expected = model.excesses(after)
+  broken = volume.limits_broken_by(request)
+  expect Map.of(broken, each => (each.party, Int(each.blocks))) == expected
+  expect broken.map(each => Int(each.blocks)) == expected.values().sorted().reversed()
+  if expected.is_empty() {
+    make_call(edit volume, request)
+    model = after
+  } else {
+    expect make_call(edit volume, request) fails :over_limit
+  }
+}
+
 fn Pair.step(edit self, step: Step) {
   edit volume = @volume
   edit model = @model
@@ -169,14 +209,17 @@ fn Pair.step(edit self, step: Step) {
     }
     :download(pick, blocks) => {
       to = position(model.files, pick) else return
+      request = Request.download(model.files[to].id, blocks)
       if blocks > model.free_blocks() {
-        expect volume.download(model.files[to].id, blocks) fails :no_room
+        expect volume.limits_broken_by(request) fails :no_room
+        expect make_call(edit volume, request) fails :no_room
         return
       }
 
-      volume.download(model.files[to].id, blocks)
-      model.files[to].blocks.append(List.filled_by(blocks, n => model.downloaded + n))
-      model.downloaded += blocks
+      var after = copy model
+      after.files[to].blocks.append(List.filled_by(blocks, n => model.downloaded + n))
+      after.downloaded += blocks
+      attempt(edit volume, edit model, request, after)
     }
     :share(pick, source_pick) => {
       to = position(model.files, pick) else return
@@ -257,6 +300,7 @@ fn Pair.expect_agreement(self) {
   for profile in @model.profiles {
     expect @volume.profile_usage(profile) == @model.usage([profile])
     expect @volume.plan_cleanup([:profile(profile)]).frees == @model.usage([profile]).exclusive
+    expect @volume.room_for(profile) == @model.room(profile)
     owned = @model.files.filter(file => file.owner == profile).map(file => file.id)
     expect Set.of(@volume.files_of(profile)) == Set.of(owned)
   }
@@ -338,6 +382,25 @@ test "the volume agrees with the model through a long history" (seed: u32) {
   expect pair.volume.layout(file).size == 1
 }
 
+// The histories above set few limits or none, so that their volumes fill up.
+fn random_limit_step(edit rng: random.Rng) -> Step {
+  [a, b]: [Pick; 2] = [rng.below(16), rng.below(16)]
+  match rng.below(8) {
+    0..=1 => :set_limit(a, b)
+    2 => :clear_limit(a)
+    else => random_step(edit rng)
+  }
+}
+
+test "the volume agrees with the model while limits come and go" (seed: u32) {
+  set_time_limit(120s)
+  var pair = Pair.new(80), rng = random.new(seed)
+  for _ in 0..200 {
+    pair.step(random_limit_step(edit rng))
+    pair.expect_agreement()
+  }
+}
+
 // A history seldom tries a plan that has only just gone stale, or only just come right again.
 test "a waiting plan is refused exactly when the model says, after each change" (seed: u32) {
   set_time_limit(120s)
@@ -387,6 +450,11 @@ test "the volume agrees with the model when there are many groups" (seed: u32) {
   for n in 0..140 { pair.step(:add_group(n / 64, rng.between(n / 64, 2))) }
   for _ in 0..30 {
     pair.step(random_step(edit rng))
+    pair.expect_agreement()
+  }
+
+  for _ in 0..20 {
+    pair.step(random_limit_step(edit rng))
     pair.expect_agreement()
   }
 }
