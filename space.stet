@@ -66,7 +66,7 @@ pub type Plan {
 Plan is Equal
 
 // A call that could raise a total, with its arguments.
-pub type Request = download(FileId, Size)
+pub type Request = download(FileId, Size) | join(GroupId, ProfileId)
 
 // A limit that a call would break, and by how much: the total that there would be, less the limit.
 pub data Excess { party: Party, blocks: Size }
@@ -266,8 +266,7 @@ pub fn Volume.join(edit self, group: GroupId, profile: ProfileId) fails Problem 
     }
   }
 
-  @check_group(group)
-  @check_profile(profile)
+  @check_request(:join(group, profile))
   @set_member(group, profile, true)
 }
 
@@ -977,6 +976,12 @@ fn Volume.limited_parties(self, request: Request) -> List<Party> {
       if blocks > @free_blocks() { fail Problem.no_room }
       @limits_on(@files.at(file).owner)
     }
+    :join(group, profile) => {
+      @check_group(group)
+      @check_profile(profile)
+      is_new = not @ledger.is_member(group.slot, profile.slot)
+      if is_new and @groups.at(group).limit is not none { [:group(group)] } else { [] }
+    }
   }
 }
 
@@ -998,6 +1003,7 @@ fn Volume.excess(self, request: Request, party: Party) -> Size? {
   headroom = @headroom(party)
   gain = match request {
     :download(_, blocks) => blocks
+    :join(group, profile) => @contribution(group, profile).referenced
   }
 
   if gain > max(headroom, 0) { gain - headroom } else { none }

@@ -50,6 +50,8 @@ test "a limit ends with its profile or group, and no later one inherits it" {
   expect volume.set_limit(:group(children), 1) fails :unknown_group
   expect volume.clear_limit(:group(children)) fails :unknown_group
   expect volume.limit_of(:profile(dee)) is none and volume.limit_of(:group(alone)) is none
+  expect volume.limits_broken_by(:join(alone, bo)) fails :unknown_profile
+  expect volume.limits_broken_by(:join(children, bo)) fails :unknown_group
   expect volume.room_for(bo) fails :unknown_profile
   expect volume.room_for(dee) == 4800
   volume.download(volume.add_file(dee), 4800)
@@ -99,4 +101,37 @@ test "the largest volume can be asked about, with limits of nothing and of every
   tied = volume.limits_broken_by(:download(film, 1 << 56))
   expect tied.size == 2
   expect Set.of(tied) == Set.of([over(:group(alone), 1 << 56), over(:group(also), 1 << 56)])
+}
+
+test "a join is checked against the group's limit, for the blocks that are new to the group" {
+  var (volume, family) = new_family()
+  Family { bo, cy, english, children, .. } = family
+  ann = volume.add_profile()
+  dubbed = volume.add_file(ann)
+  volume.share_part(dubbed, english, 0, 3000)
+  volume.download(dubbed, 150)
+  volume.set_limit(:group(children), 3500)
+  expect volume.limits_broken_by(:join(children, ann)) == [over(:group(children), 50)]
+  expect volume.join(children, ann) fails :over_limit
+  expect Set.of(volume.members_of(children)) == Set.of([bo, cy])
+
+  // Her own limit has no say, since her own total stays as it is.
+  volume.set_limit(:profile(ann), 0)
+  volume.set_limit(:group(children), 3550)
+  volume.join(children, ann)
+  expect volume.group_usage(children).referenced == 3550
+}
+
+test "far over a limit, leaving, deleting, disbanding and making a group all work" {
+  var (volume, family) = new_family()
+  Family { bo, cy, english, children, .. } = family
+  plan = volume.plan_cleanup([:profile(cy)])
+  for party in [Party.profile(bo), :profile(cy), :group(children)] { volume.set_limit(party, 0) }
+  expect volume.group_usage(volume.add_group([bo, cy])).referenced == 3400
+  volume.leave(children, cy)
+  expect volume.join(children, cy) fails :over_limit
+  expect volume.clean_up(plan) == 200
+  volume.join(children, cy)
+  expect volume.remove_file(english) == 3200
+  volume.disband(children)
 }

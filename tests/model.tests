@@ -150,6 +150,7 @@ fn expect_new(edit issued: Set<Target>, id: Target) {
 fn make_call(edit volume: Volume, request: Request) {
   match request {
     :download(file, blocks) => volume.download(file, blocks)
+    :join(group, profile) => volume.join(group, profile)
   }
 }
 
@@ -191,9 +192,10 @@ fn Pair.step(edit self, step: Step) {
       volume.disband(model.groups.remove(position(model.groups, pick) else return).id)
     :join(pick, profile_pick) => {
       profile = model.profiles[position(model.profiles, profile_pick) else return]
-      edit group = model.groups[position(model.groups, pick) else return]
-      volume.join(group.id, profile)
-      group.members.push(profile)
+      at = position(model.groups, pick) else return
+      var after = copy model
+      after.groups[at].members.push(profile)
+      attempt(edit volume, edit model, :join(after.groups[at].id, profile), after)
     }
     :leave(pick, profile_pick) => {
       profile = model.profiles[position(model.profiles, profile_pick) else return]
