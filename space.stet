@@ -12,9 +12,9 @@ part meaning, proofs/space
 
 import ./inner/block_set { BlockSet }
 import ./inner/holds { Hold, Holder, references }
-import ./inner/ledger { Ledger }
+import ./inner/ledger { Ledger, PartySlot }
 import ./inner/limits { Stride }
-import ./inner/runs { Extent, Runs, depth_at }
+import ./inner/runs { Clip, Extent, Runs, depth_at }
 import ./inner/slots { Id, Slots }
 
 pub type Usage = ledger.Usage
@@ -66,7 +66,11 @@ pub type Plan {
 Plan is Equal
 
 // A call that could raise a total, with its arguments.
-pub type Request = download(FileId, Size) | join(GroupId, ProfileId)
+pub type Request =
+  | download(FileId, Size)
+  | share(FileId, FileId)
+  | share_part(FileId, FileId, Size, Size)
+  | join(GroupId, ProfileId)
 
 // A limit that a call would break, and by how much: the total that there would be, less the limit.
 pub data Excess { party: Party, blocks: Size }
@@ -492,8 +496,7 @@ pub fn Volume.share_part(edit self, file: FileId, source: FileId, offset: Size, 
       and @blocks_of(file) == (old self).blocks_of(file) + wanted[offset..offset + blocks]
   }
 
-  @check_growth(file, blocks)
-  if blocks > @file_size(source) - offset { fail :outside_file }
+  @check_request(:share_part(file, source, offset, blocks))
 
   end = offset + blocks
   var at = offset, next = @files.at(source).pieces.partition_point(piece => piece.end() <= offset)
@@ -976,6 +979,15 @@ fn Volume.limited_parties(self, request: Request) -> List<Party> {
       if blocks > @free_blocks() { fail Problem.no_room }
       @limits_on(@files.at(file).owner)
     }
+    :share(file, source) => {
+      @check_growth(file, @file_size(source))
+      @limits_on(@files.at(file).owner)
+    }
+    :share_part(file, source, offset, blocks) => {
+      @check_growth(file, blocks)
+      if blocks > @file_size(source) - offset { fail Problem.outside_file }
+      @limits_on(@files.at(file).owner)
+    }
     :join(group, profile) => {
       @check_group(group)
       @check_profile(profile)
@@ -1003,10 +1015,42 @@ fn Volume.excess(self, request: Request, party: Party) -> Size? {
   headroom = @headroom(party)
   gain = match request {
     :download(_, blocks) => blocks
+    :share(_, source) => @blocks_new_to(party, source, 0, @files.at(source).size)
+    :share_part(_, source, offset, blocks) => @blocks_new_to(party, source, offset, blocks)
     :join(group, profile) => @contribution(group, profile).referenced
   }
 
   if gain > max(headroom, 0) { gain - headroom } else { none }
+}
+
+// How many different blocks in this part of a file the party doesn't yet refer to.
+fn Volume.blocks_new_to(self, party: Party, file: FileId, offset: Size, blocks: Size) -> Size {
+  @runs.count_new(@files.at(file).clips(offset, offset + blocks), party.slot(), @ledger)
+}
+
+// Where the blocks are that a file has in `offset..end`.
+fn File.clips(self, offset: Size, end: Size) -> List<Clip> {
+  var clips = List<Clip>(), at = offset
+  var next = @pieces.partition_point(piece => piece.end() <= offset)
+  while at < end {
+    decreases end - at
+
+    piece = @pieces[next]
+    size = Stride(min(end, piece.end()) - at)
+    start = piece.extent.start + at - piece.offset
+    clips.push(Clip { extent: piece.extent, start, end: start + size })
+    at += size
+    next += 1
+  }
+
+  clips
+}
+
+fn Party.slot(self) -> PartySlot {
+  match self {
+    :profile(profile) => :profile(profile.slot)
+    :group(group) => :group(group.slot)
+  }
 }
 
 // What's left under a limit, which is negative if the total is above it.

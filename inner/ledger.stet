@@ -12,6 +12,8 @@ pub data Usage {
   exclusive: Size = 0,   // Those of them that nobody else refers to.
 }
 
+pub type PartySlot = profile(u32) | group(u32)
+
 type Account { usage: Usage = Usage {}, groups: BitSet = BitSet.new() }
 
 pub type Ledger { profiles: List<Account> = [], groups: List<Usage> = [] }
@@ -99,6 +101,14 @@ pub fn Ledger.is_member(self, group: u32, profile: u32) -> Bool {
   require profile < @profiles.size
 
   @profiles[profile].groups.has(group)
+}
+
+// Whether a profile's files count in a party's totals.
+pub fn Ledger.includes(self, party: PartySlot, profile: u32) -> Bool {
+  match party {
+    :profile(slot) => slot == profile
+    :group(slot) => profile < @profiles.size and @is_member(slot, profile)
+  }
 }
 
 // The first group that a profile is in, among those numbered `from` or more.

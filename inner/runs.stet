@@ -4,12 +4,12 @@
 // extent begins or ends between them. So all the blocks of a run have the same references, and
 // there are never more runs than the extents need.
 
-part sweep, proofs/runs, proofs/sweep
+part clips, sweep, proofs/runs, proofs/sweep
 
 import sorted { SortedMap }
 import ./free_runs { FreeRuns }
 import ./holds { Change, Hold, Holder, adds, edges_at, lists, references }
-import ./ledger { Ledger }
+import ./ledger { Ledger, PartySlot }
 import ./limits { Stride, narrow }
 
 type Run {

@@ -77,7 +77,7 @@ test "a download has to fit under its owner's limit and its owner's groups'" {
 
 test "a call that's wrong in another way keeps that problem" {
   var (volume, family) = new_family()
-  Family { bo, english, .. } = family
+  Family { bo, english, french, .. } = family
   volume.set_limit(:profile(bo), 0)
   gone = volume.add_file(bo)
   _ = volume.remove_file(gone)
@@ -87,6 +87,13 @@ test "a call that's wrong in another way keeps that problem" {
   expect volume.limits_broken_by(:download(english, 1 << 56)) fails :file_too_large
   expect volume.download(gone, 1) fails :unknown_file
   expect volume.limits_broken_by(:download(gone, 1)) fails :unknown_file
+  expect volume.share_part(english, french, 3000, 201) fails :outside_file
+  expect volume.limits_broken_by(:share_part(english, french, 3000, 201)) fails :outside_file
+  for (file, source) in [(gone, french), (english, gone)] {
+    expect volume.share(file, source) fails :unknown_file
+    expect volume.limits_broken_by(:share(file, source)) fails :unknown_file
+    expect volume.limits_broken_by(:share_part(file, source, 0, 0)) fails :unknown_file
+  }
 }
 
 test "the largest volume can be asked about, with limits of nothing and of everything" {
@@ -134,4 +141,84 @@ test "far over a limit, leaving, deleting, disbanding and making a group all wor
   volume.join(children, cy)
   expect volume.remove_file(english) == 3200
   volume.disband(children)
+}
+
+test "a share that would make a file too long keeps that problem" {
+  var volume = Volume.new(1 << 56)
+  [bo, cy] = [volume.add_profile(), volume.add_profile()]
+  [epic, short] = [volume.add_file(bo), volume.add_file(cy)]
+  volume.download(epic, (1 << 56) - 2)
+  volume.download(short, 2)
+  volume.share(short, short)
+  volume.set_limit(:profile(cy), 0)
+  expect volume.share(short, epic) fails :file_too_large
+  expect volume.limits_broken_by(:share(short, epic)) fails :file_too_large
+  expect volume.limits_broken_by(:share_part(short, epic, 0, (1 << 56) - 4))
+    == [over(:profile(cy), (1 << 56) - 2)]
+}
+
+test "a share may reach a limit exactly, and blocks that are already referred to cost nothing" {
+  var (volume, family) = new_family()
+  Family { cy, english, french, children, .. } = family
+  volume.set_limit(:profile(cy), 3400)
+  volume.set_limit(:group(children), 3400)
+  for _ in 0..2 {
+    volume.share(french, english)
+    expect volume.profile_usage(cy).referenced == 3400
+    expect volume.group_usage(children).referenced == 3400
+  }
+
+  expect volume.download(french, 1) fails :over_limit
+  volume.download(french, 0)
+}
+
+test "a block that a share has twice costs once" {
+  var (volume, family) = new_family()
+  Family { french, children, .. } = family
+  song = volume.add_file(volume.add_profile())
+  volume.download(song, 100)
+  volume.share(song, song)
+  expect volume.file_size(song) == 200
+  volume.set_limit(:group(children), 3499)
+  expect volume.limits_broken_by(:share(french, song)) == [over(:group(children), 1)]
+  expect volume.share(french, song) fails :over_limit
+  expect volume.file_size(french) == 3200
+
+  volume.set_limit(:group(children), 3500)
+  volume.share(french, song)
+  expect volume.file_size(french) == 3400 and volume.group_usage(children).referenced == 3500
+}
+
+test "a share is checked against every group that the owner is in now" {
+  var (volume, family) = new_family()
+  Family { cy, english, french, children, .. } = family
+  ann = volume.add_profile()
+  dubbed = volume.add_file(ann)
+  volume.share_part(dubbed, english, 0, 3000)
+  volume.download(dubbed, 150)
+  volume.set_limit(:group(children), 3500)
+  girls = volume.add_group([ann, cy])
+  volume.set_limit(:group(girls), 3350)
+  expect volume.limits_broken_by(:share_part(french, english, 3000, 10))
+    == [over(:group(girls), 10)]
+  expect volume.share_part(french, english, 3000, 10) fails :over_limit
+
+  volume.leave(girls, cy)
+  volume.share_part(french, english, 3000, 10)
+}
+
+test "a total that's above its limit can't rise, but calls that don't raise it go ahead" {
+  var (volume, family) = new_family()
+  Family { bo, english, french, children, .. } = family
+  volume.set_limit(:profile(bo), 1000)
+  volume.set_limit(:group(children), 3000)
+  expect volume.free_blocks() == 4600 and volume.room_for(bo) == 0
+  expect volume.limits_broken_by(:download(english, 1))
+    == [over(:profile(bo), 2201), over(:group(children), 401)]
+  expect volume.limits_broken_by(:share_part(english, french, 3000, 200))
+    == [over(:profile(bo), 2400)]
+
+  volume.share(volume.add_file(bo), english)
+  volume.share(french, english)
+  volume.join(children, bo)
 }

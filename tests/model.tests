@@ -150,6 +150,8 @@ fn expect_new(edit issued: Set<Target>, id: Target) {
 fn make_call(edit volume: Volume, request: Request) {
   match request {
     :download(file, blocks) => volume.download(file, blocks)
+    :share(file, source) => volume.share(file, source)
+    :share_part(file, source, offset, blocks) => volume.share_part(file, source, offset, blocks)
     :join(group, profile) => volume.join(group, profile)
   }
 }
@@ -227,20 +229,24 @@ fn Pair.step(edit self, step: Step) {
       to = position(model.files, pick) else return
       source = copy model.files[source_pick % model.files.size]
       if source.blocks.size > 60 { return }  // Files would double until the model couldn't keep up.
-      volume.share(model.files[to].id, source.id)
-      model.files[to].blocks.extend(source.blocks)
+      var after = copy model
+      after.files[to].blocks.extend(source.blocks)
+      attempt(edit volume, edit model, :share(after.files[to].id, source.id), after)
     }
     :share_part(pick, source_pick, offset_pick, blocks) => {
       to = position(model.files, pick) else return
       source = copy model.files[source_pick % model.files.size]
       offset = offset_pick * source.blocks.size / 15
+      request = Request.share_part(model.files[to].id, source.id, offset, blocks)
       if offset + blocks > source.blocks.size {
-        expect volume.share_part(model.files[to].id, source.id, offset, blocks) fails :outside_file
+        expect volume.limits_broken_by(request) fails :outside_file
+        expect make_call(edit volume, request) fails :outside_file
         return
       }
 
-      volume.share_part(model.files[to].id, source.id, offset, blocks)
-      model.files[to].blocks.extend(source.blocks[offset..offset + blocks])
+      var after = copy model
+      after.files[to].blocks.extend(source.blocks[offset..offset + blocks])
+      attempt(edit volume, edit model, request, after)
     }
     :remove_file(pick) => {
       id = model.files[position(model.files, pick) else return].id
