@@ -854,16 +854,19 @@ pub fn Volume.clean_up(edit self, plan: Plan) -> Size fails Problem {
   claim if succeeds { result == plan.frees }
   claim if succeeds { @deletes_only(old self, plan.files) }
 
+  @check_plan(plan)
+  @delete_files(plan.files)
+}
+
+fn Volume.check_plan(self, plan: Plan) {
   for at, file in plan.files {
-    if @files.get(file)?.owner != plan.owners[at] { fail :stale_plan }
+    if @files.get(file)?.owner != plan.owners[at] { fail Problem.stale_plan }
   }
 
-  if not @are_covered(plan.files, plan.targets) { fail :stale_plan }
+  if not @are_covered(plan.files, plan.targets) { fail Problem.stale_plan }
   blocks = @would_free(plan.files)
   proof block_set.same_blocks_are_equal(blocks, plan.blocks)
-  if blocks != plan.blocks { fail :stale_plan }
-
-  @delete_files(plan.files)
+  if blocks != plan.blocks { fail Problem.stale_plan }
 }
 
 // Whether each file is a target, or belongs to one or to a member of one. This starts from the
@@ -964,6 +967,33 @@ pub fn Volume.room_for(self, profile: ProfileId) -> Size fails Problem {
   var room = @free_blocks()
   for party in @limits_on(profile) { room = min(room, max(@headroom(party), 0)) }
   room
+}
+
+// What a referenced total would be once a plan is carried out. Fails if the plan would be refused.
+pub fn Volume.referenced_after(self, plan: Plan, party: Party) -> Size fails Problem {
+  @check_party(party)
+  @check_plan(plan)
+  @referenced(party) - @would_lose(party, plan.files)
+}
+
+// A party loses a run when the files account for every reference that its profiles have to it.
+fn Volume.would_lose(self, party: Party, files: [FileId]) -> Size {
+  slot = party.slot()
+  own = files.filter(file => @ledger.includes(slot, @files.at(file).owner.slot))
+  var lost = 0, sweep = @runs.sweep(@extents_of(own))
+  while sweep.next(@runs) is some(run) {
+    decreases (1 << 56) - sweep.reached
+
+    inside = run.holders.sum(holder => if @ledger.includes(slot, holder.profile) {
+      i128(holder.references)
+    } else {
+      0
+    })
+
+    if run.depth == inside { lost += run.size }
+  }
+
+  lost
 }
 
 // Fails if there's any reason to refuse a call.

@@ -36,6 +36,8 @@ fn main() {
   volume.clear_limit(:group(group))
   volume.disband(group)
 
-  check("the cleanup", volume.clean_up(volume.plan_cleanup([:profile(bo)])) == 40)
+  plan = volume.plan_cleanup([:profile(bo)])
+  check("what Bo would have left", volume.referenced_after(plan, :profile(bo)) == 0)
+  check("the cleanup", volume.clean_up(plan) == 40)
   check("the rest", volume.remove_profile(cy) == 20 and volume.free_blocks() == 100)
 }

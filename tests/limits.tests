@@ -222,3 +222,41 @@ test "a total that's above its limit can't rise, but calls that don't raise it g
   volume.share(french, english)
   volume.join(children, bo)
 }
+
+test "a plan may take far more off a total than it frees, and a new limit doesn't spoil it" {
+  var (volume, family) = new_family()
+  Family { bo, cy, english, children, .. } = family
+  volume.share_part(volume.add_file(bo), english, 0, 500)
+  plan = volume.plan_cleanup([:file(english)])
+  expect plan.frees == 200
+  parties = [Party.profile(bo), :profile(cy), :group(children)]
+  expect parties.map(party => volume.referenced_after(plan, party)) == [500, 3200, 3200]
+
+  volume.set_limit(:profile(bo), 0)
+  expect volume.clean_up(plan) == 200
+  expect volume.profile_usage(bo).referenced == 500
+  expect volume.profile_usage(cy).referenced == 3200
+  expect volume.group_usage(children).referenced == 3200
+  expect volume.referenced_after(plan, :profile(bo)) fails :stale_plan
+}
+
+test "what a plan would leave follows changes that don't make it stale" {
+  var (volume, family) = new_family()
+  Family { bo, english, french, .. } = family
+  plan = volume.plan_cleanup([:file(english)])
+  expect volume.referenced_after(plan, :profile(bo)) == 0
+  volume.share_part(volume.add_file(bo), french, 2990, 30)
+  expect volume.referenced_after(plan, :profile(bo)) == 30
+  expect volume.referenced_after(plan, :group(volume.add_group([bo]))) == 30
+}
+
+test "an id that names nothing is refused before a stale plan is" {
+  var (volume, family) = new_family()
+  Family { bo, cy, children, .. } = family
+  plan = volume.plan_cleanup([:group(children)])
+  _ = volume.remove_profile(bo)
+  volume.disband(children)
+  expect volume.referenced_after(plan, :profile(bo)) fails :unknown_profile
+  expect volume.referenced_after(plan, :group(children)) fails :unknown_group
+  expect volume.referenced_after(plan, :profile(cy)) fails :stale_plan
+}

@@ -266,8 +266,14 @@ fn Pair.step(edit self, step: Step) {
       planned = @planned else return
       plan = planned.plan
       if model.allows(planned) {
+        foretold = model.parties().map(party => Int(volume.referenced_after(plan, party)))
         expect volume.clean_up(plan) == model.delete(file => plan.files.has(file.id))
+        expect foretold == model.parties().map(party => model.referenced(party))
       } else {
+        for party in model.parties() {
+          expect volume.referenced_after(plan, party) fails :stale_plan
+        }
+
         expect volume.clean_up(plan) fails :stale_plan
       }
     }
