@@ -97,6 +97,7 @@ pub type Volume {
   profiles: Slots<Profile> = Slots.new(),
   groups: Slots<Group> = Slots.new(),
   files: Slots<File> = Slots.new(),
+  has_had_limits: Bool = false,                     // Until it has, no call needs to look for any.
   places: ProofOnly<List<Place>> = proof_only([]),  // Which piece has each extent, by its ticket.
 }
   // The runs count exactly the files' pieces, and the ledger's totals are those of the runs.
@@ -1029,6 +1030,8 @@ fn Volume.limited_parties(self, request: Request) -> List<Party> {
 
 // Those of a profile and its groups that have limits.
 fn Volume.limits_on(self, profile: ProfileId) -> List<Party> {
+  if not @has_had_limits { return [] }
+
   var parties = List<Party>(), from = 0
   if @profiles.at(profile).limit is not none { parties.push(:profile(profile)) }
   while @ledger.first_group(profile.slot, from) is some(slot) {
@@ -1095,6 +1098,7 @@ fn Volume.referenced(self, party: Party) -> Size {
 
 fn Volume.put_limit(edit self, party: Party, limit: Size?) {
   @check_party(party)
+  if limit is not none { @has_had_limits = true }
   match party {
     :profile(profile) => @profiles.at(profile).limit = limit
     :group(group) => @groups.at(group).limit = limit
