@@ -2,6 +2,8 @@
 // test/work.sh counts each call's work on it.
 import space { FileId, GroupId, Plan, ProfileId, Volume }
 
+const spare_room = 10
+
 pub data Crowded {
   volume: Volume,
   ann: ProfileId,    // Ann and Bo own the crowd.
@@ -18,13 +20,21 @@ pub data Crowded {
 }
 
 // `idle` is how many more profiles and groups it has, which have nothing to do with the rest.
-pub fn crowded(count: Int, idle: Int = 0) -> Crowded {
+// With `has_limits`, every profile and group has a limit that leaves it `spare_room`.
+pub fn crowded(count: Int, idle: Int = 0, has_limits: Bool = false) -> Crowded {
   var volume = Volume.new(100 * count)
   [ann, bo, cy] = [volume.add_profile(), volume.add_profile(), volume.add_profile()]
   [family, parents] = [volume.add_group([ann, bo, cy]), volume.add_group([ann, bo])]
   volume.download(volume.add_file(bo), 6)
   early_plan = volume.plan_cleanup([:profile(ann), :group(family)])
-  for _ in 0..idle { _ = volume.add_group([volume.add_profile()]) }
+  for _ in 0..idle {
+    profile = volume.add_profile()
+    group = volume.add_group([profile])
+    if has_limits {
+      volume.set_limit(:profile(profile), spare_room)
+      volume.set_limit(:group(group), spare_room)
+    }
+  }
 
   [epic, scenes] = [volume.add_file(ann), volume.add_file(bo)]
   volume.download(epic, 10 * count)
@@ -46,6 +56,16 @@ pub fn crowded(count: Int, idle: Int = 0) -> Crowded {
   spare = volume.add_profile()
   for _ in 0..2 * count { volume.download(volume.add_file(spare), 3) }
   _ = volume.remove_profile(spare)
+  if has_limits {
+    for profile in [ann, bo, cy] {
+      volume.set_limit(:profile(profile), volume.profile_usage(profile).referenced + spare_room)
+    }
+
+    for group in [family, parents] {
+      volume.set_limit(:group(group), volume.group_usage(group).referenced + spare_room)
+    }
+  }
+
   Crowded {
     volume,
     ann,

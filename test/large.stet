@@ -1,7 +1,7 @@
 // Times each kind of call on a small volume and on one of over a million runs, and checks the
 // answers. If an update did work for the runs that it doesn't affect, it would pass its time limit.
 import random
-import space { FileId, ProfileId, Target, Usage, Volume }
+import space { Excess, FileId, ProfileId, Target, Usage, Volume }
 import tasks
 
 const picture = 1000
@@ -122,6 +122,54 @@ fn many_targets(count: Int) {
   report("plan and delete them, for each file", count, start)
 }
 
+// Ann's montage has each of her films twice, in no order. Bo and his four groups all have limits.
+fn under_limits(count: Int) {
+  Console.print("{count.with_commas()} films, under five limits")
+  var volume = Volume.new(30 * count), rng = random.new(3), films = List<FileId>()
+  [ann, bo] = [volume.add_profile(), volume.add_profile()]
+  groups = List.filled_by(4, _ => volume.add_group([bo]))
+  volume.set_limit(:profile(bo), 20 * count)
+  for group in groups { volume.set_limit(:group(group), 20 * count + 1) }
+
+  [montage, kept] = [volume.add_file(ann), volume.add_file(bo)]
+  for _ in 0..count {
+    films.push(volume.add_file(ann))
+    volume.download(films[films.size - 1], 20)
+  }
+
+  for _ in 0..2 {
+    rng.shuffle(edit films)
+    for film in films { volume.share(montage, film) }
+  }
+
+  var start = Clock.monotonic()
+  for _ in 0..count { volume.download(volume.add_file(bo), 1) }
+  report("download a film", count, start)
+  start = Clock.monotonic()
+  for film in films { volume.share_part(kept, film, 5, 10) }
+  report("share a clip", count, start)
+  check("the rest of the limit is room", volume.room_for(bo) == 9 * count)
+
+  start = Clock.monotonic()
+  broken = volume.limits_broken_by(:share(kept, montage))
+  report("ask about sharing them all, for each film", count, start)
+  check(
+    "each block counts once against each limit",
+    broken.size == 5 and broken[0] == Excess { party: :profile(bo), blocks: count },
+  )
+  start = Clock.monotonic()
+  broken_by_ann = volume.limits_broken_by(:join(groups[0], ann))
+  report("ask about a join, for each film", count, start)
+  check("so it does in a join", broken_by_ann.map(excess => excess.blocks) == [count - 1])
+
+  plan = volume.plan_cleanup([:profile(ann), :file(kept)])
+  start = Clock.monotonic()
+  left = volume.referenced_after(plan, :group(groups[0]))
+  report("ask what a cleanup leaves, for each film", count, start)
+  _ = volume.clean_up(plan)
+  check("a cleanup leaves what was said", left == count == volume.group_usage(groups[0]).referenced)
+}
+
 fn check_removal(edit volume: Volume, profile: ProfileId) {
   exclusive = volume.profile_usage(profile).exclusive
   check("a profile frees its exclusive space", volume.remove_profile(profile) == exclusive)
@@ -134,4 +182,5 @@ fn main() {
   for count in [3000, 300_000] { tasks.isolated(limits: limits, () => many_films(count)) }
   for count in [5000, 500_000] { tasks.isolated(limits: limits, () => many_clips(count)) }
   for count in [5000, 500_000] { tasks.isolated(limits: limits, () => many_targets(count)) }
+  for count in [3000, 300_000] { tasks.isolated(limits: limits, () => under_limits(count)) }
 }

@@ -67,6 +67,35 @@ echo "With 32,000 more profiles and groups:"
 compare "var it = crowded(1000, idle: each(0, 32000)); true
 $calls"
 
+# Each limit has room for 10 more blocks, which is fewer than these shares have.
+limited_calls=$(sed 's/^/  it.volume./' <<END
+set_limit(:profile(it.ann), 5)
+clear_limit(:group(it.family))
+limit_of(:group(it.family))
+room_for(it.ann)
+join(it.parents, it.cy)
+download(it.film, 4)
+share(it.film, it.clip)
+share_part(it.film, it.epic, it.middle, 12)
+share_part(it.film, it.scenes, it.middle, 12)
+limits_broken_by(:download(it.film, 11)).size == 3
+limits_broken_by(:share(it.film, it.clip)).size == 0
+limits_broken_by(:share_part(it.cartoon, it.epic, it.middle, 12)).size == 1
+limits_broken_by(:share_part(it.cartoon, it.scenes, it.middle, 24)).size == 1
+limits_broken_by(:join(it.parents, it.cy)).size == 0
+referenced_after(it.early_plan, :profile(it.ann))
+referenced_after(it.volume.plan_cleanup([:file(it.film), :profile(it.cy)]), :group(it.family))
+END
+)
+
+echo "Under limits, with 32 times as many files and runs:"
+compare "var it = crowded(each(1000, 32000), has_limits: true); true
+$limited_calls"
+
+echo "Under limits, with 32,000 more profiles and groups that have limits too:"
+compare "var it = crowded(1000, idle: each(0, 32000), has_limits: true); true
+$limited_calls"
+
 echo "Two children, with 32,000 more profiles:"
 compare 'var it = two_children(idle: each(0, 32000)); true
   it.volume.download(it.french, 4)
