@@ -145,3 +145,150 @@ spec fn Volume.blocks_shared(self, file: FileId, profile: ProfileId) -> Int {
 
   @all_blocks().count(block => @has_block(file, block) and @refers_to(profile, block))
 }
+
+// Whether a plan still means what it did.
+spec fn Volume.accepts(self, plan: Plan) -> Bool {
+  @are_owned_by(plan.files, plan.owners)
+    and (every file in plan.files { @is_covered(file, plan.targets) })
+    and @frees_just(plan.files, plan.blocks)
+}
+
+// Limits
+
+internal spec fn Volume.has_party(self, party: Party) -> Bool {
+  match party {
+    :profile(profile) => @profiles.has(profile)
+    :group(group) => @groups.has(group)
+  }
+}
+
+// This is none if the party has no limit, or doesn't exist.
+internal spec fn Volume.limit(self, party: Party) -> Size? {
+  match party {
+    :profile(profile) => @profiles.get(profile)?.limit
+    :group(group) => @groups.get(group)?.limit
+  }
+}
+
+spec fn Volume.changes_only_limit(self, before: Volume, party: Party, limit: Size?) -> Bool {
+  every each: Party {
+    @limit(each) == if each == party { limit } else { before.limit(each) }
+  }
+}
+
+spec fn Volume.includes(self, party: Party, profile: ProfileId) -> Bool {
+  match party {
+    :profile(id) => id == profile
+    :group(group) => @is_member(group, profile)
+  }
+}
+
+spec fn Volume.counts_for(self, file: FileId, party: Party) -> Bool {
+  @owner_of(file) is some(owner) and @includes(party, owner)
+}
+
+spec fn Volume.party_refers_to(self, party: Party, block: Int) -> Bool {
+  match party {
+    :profile(profile) => @refers_to(profile, block)
+    :group(group) => @group_refers_to(group, block)
+  }
+}
+
+// A party's referenced total.
+internal spec fn Volume.total(self, party: Party) -> Int {
+  opaque
+
+  claim 0 <= result <= @capacity
+
+  @all_blocks().count(block => @party_refers_to(party, block))
+}
+
+// Whether nothing is wrong with a call, limits aside.
+internal spec fn Volume.is_possible(self, request: Request) -> Bool {
+  match request {
+    :download(file, blocks) => @files.get(file) is some(found)
+      and found.size + blocks <= 1 << 56
+      and blocks <= @free_blocks()
+    :share(file, source) => @can_share(file, source, 0, @blocks_of(source).size)
+    :share_part(file, source, offset, blocks) => @can_share(file, source, offset, blocks)
+    :join(group, profile) => @groups.has(group) and @profiles.has(profile)
+  }
+}
+
+// How much a call would add to a party's total.
+internal spec fn Volume.gain(self, request: Request, party: Party) -> Int {
+  match request {
+    :download(file, blocks) => if @counts_for(file, party) { blocks } else { 0 }
+    :share(file, source) => if @counts_for(file, party) {
+      @new_to(party, @blocks_of(source))
+    } else {
+      0
+    }
+    :share_part(file, source, offset, blocks) => if @counts_for(file, party) {
+      @new_to(party, @part_of(source, offset, blocks))
+    } else {
+      0
+    }
+    :join(group, profile) => if party == :group(group) { @new_to_group(group, profile) } else { 0 }
+  }
+}
+
+spec fn Volume.part_of(self, file: FileId, offset: Int, blocks: Int) -> List<Int> {
+  all = @blocks_of(file)
+  if 0 <= offset <= offset + blocks <= all.size { all[offset..offset + blocks] } else { [] }
+}
+
+// How many different blocks are among these that the party doesn't refer to.
+spec fn Volume.new_to(self, party: Party, blocks: [Int]) -> Int {
+  opaque
+
+  claim 0 <= result <= @capacity
+
+  @all_blocks().count(block => blocks.has(block) and not @party_refers_to(party, block))
+}
+
+spec fn Volume.new_to_group(self, group: GroupId, profile: ProfileId) -> Int {
+  opaque
+
+  claim 0 <= result <= @capacity
+  claim result == 0 or not @is_member(group, profile)
+
+  @all_blocks().count(block => @refers_to(profile, block) and not @group_refers_to(group, block))
+}
+
+// Whether gaining this much would raise a party's total, and leave it above its limit.
+spec fn Volume.breaks_limit(self, party: Party, gain: Int) -> Bool {
+  gain > 0 and @limit(party) is some(limit) and @total(party) + gain > limit
+}
+
+spec fn Volume.breaks(self, request: Request, party: Party) -> Bool {
+  @breaks_limit(party, @gain(request, party))
+}
+
+spec fn Volume.allows(self, request: Request) -> Bool {
+  @is_possible(request) and every party: Party { not @breaks(request, party) }
+}
+
+spec fn Volume.is_over_limit(self, request: Request) -> Bool {
+  @is_possible(request) and any party: Party { @breaks(request, party) }
+}
+
+// Whether this many new blocks are free, and fit under each limit that applies to a profile.
+spec fn Volume.has_room(self, profile: ProfileId, blocks: Int) -> Bool {
+  blocks <= @free_blocks() and every party: Party {
+    not (@includes(party, profile) and @breaks_limit(party, blocks))
+  }
+}
+
+// Whether a party has a block in some file other than these.
+spec fn Volume.keeps(self, party: Party, files: [FileId], block: Int) -> Bool {
+  any file: FileId {
+    not files.has(file) and @counts_for(file, party) and @has_block(file, block)
+  }
+}
+
+spec fn Volume.total_without(self, files: [FileId], party: Party) -> Int {
+  opaque
+
+  @all_blocks().count(block => @keeps(party, files, block))
+}

@@ -8,13 +8,13 @@ pub module
 must only panic explicitly
 must terminate
 
-part meaning, proofs/space
+part meaning, proofs/space, proofs/limits
 
 import ./inner/block_set { BlockSet }
 import ./inner/holds { Hold, Holder, references }
 import ./inner/ledger { Ledger, PartySlot }
 import ./inner/limits { Stride }
-import ./inner/runs { Clip, Extent, Runs, depth_at }
+import ./inner/runs { Clip, Extent, Runs, any_covers, depth_at }
 import ./inner/slots { Id, Slots }
 
 pub type Usage = ledger.Usage
@@ -105,6 +105,7 @@ pub type Volume {
   claim are_placed(@files, @runs.held, @places)
   claim are_filed(@files, @profiles)
   claim are_numbered(@ledger, @profiles, @groups)
+  claim @has_had_limits or are_unlimited(@profiles, @groups)
   // A call that's refused changes nothing.
   claim every pub method {
     if fails { identical(self, old self) }
@@ -135,6 +136,10 @@ pub type Volume {
     remove_profile,
     clean_up,
   ] { identical(@files, old @files) }
+  // What doesn't exist has no limit, so a new profile or group starts with none.
+  claim every pub method except [set_limit, clear_limit, remove_profile, disband] {
+    every party: Party { @limit(party) == (old self).limit(party) }
+  }
 
 // Memory depends on the number of runs, and not on the capacity.
 pub fn Volume.new(capacity: Size) -> Volume {
@@ -184,6 +189,7 @@ pub fn Volume.remove_profile(edit self, profile: ProfileId) -> Size fails Proble
   }
 
   claim if succeeds { @free_blocks() == (old self).free_blocks() + result }
+  claim @changes_only_limit(old self, :profile(profile), none)
 
   freed = @delete_files(@files_of(profile))
   proof folder_frees_exclusive(old self, profile, (old @profiles).at(profile).folder)
@@ -255,6 +261,7 @@ pub fn Volume.add_group(edit self, members: [ProfileId]) -> GroupId fails Proble
 pub fn Volume.disband(edit self, group: GroupId) fails Problem {
   claim succeeds == (old @groups).has(group)
   claim not @groups.has(group), @changes_only_group(old self, group)
+  claim @changes_only_limit(old self, :group(group), none)
 
   @check_group(group)
   _ = @groups.remove(group)
@@ -264,7 +271,9 @@ pub fn Volume.disband(edit self, group: GroupId) fails Problem {
 
 // Does nothing if the profile is already a member.
 pub fn Volume.join(edit self, group: GroupId, profile: ProfileId) fails Problem {
-  claim succeeds == ((old @groups).has(group) and (old @profiles).has(profile))
+  spec request = Request.join(group, profile)
+  claim succeeds == (old self).allows(request)
+  claim fails :over_limit == (old self).is_over_limit(request)
   claim if succeeds {
     @changes_only_group(old self, group) and every id: ProfileId {
       @is_member(group, id) == (id == profile or (old self).is_member(group, id))
@@ -430,10 +439,9 @@ pub fn Volume.add_file(edit self, owner: ProfileId) -> FileId fails Problem {
 // Adds new blocks to the end of a file. They needn't lie together, so any free block will do.
 pub fn Volume.download(edit self, file: FileId, blocks: Size) fails Problem {
   // Free space is never too scattered to use.
-  claim succeeds
-    == ((old @files).get(file) is some(before)
-      and before.size + blocks <= 1 << 56
-      and blocks <= (old self).free_blocks())
+  spec request = Request.download(file, blocks)
+  claim succeeds == (old self).allows(request)
+  claim fails :over_limit == (old self).is_over_limit(request)
   claim if succeeds { @free_blocks() == (old self).free_blocks() - blocks }
 
   // The file keeps its blocks, and gets as many more as were asked for. No file had any of them.
@@ -475,8 +483,10 @@ fn Volume.download_extent(edit self, file: FileId, wanted: Size) -> Extent {
 
 // Adds all of `source` to the end of a file, without using any more space.
 pub fn Volume.share(edit self, file: FileId, source: FileId) fails Problem {
+  spec request = Request.share(file, source)
   claim @free_blocks() == (old self).free_blocks()
-  claim succeeds == (old self).can_share(file, source, 0, (old self).blocks_of(source).size)
+  claim succeeds == (old self).allows(request)
+  claim fails :over_limit == (old self).is_over_limit(request)
   claim if succeeds {
     @changes_only(old self, file)
       and @blocks_of(file) == (old self).blocks_of(file) + (old self).blocks_of(source)
@@ -489,8 +499,10 @@ pub fn Volume.share(edit self, file: FileId, source: FileId) fails Problem {
 pub fn Volume.share_part(edit self, file: FileId, source: FileId, offset: Size, blocks: Size)
     fails Problem {
   spec wanted = (old self).blocks_of(source)
+  spec request = Request.share_part(file, source, offset, blocks)
   claim @free_blocks() == (old self).free_blocks()
-  claim succeeds == (old self).can_share(file, source, offset, blocks)
+  claim succeeds == (old self).allows(request)
+  claim fails :over_limit == (old self).is_over_limit(request)
   claim if succeeds {
     @changes_only(old self, file)
       and offset + blocks <= wanted.size
@@ -847,10 +859,7 @@ pub fn Volume.plan_cleanup(self, targets: [Target]) -> Plan fails Problem {
 // fails with :stale_plan if one of the files has gone, has another owner or is no longer covered by
 // a target, or if deleting them wouldn't free the very same blocks. It deletes no other file.
 pub fn Volume.clean_up(edit self, plan: Plan) -> Size fails Problem {
-  claim succeeds
-    == ((old self).are_owned_by(plan.files, plan.owners)
-      and (every file in plan.files { (old self).is_covered(file, plan.targets) })
-      and (old self).frees_just(plan.files, plan.blocks))
+  claim succeeds == (old self).accepts(plan)
   claim if succeeds { @free_blocks() == (old self).free_blocks() + result }
   claim if succeeds { result == plan.frees }
   claim if succeeds { @deletes_only(old self, plan.files) }
@@ -860,6 +869,9 @@ pub fn Volume.clean_up(edit self, plan: Plan) -> Size fails Problem {
 }
 
 fn Volume.check_plan(self, plan: Plan) {
+  claim succeeds == @accepts(plan), succeeds or fails Problem.stale_plan
+  claim if succeeds { plan.frees == @freed_by(plan.files) }
+
   for at, file in plan.files {
     if @files.get(file)?.owner != plan.owners[at] { fail Problem.stale_plan }
   }
@@ -935,26 +947,65 @@ fn Volume.would_free(self, files: [FileId]) -> BlockSet {
 
 // Limits a referenced total. The limit may be below the present total, and reserves no space.
 pub fn Volume.set_limit(edit self, party: Party, limit: Size) fails Problem {
+  claim succeeds == (old self).has_party(party)
+  claim if succeeds { @changes_only_limit(old self, party, limit) }
+
   @put_limit(party, limit)
 }
 
 // Does nothing if there's no limit.
-pub fn Volume.clear_limit(edit self, party: Party) fails Problem { @put_limit(party, none) }
+pub fn Volume.clear_limit(edit self, party: Party) fails Problem {
+  claim succeeds == (old self).has_party(party)
+  claim @changes_only_limit(old self, party, none)
+
+  @put_limit(party, none)
+}
 
 // This is none if there's no limit.
 pub fn Volume.limit_of(self, party: Party) -> Size? fails Problem {
+  claim succeeds == @has_party(party)
+  claim if succeeds { result == @limit(party) }
+
   @check_party(party)
-  match party {
-    :profile(profile) => @profiles.at(profile).limit
-    :group(group) => @groups.at(group).limit
-  }
+  @get_limit(party)
 }
 
 // Says which limits a call would break, starting with the largest excess. The list is empty exactly
 // when the call would go ahead. If it would be refused for another reason, this fails as it would.
 pub fn Volume.limits_broken_by(self, request: Request) -> List<Excess> fails Problem {
+  claim succeeds == @is_possible(request), not fails :over_limit
+  claim if succeeds { result.is_empty() == @allows(request) }
+  claim if succeeds {
+    every party: Party {
+      @breaks(request, party) == any excess in result { excess.party == party }
+    }
+  }
+
+  claim if succeeds {
+    every excess in result {
+      @limit(excess.party) is some(limit)
+        and excess.blocks == @total(excess.party) + @gain(request, excess.party) - limit
+    }
+  }
+
+  claim if succeeds {
+    result.all_distinct(excess => excess.party) and result.sorted((a, b) => a.blocks > b.blocks)
+  }
+
   var broken = List<Excess>()
-  for party in @limited_parties(request) {
+  parties = @limited_parties(request)
+  for done, party in parties {
+    invariant broken.all_distinct(excess => excess.party)
+    invariant every each: Party {
+      (parties[..done].has(each) and @breaks(request, each))
+        == any excess in broken { excess.party == each }
+    }
+
+    invariant every excess in broken {
+      @limit(excess.party) is some(limit)
+        and excess.blocks == @total(excess.party) + @gain(request, excess.party) - limit
+    }
+
     if @excess(request, party) is some(blocks) { broken.push(Excess { party, blocks }) }
   }
 
@@ -964,46 +1015,99 @@ pub fn Volume.limits_broken_by(self, request: Request) -> List<Excess> fails Pro
 
 // How many new blocks a profile could download into an empty file now.
 pub fn Volume.room_for(self, profile: ProfileId) -> Size fails Problem {
+  claim succeeds == @profiles.has(profile)
+  claim if succeeds {
+    @has_room(profile, result) and not @has_room(profile, result + 1)
+  }
+
   @check_profile(profile)
   var room = @free_blocks()
-  for party in @limits_on(profile) { room = min(room, max(@headroom(party), 0)) }
+  parties = @limits_on(profile)
+  for done, party in parties {
+    invariant room <= @free_blocks(),
+      every each in parties[..done] { not @breaks_limit(each, room) }
+    invariant room == @free_blocks()
+      or any each in parties[..done] { @breaks_limit(each, room + 1) }
+
+    room = min(room, max(@headroom(party), 0))
+  }
+
   room
 }
 
 // What a referenced total would be once a plan is carried out. Fails if the plan would be refused.
 pub fn Volume.referenced_after(self, plan: Plan, party: Party) -> Size fails Problem {
+  claim succeeds == (@has_party(party) and @accepts(plan))
+  claim fails :stale_plan == (@has_party(party) and not @accepts(plan))
+  claim if succeeds { result == @total_without(plan.files, party) }
+
   @check_party(party)
   @check_plan(plan)
+  proof total_is_kept_or_lost(self, party, plan.files)
   @referenced(party) - @would_lose(party, plan.files)
 }
 
 // A party loses a run when the files account for every reference that its profiles have to it.
 fn Volume.would_lose(self, party: Party, files: [FileId]) -> Size {
+  proved require @has_party(party),
+    files.all_distinct(file => file),
+    every file in files { @files.has(file) }
+  claim result == @all_blocks().count(block => @loses(party, files, block))
+
   slot = party.slot()
-  own = files.filter(file => @ledger.includes(slot, @files.at(file).owner.slot))
-  var lost = 0, sweep = @runs.sweep(@extents_of(own))
-  while sweep.next(@runs) is some(run) {
-    decreases (1 << 56) - sweep.reached
+  var own = List<FileId>()
+  for done, file in files {
+    invariant own.all_distinct(each => each)
+    invariant every each: FileId {
+      own.has(each) == (files[..done].has(each) and @counts_for(each, party))
+    }
 
-    inside = run.holders.sum(holder => if @ledger.includes(slot, holder.profile) {
-      i128(holder.references)
-    } else {
-      0
-    })
-
-    if run.depth == inside { lost += run.size }
+    if @ledger.includes(slot, @files.at(file).owner.slot) { own.push(file) }
   }
 
+  var lost = 0, sweep = @runs.sweep(@extents_of(own))
+  spec extents = sweep.given
+  spec var counted = 0
+  proof depth_says_who_loses_block(self, party, files, own, extents)
+  while sweep.next(@runs) is some(run) {
+    invariant sweep.is_over(@runs), sweep.given == extents, counted == sweep.reached <= @capacity
+    invariant lost == range_list(0, counted).count(block => @loses(party, files, block))
+    decreases (1 << 56) - sweep.reached
+
+    is_lost = run.depth == @ledger.references_by(slot, run.holders)
+    spec start = sweep.reached - run.size
+    proof @ledger.add_up_party(slot, run.holders, @runs.held, start, sweep.reached)
+    proof holds.count_run(
+      counted,
+      start,
+      sweep.reached,
+      is_lost,
+      block => @loses(party, files, block),
+    )
+    if is_lost { lost += run.size }
+    spec counted = sweep.reached
+  }
+
+  proof holds.count_run(counted, @capacity, @capacity, false, block => @loses(party, files, block))
   lost
 }
 
 // Fails if there's any reason to refuse a call.
 fn Volume.check_request(self, request: Request) {
+  claim succeeds == @allows(request), fails Problem.over_limit == @is_over_limit(request)
+
   if not @limits_broken_by(request).is_empty() { fail Problem.over_limit }
 }
 
 // Those whose limits a call is checked against. Fails if there's another reason to refuse it.
 fn Volume.limited_parties(self, request: Request) -> List<Party> {
+  claim succeeds == @is_possible(request), not fails Problem.over_limit
+  claim if succeeds {
+    result.all_distinct(party => party) and every party: Party {
+      result.has(party) == (@limit(party) is not none and @is_checked(request, party))
+    }
+  }
+
   match request {
     :download(file, blocks) => {
       @check_growth(file, blocks)
@@ -1030,11 +1134,27 @@ fn Volume.limited_parties(self, request: Request) -> List<Party> {
 
 // Those of a profile and its groups that have limits.
 fn Volume.limits_on(self, profile: ProfileId) -> List<Party> {
+  proved require @profiles.has(profile)
+  claim result.all_distinct(party => party)
+  claim every party: Party {
+    result.has(party) == (@limit(party) is not none and @includes(party, profile))
+  }
+
   if not @has_had_limits { return [] }
 
   var parties = List<Party>(), from = 0
   if @profiles.at(profile).limit is not none { parties.push(:profile(profile)) }
   while @ledger.first_group(profile.slot, from) is some(slot) {
+    invariant 0 <= from <= 1 << 32, parties.all_distinct(party => party)
+    invariant every party: Party {
+      parties.has(party)
+        == (@limit(party) is not none
+          and @includes(party, profile)
+          and not (party is :group(id) and id.slot >= from))
+    }
+
+    decreases (1 << 32) - from
+
     group = @groups.id_at(slot) else never
     if @groups.at(group).limit is not none { parties.push(:group(group)) }
     from = Int(slot) + 1
@@ -1045,6 +1165,14 @@ fn Volume.limits_on(self, profile: ProfileId) -> List<Party> {
 
 // This is none if the call would keep to the party's limit.
 fn Volume.excess(self, request: Request, party: Party) -> Size? {
+  proved require @is_possible(request), @is_checked(request, party), @limit(party) is not none
+  claim (result is not none) == @breaks(request, party)
+  claim if result is some(blocks) {
+    @limit(party) is some(limit) and blocks == @total(party) + @gain(request, party) - limit
+  }
+
+  proof if request is :join(group, profile) { contribution_is_gain(self, group, profile) }
+  proof gain_fits(self, request, party)
   headroom = @headroom(party)
   gain = match request {
     :download(_, blocks) => blocks
@@ -1058,19 +1186,37 @@ fn Volume.excess(self, request: Request, party: Party) -> Size? {
 
 // How many different blocks in this part of a file the party doesn't yet refer to.
 fn Volume.blocks_new_to(self, party: Party, file: FileId, offset: Size, blocks: Size) -> Size {
-  @runs.count_new(@files.at(file).clips(offset, offset + blocks), party.slot(), @ledger)
+  proved require @has_party(party), @files.has(file) and offset + blocks <= @files.at(file).size
+  claim result == @new_to(party, @part_of(file, offset, blocks))
+
+  proof @runs.holds_fit()
+  clips = @files.at(file).clips(offset, offset + blocks)
+  proof clips_are_counted(self, party, clips, @part_of(file, offset, blocks))
+  @runs.count_new(clips, party.slot(), @ledger)
 }
 
 // Where the blocks are that a file has in `offset..end`.
 fn File.clips(self, offset: Size, end: Size) -> List<Clip> {
+  proved require offset <= end <= @size
+  proved require every piece in @pieces { piece.extent.end() <= 1 << 56 }
+  claim every clip in result { @has_clip(clip) }
+  claim every block: Int {
+    any_covers(result, block) == @blocks()[offset..end].has(block)
+  }
+
   var clips = List<Clip>(), at = offset
   var next = @pieces.partition_point(piece => piece.end() <= offset)
   while at < end {
+    invariant offset <= at <= end, every clip in clips { @has_clip(clip) }
+    invariant at == end or (@pieces.get(next) is some(piece) and piece.offset <= at < piece.end())
+    invariant every block: Int { any_covers(clips, block) == @blocks()[offset..at].has(block) }
     decreases end - at
 
     piece = @pieces[next]
     size = Stride(min(end, piece.end()) - at)
     start = piece.extent.start + at - piece.offset
+    proof piece_has_blocks(@pieces, next, at, size)
+    proof slice_gains_range(@blocks(), offset, at, size, start)
     clips.push(Clip { extent: piece.extent, start, end: start + size })
     at += size
     next += 1
@@ -1087,12 +1233,30 @@ fn Party.slot(self) -> PartySlot {
 }
 
 // What's left under a limit, which is negative if the total is above it.
-fn Volume.headroom(self, party: Party) -> Int { (@limit_of(party) else never) - @referenced(party) }
+fn Volume.headroom(self, party: Party) -> Int {
+  proved require @limit(party) is not none
+  claim @limit(party) is some(limit) and result == limit - @total(party)
+
+  (@get_limit(party) else never) - @referenced(party)
+}
 
 fn Volume.referenced(self, party: Party) -> Size {
+  proved require @has_party(party)
+  claim result == @total(party)
+
+  proof party_is_counted(self, party)
   match party {
-    :profile(profile) => @profile_usage(profile).referenced
-    :group(group) => @group_usage(group).referenced
+    :profile(profile) => @ledger.profile_usage(profile.slot).referenced
+    :group(group) => @ledger.group_usage(group.slot).referenced
+  }
+}
+
+fn Volume.get_limit(self, party: Party) -> Size? {
+  proved require @has_party(party)
+
+  match party {
+    :profile(profile) => @profiles.at(profile).limit
+    :group(group) => @groups.at(group).limit
   }
 }
 

@@ -111,11 +111,22 @@ pub fn Ledger.includes(self, party: PartySlot, profile: u32) -> Bool {
   }
 }
 
+// How many of the references to a run are from a party's files.
+pub fn Ledger.references_by(self, party: PartySlot, holders: [Holder]) -> i128 {
+  claim result == @sum_by(party, holders)
+
+  holders.sum(holder => if @includes(party, holder.profile) { i128(holder.references) } else { 0 })
+}
+
 // The first group that a profile is in, among those numbered `from` or more.
 pub fn Ledger.first_group(self, profile: u32, from: Int) -> u32? {
   proved require @has_profile(profile)
+  claim if result is some(group) { group >= from and @is_in(group, profile) }
+  claim every group: u32 {
+    if group >= from and @is_in(group, profile) { result is some(first) and first <= group }
+  }
 
-  u32(try @profiles[profile].groups.first_from(from))
+  u32.of(try @profiles[profile].groups.first_from(from))
 }
 
 // What one of a profile's runs adds to a group's totals when the profile is a member, beyond what
@@ -374,6 +385,21 @@ spec fn Ledger.has_all(self, group: Int, holders: [Holder]) -> Bool {
 
 spec fn selects(word: Int, bits: u64, group: Int) -> Bool {
   group / 64 == word and has_bit(bits, group % 64)
+}
+
+pub spec fn Ledger.is_held_by(self, party: PartySlot, held: [Hold], block: Int) -> Bool {
+  any who: u32 { @includes(party, who) and references(held, who, block) > 0 }
+}
+
+pub spec fn Ledger.sum_by(self, party: PartySlot, holders: [Holder]) -> Int {
+  holders.sum(holder => if @includes(party, holder.profile) { Int(holder.references) } else { 0 })
+}
+
+// How many of the extents that cover a block are a party's.
+pub spec fn Ledger.holds_by(self, party: PartySlot, held: [Hold], block: Int) -> Int {
+  opaque
+
+  held.count(hold => hold.covers(block) and @includes(party, hold.profile))
 }
 
 // Whether only the profile's being in a group makes the group refer to this block.

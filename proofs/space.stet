@@ -74,6 +74,7 @@ spec fn Volume.has_people_of(self, before: Volume) -> Bool {
     and identical(@groups, before.groups)
     and @ledger.has_groups_of(before.ledger)
     and (every id: ProfileId { @profiles.has(id) == before.profiles.has(id) })
+    and (every id: ProfileId { @profiles.get(id)?.limit == before.profiles.get(id)?.limit })
     and @profiles.keeps_ids_used(before.profiles)
     and @files.keeps_ids_used(before.files)
 }

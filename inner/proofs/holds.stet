@@ -272,6 +272,32 @@ pub proof fn count_run(from: Int, start: Int, end: Int, counts: Bool, f: fn(Int)
   if from < end { count_run(from, min(start, end - 1), end - 1, counts, f) }
 }
 
+// Takes a count past a stretch in which everything or nothing counts.
+pub proof fn count_stretch(first: Int, start: Int, end: Int, counts: Bool, f: fn(Int) -> Bool) {
+  require first <= start <= end, every n in start..end { f(n) == counts }
+  decreases end - start
+  claim range_list(first, end).count(f)
+    == range_list(first, start).count(f) + if counts { end - start } else { 0 }
+
+  if start < end { count_stretch(first, start, end - 1, counts, f) }
+}
+
+// Takes a count past a gap in which nothing counts, and a stretch in which what `g` picks does.
+pub proof fn count_after_gap(
+  from: Int,
+  start: Int,
+  end: Int,
+  f: fn(Int) -> Bool,
+  g: fn(Int) -> Bool,
+) {
+  require 0 <= from <= start <= end, every n in from..end { f(n) == (n >= start and g(n)) }
+  decreases end - from
+  claim range_list(0, end).count(f)
+    == range_list(0, from).count(f) + range_list(start, end).count(g)
+
+  if from < end { count_after_gap(from, min(start, end - 1), end - 1, f, g) }
+}
+
 proof fn add_up_holders(holders: [Holder], holds: [Hold], block: Int) {
   require holders.all_distinct(holder => holder.profile)
   require every holder in holders {

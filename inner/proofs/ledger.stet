@@ -386,3 +386,43 @@ pub proof fn Ledger.read_run(
         == every holder in holders { holder.profile == profile or @is_in(group, holder.profile) }
   }
 }
+
+proof fn add_up_holders(
+  ledger: Ledger,
+  party: PartySlot,
+  holders: [Holder],
+  held: [Hold],
+  block: Int,
+) {
+  require holders.all_distinct(holder => holder.profile)
+  require every holder in holders { holder.references == references(held, holder.profile, block) }
+  decreases holders.size
+  claim ledger.sum_by(party, holders) == held.count(
+    hold => hold.covers(block)
+      and ledger.includes(party, hold.profile)
+      and holds.has_any([hold.profile], holders)
+  )
+
+  if holders.size > 0 {
+    add_up_holders(ledger, party, holders[..holders.size - 1], held, block)
+  }
+}
+
+pub proof fn Ledger.add_up_party(
+  self,
+  party: PartySlot,
+  holders: [Holder],
+  held: [Hold],
+  start: Int,
+  end: Int,
+) {
+  require holds.lists_all(holders, held, start, end)
+  claim every block in start..end { @sum_by(party, holders) == @holds_by(party, held, block) } by {
+    add_up_holders(self, party, holders, held, block)
+    prove every hold in held {
+      if hold.covers(block) { holds.has_any([hold.profile], holders) }
+    } by {
+      holds.find_references(held, hold.profile, block)
+    }
+  }
+}

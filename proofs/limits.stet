@@ -1,0 +1,229 @@
+// Lemmas about limits, and about how calls move the totals that they apply to.
+part of space
+
+spec fn are_unlimited(profiles: Slots<Profile>, groups: Slots<Group>) -> Bool {
+  (every id: ProfileId { profiles.get(id)?.limit is none })
+    and every id: GroupId { groups.get(id)?.limit is none }
+}
+
+// Whether a call is one that could raise this party's total.
+spec fn Volume.is_checked(self, request: Request, party: Party) -> Bool {
+  match request {
+    :download(file, _) | :share(file, _) | :share_part(file, _, _, _) => @counts_for(file, party)
+    :join(group, profile) => party == :group(group) and not @is_member(group, profile)
+  }
+}
+
+spec fn File.has_clip(self, clip: Clip) -> Bool {
+  clip.extent.start <= clip.start < clip.end <= clip.extent.end()
+    and any piece in @pieces { piece.extent == clip.extent }
+}
+
+proof fn range_has_blocks(start: Int, end: Int) {
+  claim every block: Int { range_list(start, end).has(block) == (start <= block < end) } by {
+    if start <= block < end { prove range_list(start, end)[block - start] == block }
+  }
+}
+
+proof fn slice_gains_range(blocks: [Int], offset: Int, at: Int, size: Int, start: Int) {
+  require 0 <= offset <= at <= at + size <= blocks.size
+  require blocks[at..at + size] == range_list(start, start + size)
+  claim every block: Int {
+    blocks[offset..at + size].has(block)
+      == (blocks[offset..at].has(block) or start <= block < start + size)
+  }
+
+  range_has_blocks(start, start + size)
+  prove blocks[offset..at + size] == blocks[offset..at] + range_list(start, start + size)
+}
+
+proof fn party_is_counted(volume: Volume, party: Party) {
+  require volume.has_party(party)
+  claim volume.total(party) == match party {
+    :profile(profile) => volume.ledger.profile_usage(profile.slot).referenced
+    :group(group) => volume.ledger.group_usage(group.slot).referenced
+  }
+
+  match party {
+    :profile(profile) => profile_is_counted(volume, profile)
+    :group(group) => group_is_counted(volume, group)
+  }
+}
+
+// The ledger sees the same blocks as a party's as the files do.
+proof fn party_is_held(volume: Volume, party: Party, block: Int) {
+  require volume.has_party(party)
+  claim volume.party_refers_to(party, block)
+    == volume.ledger.is_held_by(party.slot(), volume.runs.held, block)
+
+  holders_are_owners(volume, block)
+}
+
+proof fn clips_are_counted(volume: Volume, party: Party, clips: [Clip], blocks: [Int]) {
+  require volume.has_party(party),
+    every block: Int { any_covers(clips, block) == blocks.has(block) }
+
+  spec held = volume.runs.held
+  claim volume.new_to(party, blocks) == range_list(0, volume.capacity).count(
+    block => any_covers(clips, block) and not volume.ledger.is_held_by(party.slot(), held, block)
+  )
+
+  prove every block in 0..volume.capacity {
+    volume.party_refers_to(party, block) == volume.ledger.is_held_by(party.slot(), held, block)
+  } by {
+    party_is_held(volume, party, block)
+  }
+}
+
+proof fn contribution_is_gain(volume: Volume, group: GroupId, profile: ProfileId) {
+  require volume.groups.has(group),
+    volume.profiles.has(profile),
+    not volume.is_member(group, profile)
+
+  spec held = volume.runs.held
+  claim volume.new_to_group(group, profile) == range_list(0, volume.capacity)
+    .count(block => volume.ledger.adds_reference(group.slot, profile.slot, held, block))
+
+  prove every block in 0..volume.capacity {
+    volume.ledger.adds_reference(group.slot, profile.slot, held, block)
+      == (volume.refers_to(profile, block) and not volume.group_refers_to(group, block))
+  } by {
+    holders_are_owners(volume, block)
+  }
+}
+
+// No call could take a total past the volume's size.
+proof fn gain_fits(volume: Volume, request: Request, party: Party) {
+  require volume.is_possible(request)
+  claim volume.total(party) + volume.gain(request, party) <= volume.capacity
+
+  all = volume.all_blocks()
+  match request {
+    :download(_, _) => counts_overlap(
+      all,
+      block => volume.party_refers_to(party, block),
+      block => not volume.is_in_use(block),
+    )
+    :share(_, source) => new_blocks_fit(volume, party, volume.blocks_of(source))
+    :share_part(_, source, offset, blocks) =>
+      new_blocks_fit(volume, party, volume.part_of(source, offset, blocks))
+    :join(group, profile) => counts_overlap(
+      all,
+      block => volume.party_refers_to(party, block),
+      block => volume.refers_to(profile, block) and not volume.group_refers_to(group, block),
+    )
+  }
+}
+
+proof fn new_blocks_fit(volume: Volume, party: Party, blocks: [Int]) {
+  claim volume.total(party) + volume.new_to(party, blocks) <= volume.capacity
+
+  counts_overlap(
+    volume.all_blocks(),
+    block => volume.party_refers_to(party, block),
+    block => blocks.has(block) and not volume.party_refers_to(party, block),
+  )
+}
+
+spec fn Volume.loses(self, party: Party, files: [FileId], block: Int) -> Bool {
+  @party_refers_to(party, block) and not @keeps(party, files, block)
+}
+
+// A party refers to the blocks of the files that count for it.
+proof fn party_has_files(volume: Volume, party: Party, block: Int) {
+  claim volume.party_refers_to(party, block) == any file: FileId {
+    volume.counts_for(file, party) and volume.has_block(file, block)
+  }
+}
+
+proof fn total_is_kept_or_lost(volume: Volume, party: Party, files: [FileId]) {
+  claim volume.total(party)
+    == volume.total_without(files, party)
+      + volume.all_blocks().count(block => volume.loses(party, files, block))
+
+  prove every block in 0..volume.capacity {
+    if volume.keeps(party, files, block) { volume.party_refers_to(party, block) }
+  } by {
+    party_has_files(volume, party, block)
+  }
+
+  holds.count_parts(
+    volume.all_blocks(),
+    block => volume.party_refers_to(party, block),
+    block => volume.keeps(party, files, block),
+    block => volume.loses(party, files, block),
+  )
+}
+
+proof fn depth_says_who_loses_block(
+  volume: Volume,
+  party: Party,
+  files: [FileId],
+  own: [FileId],
+  extents: [Extent],
+) {
+  require volume.has_party(party), volume.are_extents_of(extents, own)
+  require every file: FileId {
+    own.has(file) == (files.has(file) and volume.counts_for(file, party))
+  }
+
+  spec held = volume.runs.held
+  claim every block: Int {
+    volume.loses(party, files, block)
+      == (0 < depth_at(extents, block) == volume.ledger.holds_by(party.slot(), held, block))
+  } by {
+    depth_says_who_loses(volume, party, files, own, extents, block)
+  }
+}
+
+proof fn depth_says_who_loses(
+  volume: Volume,
+  party: Party,
+  files: [FileId],
+  own: [FileId],
+  extents: [Extent],
+  block: Int,
+) {
+  require volume.has_party(party), volume.are_extents_of(extents, own)
+  require every file: FileId {
+    own.has(file) == (files.has(file) and volume.counts_for(file, party))
+  }
+
+  spec held = volume.runs.held
+  spec slot = party.slot()
+  claim volume.loses(party, files, block)
+    == (0 < depth_at(extents, block) == volume.ledger.holds_by(slot, held, block))
+
+  // Everyone else's extents are emptied, which leaves the same question as for the whole volume.
+  theirs = held.map(hold => if volume.ledger.includes(slot, hold.profile) {
+    hold
+  } else {
+    hold.released()
+  })
+
+  prove every ticket, hold in held {
+    if hold.is_live() {
+      volume.ledger.includes(slot, hold.profile)
+        == volume.counts_for(volume.places[ticket].file, party)
+    }
+  }
+
+  prove every ticket, hold in held {
+    theirs[ticket].covers(block)
+      == (hold.covers(block) and volume.counts_for(volume.places[ticket].file, party))
+  }
+
+  prove theirs.count(hold => hold.covers(block)) == volume.ledger.holds_by(slot, held, block)
+  extents_are_among_holds(extents, theirs, block)
+  party_has_files(volume, party, block)
+  prove every file: FileId {
+    volume.has_block(file, block)
+      == any ticket, hold in held { volume.places[ticket].file == file and hold.covers(block) }
+  } by {
+    file_is_held(volume, file, block)
+  }
+
+  prove every ticket, hold in held {
+    if hold.covers(block) { volume.has_block(volume.places[ticket].file, block) }
+  }
+}
