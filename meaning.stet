@@ -273,6 +273,19 @@ spec fn Volume.is_over_limit(self, request: Request) -> Bool {
   @is_possible(request) and any party: Party { @breaks(request, party) }
 }
 
+spec fn Volume.has_gained(self, before: Volume, request: Request) -> Bool {
+  every party: Party {
+    @total(party) == before.total(party) + before.gain(request, party)
+  }
+}
+
+// Whether every total that has risen is within its limit.
+spec fn Volume.keeps_to_limits(self, before: Volume) -> Bool {
+  every party: Party {
+    if @limit(party) is some(limit) { @total(party) <= max(before.total(party), limit) }
+  }
+}
+
 // Whether this many new blocks are free, and fit under each limit that applies to a profile.
 spec fn Volume.has_room(self, profile: ProfileId, blocks: Int) -> Bool {
   blocks <= @free_blocks() and every party: Party {

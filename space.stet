@@ -110,6 +110,8 @@ pub type Volume {
   claim every pub method {
     if fails { identical(self, old self) }
   }
+  // No call raises a referenced total and leaves it above its limit.
+  claim every pub method { @keeps_to_limits(old self) }
   // An id stays used. Each new id was unused until then, so it equals no earlier one.
   claim every pub method {
     @profiles.keeps_ids_used(old @profiles)
@@ -169,6 +171,7 @@ pub fn Volume.add_profile(edit self) -> ProfileId {
   profile = @profiles.add(Profile {})
   @ledger.add_profile(profile.slot)
   proof ledger.agrees_after_edit(old @ledger, @ledger, @runs.held, @capacity)
+  proof no_total_rises(old self, self)
   profile
 }
 
@@ -198,6 +201,7 @@ pub fn Volume.remove_profile(edit self, profile: ProfileId) -> Size fails Proble
   _ = @profiles.remove(profile)
   @ledger.remove_profile(profile.slot)
   proof ledger.agrees_after_edit(emptied, @ledger, @runs.held, @capacity)
+  proof no_total_rises(old self, self)
   freed
 }
 
@@ -254,6 +258,7 @@ pub fn Volume.add_group(edit self, members: [ProfileId]) -> GroupId fails Proble
   @ledger.add_group(group.slot)
   proof ledger.agrees_after_edit(old @ledger, @ledger, @runs.held, @capacity)
   for member in members { @set_member(group, member, true) }
+  proof no_total_rises(old self, self)
   group
 }
 
@@ -267,6 +272,7 @@ pub fn Volume.disband(edit self, group: GroupId) fails Problem {
   _ = @groups.remove(group)
   @ledger.remove_group(group.slot)
   proof ledger.agrees_after_edit(old @ledger, @ledger, @runs.held, @capacity)
+  proof no_total_rises(old self, self)
 }
 
 // Does nothing if the profile is already a member.
@@ -274,6 +280,7 @@ pub fn Volume.join(edit self, group: GroupId, profile: ProfileId) fails Problem 
   spec request = Request.join(group, profile)
   claim succeeds == (old self).allows(request)
   claim fails :over_limit == (old self).is_over_limit(request)
+  claim if succeeds { @has_gained(old self, request) }
   claim if succeeds {
     @changes_only_group(old self, group) and every id: ProfileId {
       @is_member(group, id) == (id == profile or (old self).is_member(group, id))
@@ -282,6 +289,7 @@ pub fn Volume.join(edit self, group: GroupId, profile: ProfileId) fails Problem 
 
   @check_request(:join(group, profile))
   @set_member(group, profile, true)
+  proof join_gains(old self, self, group, profile)
 }
 
 // Does nothing if the profile isn't a member.
@@ -296,6 +304,7 @@ pub fn Volume.leave(edit self, group: GroupId, profile: ProfileId) fails Problem
   @check_group(group)
   @check_profile(profile)
   @set_member(group, profile, false)
+  proof no_total_rises(old self, self)
 }
 
 // Lists a group's members, in no particular order.
@@ -433,6 +442,7 @@ pub fn Volume.add_file(edit self, owner: ProfileId) -> FileId fails Problem {
   edit folder = @profiles.at(owner).folder
   file = @files.add(File { owner, position: folder.size })
   folder.push(file)
+  proof no_total_rises(old self, self)
   file
 }
 
@@ -442,6 +452,7 @@ pub fn Volume.download(edit self, file: FileId, blocks: Size) fails Problem {
   spec request = Request.download(file, blocks)
   claim succeeds == (old self).allows(request)
   claim fails :over_limit == (old self).is_over_limit(request)
+  claim if succeeds { @has_gained(old self, request) }
   claim if succeeds { @free_blocks() == (old self).free_blocks() - blocks }
 
   // The file keeps its blocks, and gets as many more as were asked for. No file had any of them.
@@ -463,6 +474,8 @@ pub fn Volume.download(edit self, file: FileId, blocks: Size) fails Problem {
     proof new_blocks_add_up(old self, before, self, file, blocks - left, extent)
     left -= Stride(extent.size)
   }
+
+  proof download_gains(old self, self, file, blocks)
 }
 
 // Adds up to `wanted` new blocks that lie together, and at least one.
@@ -487,6 +500,7 @@ pub fn Volume.share(edit self, file: FileId, source: FileId) fails Problem {
   claim @free_blocks() == (old self).free_blocks()
   claim succeeds == (old self).allows(request)
   claim fails :over_limit == (old self).is_over_limit(request)
+  claim if succeeds { @has_gained(old self, request) }
   claim if succeeds {
     @changes_only(old self, file)
       and @blocks_of(file) == (old self).blocks_of(file) + (old self).blocks_of(source)
@@ -503,6 +517,7 @@ pub fn Volume.share_part(edit self, file: FileId, source: FileId, offset: Size, 
   claim @free_blocks() == (old self).free_blocks()
   claim succeeds == (old self).allows(request)
   claim fails :over_limit == (old self).is_over_limit(request)
+  claim if succeeds { @has_gained(old self, request) }
   claim if succeeds {
     @changes_only(old self, file)
       and offset + blocks <= wanted.size
@@ -531,6 +546,8 @@ pub fn Volume.share_part(edit self, file: FileId, source: FileId, offset: Size, 
     at += size
     next += 1
   }
+
+  proof file_gains(old self, self, file, wanted[offset..end])
 }
 
 fn Volume.share_extent(edit self, file: FileId, source: Extent, skip: Size, size: Size) -> Extent {
@@ -684,6 +701,7 @@ fn Volume.delete_files(edit self, files: [FileId]) -> Size {
   proved require files.all_distinct(file => file), every file in files { @files.has(file) }
   claim result == (old self).freed_by(files), @deletes_only(old self, files)
   claim @has_deleted(old self, files), @free_blocks() == (old self).free_blocks() + result
+  claim @keeps_to_limits(old self)
 
   free_before = @free_blocks()
   for done, file in files {
@@ -693,6 +711,7 @@ fn Volume.delete_files(edit self, files: [FileId]) -> Size {
   }
 
   proof deleting_frees(old self, self, files)
+  proof no_total_rises(old self, self)
   @free_blocks() - free_before
 }
 
@@ -863,9 +882,14 @@ pub fn Volume.clean_up(edit self, plan: Plan) -> Size fails Problem {
   claim if succeeds { @free_blocks() == (old self).free_blocks() + result }
   claim if succeeds { result == plan.frees }
   claim if succeeds { @deletes_only(old self, plan.files) }
+  claim if succeeds {
+    every party: Party { @total(party) == (old self).total_without(plan.files, party) }
+  }
 
   @check_plan(plan)
-  @delete_files(plan.files)
+  freed = @delete_files(plan.files)
+  proof deleting_leaves(old self, self, plan.files)
+  freed
 }
 
 fn Volume.check_plan(self, plan: Plan) {
@@ -1261,12 +1285,16 @@ fn Volume.get_limit(self, party: Party) -> Size? {
 }
 
 fn Volume.put_limit(edit self, party: Party, limit: Size?) {
+  claim @keeps_to_limits(old self)
+
   @check_party(party)
   if limit is not none { @has_had_limits = true }
   match party {
     :profile(profile) => @profiles.at(profile).limit = limit
     :group(group) => @groups.at(group).limit = limit
   }
+
+  proof no_total_rises(old self, self)
 }
 
 fn Volume.check_party(self, party: Party) {

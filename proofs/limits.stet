@@ -227,3 +227,177 @@ proof fn depth_says_who_loses(
     if hold.covers(block) { volume.has_block(volume.places[ticket].file, block) }
   }
 }
+
+spec fn Volume.has_members_of(self, before: Volume) -> Bool {
+  @capacity == before.capacity and every group: GroupId { @keeps_members(before, group) }
+}
+
+// Covers any call that gives no file a block, and gives no member to a group that has a limit.
+proof fn no_total_rises(before: Volume, after: Volume) {
+  require after.capacity == before.capacity
+  require every file: FileId {
+    after.keeps_file(before, file) or after.blocks_of(file).size == 0
+  }
+
+  require every group: GroupId {
+    every profile: ProfileId {
+      if after.is_member(group, profile) {
+        before.is_member(group, profile) or after.limit(:group(group)) is none
+      }
+    }
+  }
+
+  claim after.keeps_to_limits(before)
+
+  prove every party: Party {
+    after.limit(party) is none or after.total(party) <= before.total(party)
+  } by {
+    if after.limit(party) is not none {
+      prove every block in 0..after.capacity {
+        if after.party_refers_to(party, block) { before.party_refers_to(party, block) }
+      } by {
+        party_has_files(before, party, block)
+        party_has_files(after, party, block)
+      }
+    }
+  }
+}
+
+proof fn file_gains(before: Volume, after: Volume, file: FileId, added: [Int]) {
+  require after.has_members_of(before), after.changes_only(before, file)
+  require after.blocks_of(file) == before.blocks_of(file) + added
+  claim every party: Party {
+    after.total(party)
+      == before.total(party)
+        + if before.counts_for(file, party) { before.new_to(party, added) } else { 0 }
+  } by {
+    party_gains(before, after, file, added, party)
+  }
+}
+
+proof fn party_gains(before: Volume, after: Volume, file: FileId, added: [Int], party: Party) {
+  require after.has_members_of(before), after.changes_only(before, file)
+  require after.blocks_of(file) == before.blocks_of(file) + added
+  claim after.total(party)
+    == before.total(party)
+      + if before.counts_for(file, party) { before.new_to(party, added) } else { 0 }
+
+  prove every other: FileId {
+    after.counts_for(other, party) == before.counts_for(other, party)
+  }
+
+  prove every block in 0..after.capacity {
+    after.party_refers_to(party, block)
+      == (before.party_refers_to(party, block)
+        or (before.counts_for(file, party) and added.has(block)))
+  } by {
+    prove every other: FileId {
+      after.has_block(other, block)
+        == (before.has_block(other, block) or (other == file and added.has(block)))
+    }
+
+    party_has_files(before, party, block)
+    party_has_files(after, party, block)
+  }
+
+  if before.counts_for(file, party) {
+    holds.count_parts(
+      after.all_blocks(),
+      block => after.party_refers_to(party, block),
+      block => before.party_refers_to(party, block),
+      block => added.has(block) and not before.party_refers_to(party, block),
+    )
+  } else {
+    count_same(
+      after.all_blocks(),
+      block => after.party_refers_to(party, block),
+      block => before.party_refers_to(party, block),
+    )
+  }
+}
+
+proof fn distinct_blocks_count_once(blocks: [Int], capacity: Size) {
+  require blocks.all_distinct(block => block), every block in blocks { 0 <= block < capacity }
+  decreases blocks.size
+  claim range_list(0, capacity).count(block => blocks.has(block)) == blocks.size
+
+  if blocks.size > 0 {
+    rest = blocks[..blocks.size - 1]
+    distinct_blocks_count_once(rest, capacity)
+    count_differs_at(
+      range_list(0, capacity),
+      blocks[blocks.size - 1],
+      block => blocks.has(block),
+      block => rest.has(block),
+    )
+  }
+}
+
+proof fn download_gains(before: Volume, after: Volume, file: FileId, blocks: Size) {
+  require after.has_members_of(before),
+    after.changes_only(before, file),
+    after.has_new_blocks(before, file, blocks)
+  claim after.has_gained(before, :download(file, blocks))
+
+  added = after.blocks_of(file)[before.blocks_of(file).size..]
+  file_gains(before, after, file, added)
+  distinct_blocks_count_once(added, before.capacity)
+  prove every party: Party { before.new_to(party, added) == blocks } by {
+    prove every block in added { not before.party_refers_to(party, block) }
+    count_same(
+      before.all_blocks(),
+      block => added.has(block) and not before.party_refers_to(party, block),
+      block => added.has(block),
+    )
+  }
+}
+
+proof fn join_gains(before: Volume, after: Volume, group: GroupId, profile: ProfileId) {
+  require after.capacity == before.capacity,
+    identical(after.files, before.files),
+    after.changes_only_group(before, group)
+  require every id: ProfileId {
+    after.is_member(group, id) == (id == profile or before.is_member(group, id))
+  }
+
+  claim after.has_gained(before, :join(group, profile))
+
+  prove every party: Party {
+    party == :group(group) or after.total(party) == before.total(party)
+  } by {
+    if party != :group(group) {
+      count_same(
+        after.all_blocks(),
+        block => after.party_refers_to(party, block),
+        block => before.party_refers_to(party, block),
+      )
+    }
+  }
+
+  prove after.total(:group(group))
+      == before.total(:group(group)) + before.new_to_group(group, profile) by {
+    holds.count_parts(
+      after.all_blocks(),
+      block => after.party_refers_to(:group(group), block),
+      block => before.party_refers_to(:group(group), block),
+      block => before.refers_to(profile, block) and not before.group_refers_to(group, block),
+    )
+  }
+}
+
+proof fn deleting_leaves(before: Volume, after: Volume, files: [FileId]) {
+  require after.has_members_of(before), after.deletes_only(before, files)
+  claim every party: Party { after.total(party) == before.total_without(files, party) } by {
+    prove every block in 0..after.capacity {
+      after.party_refers_to(party, block) == before.keeps(party, files, block)
+    } by {
+      party_has_files(after, party, block)
+    }
+
+    count_same(
+      after.all_blocks(),
+      block => after.party_refers_to(party, block),
+      block => before.keeps(party, files, block),
+    )
+  }
+}
