@@ -1,5 +1,5 @@
 // Rules about several calls, written as an app would make them.
-import ./space { FileId, Target, Volume }
+import ./space { FileId, Party, Plan, ProfileId, Request, Target, Volume }
 
 // A plan that's carried out at once is never refused, and frees what it promised.
 pub fn keeps_a_fresh_promise(edit volume: Volume, targets: [Target]) -> Bool {
@@ -47,4 +47,57 @@ pub fn confirm_later(then: Volume, targets: [Target], edit now: Volume) {
       })
 
   _ = now.clean_up(then.plan_cleanup(targets))
+}
+
+// A download into an empty file goes ahead exactly when it's no more than the owner's room.
+pub fn room_is_exact(edit volume: Volume, profile: ProfileId, file: FileId, blocks: Size) -> Bool {
+  proved require volume.owner_of(file) == profile and volume.file_size(file) == 0
+  claim result
+
+  room = volume.room_for(profile) catch _ { return false }
+  volume.download(file, blocks) catch _ { return blocks > room }
+  blocks <= room
+}
+
+// A call goes ahead exactly when nothing is in its way. It's refused as over a limit exactly when
+// something is, and for another reason exactly when the question is.
+pub fn goes_as_foretold(edit volume: Volume, request: Request) -> Bool {
+  claim result
+
+  foretold: Outcome = outcome_of(volume.limits_broken_by(request).size) catch _ { :refused }
+  make_call(edit volume, request) catch problem {
+    return foretold == if problem == :over_limit { :over_limit } else { :refused }
+  }
+
+  foretold == :done
+}
+
+type Outcome = done | over_limit | refused
+
+fn outcome_of(limits_broken: Size) -> Outcome {
+  if limits_broken == 0 { :done } else { :over_limit }
+}
+
+fn make_call(edit volume: Volume, request: Request) {
+  match request {
+    :download(file, blocks) => volume.download(file, blocks)
+    :share(file, source) => volume.share(file, source)
+    :share_part(file, source, offset, blocks) => volume.share_part(file, source, offset, blocks)
+    :join(group, profile) => volume.join(group, profile)
+  }
+}
+
+// A cleanup leaves the total that was foretold, and is refused exactly when the question is.
+pub fn leaves_what_was_foretold(edit volume: Volume, plan: Plan, party: Party) -> Bool {
+  proved require volume.has_party(party)
+  claim result
+
+  foretold: Size? = volume.referenced_after(plan, party) catch _ { none }
+  _ = volume.clean_up(plan) catch _ { return foretold is none }
+  usage = match party {
+    :profile(profile) => volume.profile_usage(profile) catch _ { return false }
+    :group(group) => volume.group_usage(group) catch _ { return false }
+  }
+
+  foretold == usage.referenced
 }

@@ -215,6 +215,8 @@ pub fn Volume.profile_usage(self, profile: ProfileId) -> Usage fails Problem {
     result.exclusive == @all_blocks().count(block => @is_only_for(profile, block))
   }
 
+  claim if succeeds { result.referenced == @total(:profile(profile)) }
+
   @check_profile(profile)
   proof profile_is_counted(self, profile)
   @ledger.profile_usage(profile.slot)
@@ -330,6 +332,8 @@ pub fn Volume.group_usage(self, group: GroupId) -> Usage fails Problem {
   claim if succeeds {
     result.exclusive == @all_blocks().count(block => @is_only_for_group(group, block))
   }
+
+  claim if succeeds { result.referenced == @total(:group(group)) }
 
   @check_group(group)
   proof group_is_counted(self, group)
