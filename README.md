@@ -3,8 +3,8 @@ Tracks shared and exclusive space for overlapping groups of profiles on a simula
 exactly what removing any of them would free.
 
 Each profile and group has two totals, in blocks. **Referenced** is the blocks that its files refer
-to, each counted once. **Exclusive** is those of them that nobody outside it refers to, which is what
-deleting all of its files would free.
+to, each counted once. **Exclusive** is those of them that nobody outside it refers to, which is
+what deleting all of its files would free.
 
 Add the package to your program with `stet add PATH/TO/THIS/FOLDER family/space`, and then:
 
@@ -26,6 +26,11 @@ fn main() {
 
   Console.print("{volume.profile_usage(bo).referenced}")  // 3200
   Console.print("{volume.profile_usage(bo).exclusive}")   // 200
+
+  volume.set_limit(:group(children), 3600)
+  Console.print("{volume.room_for(bo)}")  // 200
+  in_the_way = volume.limits_broken_by(:download(english, 301))
+  Console.print("{in_the_way[0].blocks}")  // 101
 
   plan = volume.plan_cleanup([:group(children)])
   Console.print("{plan.frees}")             // 3400
@@ -49,6 +54,10 @@ demo/main.stet is a longer example, with a table of a family's totals. Build and
 | `clean_up(plan)` | Deletes the plan's files. The profiles and groups stay. If the plan no longer means what it did, it fails with `:stale_plan`: plan again. |
 | `sharers_of(f)` | Says who else refers to a file's blocks, and to how many. |
 | `files_of(p)`, `members_of(g)`, `file_size(f)`, `layout(f)` | List what's there. |
+| `set_limit(party, blocks)`, `limit_of(party)`, `clear_limit(party)` | Limit the referenced total of a `Party`, which is `:profile(p)` or `:group(g)`. |
+| `room_for(p)` | Says how many new blocks a profile could download into an empty file now. |
+| `limits_broken_by(request)` | Says what's in the way of `:download(f, blocks)`, `:share(f, source)`, `:share_part(f, source, offset, blocks)` or `:join(g, p)`. |
+| `referenced_after(plan, party)` | Says what a referenced total would be after a cleanup, or fails with `:stale_plan` if that would. |
 
 A plan lists the files that its targets cover when it's made, and never deletes any other. It's
 carried out exactly when all of these are true:
@@ -60,6 +69,17 @@ carried out exactly when all of these are true:
 Only how things stood then and how they stand now matter, so a change that has been undone spoils
 nothing. A plan of no files returns 0.
 
+A call breaks a limit when it would raise that referenced total and leave it above the limit. It
+then fails with `:over_limit`, unless something else is wrong with it. A download or a share is
+checked against the limits of the file's owner and of the owner's groups, and a join against the
+group's. No other call is. There's no limit at first, and one ends with its profile or group. It
+reserves no space, and may be 0, below the present total or larger than the volume. Setting or
+clearing one deletes nothing, and spoils no plan.
+
+`limits_broken_by` returns an `Excess` for each limit, the largest first. That has the `party`, and
+the `blocks` by which its total would be above its limit. The list is empty exactly when the call
+would go ahead. If the call would be refused for another reason, the question fails as it would.
+
 A call that's refused fails with a `Problem`. A size is a `Size`, from 0 to 2^56, so check a number
 from outside with `Size.of(n)`. Use an id or a plan only with the volume that it came from, since
 another volume may take it for one of its own. A copy of a volume knows the ids so far, and from
@@ -67,11 +87,11 @@ then on is another volume. So if you go back to a saved copy, drop the ids and p
 The three conditions above catch some such plans, but can't catch them all.
 
 The volume is in memory, and names are the app's to keep, as in a `Map<ProfileId, Text>`. Ids of one
-kind can be compared with `==`, and used as a Map's keys or a Set's members. So can cleanup targets,
-and sharers can be compared. Two ids from one volume are equal exactly when they name the same
-profile, group or file, whichever calls returned them. A removed one's id still finds its name in
-your table, and never equals a later one's. An app can't make up an id or a plan, or use one kind of
-id as another.
+kind can be compared with `==`, and used as a Map's keys or a Set's members. So can cleanup targets
+and parties, and sharers and excesses can be compared. Two ids from one volume are equal exactly
+when they name the same profile, group or file, whichever calls returned them. A removed one's id
+still finds its name in your table, and never equals a later one's. An app can't make up an id or a
+plan, or use one kind of id as another.
 
 ## How it works, and how fast
 The volume is a ring of runs, each with back references to the profiles that hold it
@@ -83,13 +103,18 @@ So an update's work follows the runs that it affects and how many profiles hold 
 of a sorted index where part of a download is shared. Joining or leaving a group visits that
 profile's runs, and a plan visits the runs of its files. Nothing depends on the number of blocks.
 
+Once a volume has had a limit, a download, a share or `room_for` looks at each of that profile's
+groups. A share, or a question about one, then visits its runs once more for each limit that
+applies, and a join does for its group's. Asking what a plan would leave visits the runs of its
+files.
+
 The package is for a family's number of profiles and groups. Two other costs show only far beyond a
 family's needs:
 - Sharing or deleting visits a run once for each time that the files have it, and each repeat takes
   memory. There's no limit on repeats.
 - `disband`, `members_of` and making a plan for a group look at every profile, and a changed run may
-  take a step for every 64 groups on the volume. Carrying out a plan may check each of its files
-  against each of its groups.
+  take a step for every 64 groups on the volume, as may finding a profile's limits. Carrying out a
+  plan, or asking what it would leave, may check each of its files against each of its groups.
 
 test/large.stet gave these times on one core, with 8 profiles in 12 groups:
 
@@ -102,7 +127,8 @@ test/large.stet gave these times on one core, with 8 profiles in 12 groups:
 | Do that cleanup, for each file | 0.4 µs | 1.6 µs |
 
 The larger volume, of 1.5 million runs, takes about 350 MB. These times are averages, since a list
-now and then grows and moves all of its items.
+now and then grows and moves all of its items. With five limits on the owner, downloading a film and
+sharing a clip take about as long as they do here.
 
 ## What's proved
 These hold after any sequence of calls. The claims are in space.stet and proved.stet, and
@@ -122,12 +148,21 @@ meaning.stet defines their words by looking at each file's blocks, one at a time
   copy's file from another with the same id, owner and blocks.
 - **Free space.** `free_blocks()` is the number of blocks that no file has. A download adds the
   number of blocks asked for, all different, that no file had. It's refused only if the file has
-  gone, too few are free, or the file would pass 2^56 blocks.
+  gone, too few are free, the file would pass 2^56 blocks, or it would break a limit.
 - **Sharing.** A file gains exactly the source's blocks that were asked for, in order, even if it's
   its own source. No other file changes, and no space is used. A share is refused only if one of the
-  files has gone, the blocks are past the source's end, or the file would pass 2^56 blocks.
+  files has gone, the blocks are past the source's end, the file would pass 2^56 blocks, or it
+  would break a limit.
 - **Members.** A group has the members that it was given, as changed by joins, leaves and removed
   profiles. No call adds, removes or changes anything but what the table above says.
+- **Limits.** A profile or group has the limit that was last set and not cleared, and a new one has
+  none. No call raises a referenced total and leaves it above its limit. A download, a share or a
+  join fails with `:over_limit` exactly when it would do that, and nothing else is wrong with it.
+- **The three questions.** A download into an empty file goes ahead exactly when it's no more than
+  `room_for` its owner. `limits_broken_by` lists just the limits that a call would break, each once
+  and with the right excess, the largest first. It fails exactly when the call would be refused for
+  another reason. `referenced_after` gives the total that the cleanup then leaves. If its party
+  exists, it fails exactly when the cleanup would, and with `:stale_plan`.
 - **Lists.** `files_of`, `members_of` and `sharers_of` list the right ids, and `sharers_of` gives
   the right number of blocks for each. `layout` and `file_size` describe the file's blocks.
 - **Refusals.** A call that's refused changes nothing. Apart from the cases above, a call is refused
@@ -147,16 +182,18 @@ which can take a minute.
 - **That an update touches only what it affects.** test/work.sh counts the work of each call that
   changes the volume, and of totals, sharers and plans for files and profiles, on two volumes of
   which one has 32 times as many files and runs. It does so again, for all but `disband`, with
-  32,000 more profiles and groups. The count takes in reads, and may differ only by about what a
-  search of the index costs. test/large.stet makes over a million updates within a limit on CPU
-  time.
+  32,000 more profiles and groups. It makes both comparisons under limits too, for the calls that
+  set or check them and for the three questions. The count takes in reads, and may differ only by
+  about what a search of the index costs. test/large.stet makes over a million updates within a
+  limit on CPU time.
 - That there are never more runs than the extents need, and that a download is met in few pieces.
-- Which `Problem` a refused call fails with, the order of `sharers_of`, and that it and `members_of`
-  list a profile only once.
+- Which `Problem` a refused call or question fails with, where that isn't given above.
+- The order of `sharers_of`, and that it and `members_of` list a profile only once.
 
 Generated histories are also compared, after every step, with a plain model that numbers each block
 and counts from nothing (tests/model.tests). It shares no definition with the claims, and also says
-which waiting plans should be refused.
+which waiting plans should be refused. It finds which limits a call would break by making the call
+on a copy of itself.
 
 test/importer.sh adds the package to a separate program, and runs the example above, the demo and
 everything in tests/ there. It proves an app that makes every call, under `must terminate`. It also
