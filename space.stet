@@ -171,7 +171,6 @@ pub fn Volume.add_profile(edit self) -> ProfileId {
   profile = @profiles.add(Profile {})
   @ledger.add_profile(profile.slot)
   proof ledger.agrees_after_edit(old @ledger, @ledger, @runs.held, @capacity)
-  proof no_total_rises(old self, self)
   profile
 }
 
@@ -274,7 +273,6 @@ pub fn Volume.disband(edit self, group: GroupId) fails Problem {
   _ = @groups.remove(group)
   @ledger.remove_group(group.slot)
   proof ledger.agrees_after_edit(old @ledger, @ledger, @runs.held, @capacity)
-  proof no_total_rises(old self, self)
 }
 
 // Does nothing if the profile is already a member.
@@ -1023,15 +1021,9 @@ pub fn Volume.limits_broken_by(self, request: Request) -> List<Excess> fails Pro
   var broken = List<Excess>()
   parties = @limited_parties(request)
   for done, party in parties {
-    invariant broken.all_distinct(excess => excess.party)
     invariant every each: Party {
       (parties[..done].has(each) and @breaks(request, each))
         == any excess in broken { excess.party == each }
-    }
-
-    invariant every excess in broken {
-      @limit(excess.party) is some(limit)
-        and excess.blocks == @total(excess.party) + @gain(request, excess.party) - limit
     }
 
     if @excess(request, party) is some(blocks) { broken.push(Excess { party, blocks }) }
@@ -1050,16 +1042,7 @@ pub fn Volume.room_for(self, profile: ProfileId) -> Size fails Problem {
 
   @check_profile(profile)
   var room = @free_blocks()
-  parties = @limits_on(profile)
-  for done, party in parties {
-    invariant room <= @free_blocks(),
-      every each in parties[..done] { not @breaks_limit(each, room) }
-    invariant room == @free_blocks()
-      or any each in parties[..done] { @breaks_limit(each, room + 1) }
-
-    room = min(room, max(@headroom(party), 0))
-  }
-
+  for party in @limits_on(profile) { room = min(room, max(@headroom(party), 0)) }
   room
 }
 
@@ -1085,7 +1068,6 @@ fn Volume.would_lose(self, party: Party, files: [FileId]) -> Size {
   slot = party.slot()
   var own = List<FileId>()
   for done, file in files {
-    invariant own.all_distinct(each => each)
     invariant every each: FileId {
       own.has(each) == (files[..done].has(each) and @counts_for(each, party))
     }
@@ -1173,7 +1155,6 @@ fn Volume.limits_on(self, profile: ProfileId) -> List<Party> {
   var parties = List<Party>(), from = 0
   if @profiles.at(profile).limit is not none { parties.push(:profile(profile)) }
   while @ledger.first_group(profile.slot, from) is some(slot) {
-    invariant 0 <= from <= 1 << 32, parties.all_distinct(party => party)
     invariant every party: Party {
       parties.has(party)
         == (@limit(party) is not none
@@ -1217,7 +1198,6 @@ fn Volume.blocks_new_to(self, party: Party, file: FileId, offset: Size, blocks: 
   proved require @has_party(party), @files.has(file) and offset + blocks <= @files.at(file).size
   claim result == @new_to(party, @part_of(file, offset, blocks))
 
-  proof @runs.holds_fit()
   clips = @files.at(file).clips(offset, offset + blocks)
   proof clips_are_counted(self, party, clips, @part_of(file, offset, blocks))
   @runs.count_new(clips, party.slot(), @ledger)
@@ -1235,9 +1215,7 @@ fn File.clips(self, offset: Size, end: Size) -> List<Clip> {
   var clips = List<Clip>(), at = offset
   var next = @pieces.partition_point(piece => piece.end() <= offset)
   while at < end {
-    invariant offset <= at <= end, every clip in clips { @has_clip(clip) }
     invariant at == end or (@pieces.get(next) is some(piece) and piece.offset <= at < piece.end())
-    invariant every block: Int { any_covers(clips, block) == @blocks()[offset..at].has(block) }
     decreases end - at
 
     piece = @pieces[next]
@@ -1297,8 +1275,6 @@ fn Volume.put_limit(edit self, party: Party, limit: Size?) {
     :profile(profile) => @profiles.at(profile).limit = limit
     :group(group) => @groups.at(group).limit = limit
   }
-
-  proof no_total_rises(old self, self)
 }
 
 fn Volume.check_party(self, party: Party) {

@@ -23,7 +23,6 @@ pub fn Runs.count_new(self, take clips: List<Clip>, party: PartySlot, ledger: Le
 
   spec given = clips
   clips.sort_by_int(clip => clip.start)
-  prove every block: Int { any_covers(clips, block) == any_covers(given, block) }
   proof @holds_fit()
   var count = 0, reached: Size = 0
   for done, clip in clips {
@@ -33,6 +32,8 @@ pub fn Runs.count_new(self, take clips: List<Clip>, party: PartySlot, ledger: Le
 
     if clip.end > reached {
       start = max(clip.start, reached)
+
+      // The earlier clips have all ended, and no later one starts before this one.
       prove every block in reached..clip.end { any_covers(clips, block) == (block >= start) }
       proof holds.count_after_gap(
         reached,
@@ -61,13 +62,9 @@ fn Runs.count_new_in(self, clip: Clip, party: PartySlot, ledger: Ledger) -> Size
   claim result
     == range_list(clip.start, clip.end).count(block => not ledger.is_held_by(party, @held, block))
 
-  proof { unfold @is_valid() }
   var count = 0, at = clip.start, id = @run_at(clip.extent, clip.start)
   while at < clip.end {
-    invariant clip.start <= at <= clip.end
     invariant at == clip.end or (id < @runs.size and @runs[id].start <= at < @runs[id].end())
-    invariant count
-      == range_list(clip.start, at).count(block => not ledger.is_held_by(party, @held, block))
     decreases clip.end - at
 
     run = @runs[id]

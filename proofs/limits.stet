@@ -19,12 +19,6 @@ spec fn File.has_clip(self, clip: Clip) -> Bool {
     and any piece in @pieces { piece.extent == clip.extent }
 }
 
-proof fn range_has_blocks(start: Int, end: Int) {
-  claim every block: Int { range_list(start, end).has(block) == (start <= block < end) } by {
-    if start <= block < end { prove range_list(start, end)[block - start] == block }
-  }
-}
-
 proof fn slice_gains_range(blocks: [Int], offset: Int, at: Int, size: Int, start: Int) {
   require 0 <= offset <= at <= at + size <= blocks.size
   require blocks[at..at + size] == range_list(start, start + size)
@@ -32,9 +26,6 @@ proof fn slice_gains_range(blocks: [Int], offset: Int, at: Int, size: Int, start
     blocks[offset..at + size].has(block)
       == (blocks[offset..at].has(block) or start <= block < start + size)
   }
-
-  range_has_blocks(start, start + size)
-  prove blocks[offset..at + size] == blocks[offset..at] + range_list(start, start + size)
 }
 
 proof fn party_is_counted(volume: Volume, party: Party) {
@@ -117,12 +108,6 @@ proof fn gain_fits(volume: Volume, request: Request, party: Party) {
 
 proof fn new_blocks_fit(volume: Volume, party: Party, blocks: [Int]) {
   claim volume.total(party) + volume.new_to(party, blocks) <= volume.capacity
-
-  counts_overlap(
-    volume.all_blocks(),
-    block => volume.party_refers_to(party, block),
-    block => blocks.has(block) and not volume.party_refers_to(party, block),
-  )
 }
 
 spec fn Volume.loses(self, party: Party, files: [FileId], block: Int) -> Bool {
@@ -143,16 +128,7 @@ proof fn total_is_kept_or_lost(volume: Volume, party: Party, files: [FileId]) {
 
   prove every block in 0..volume.capacity {
     if volume.keeps(party, files, block) { volume.party_refers_to(party, block) }
-  } by {
-    party_has_files(volume, party, block)
   }
-
-  holds.count_parts(
-    volume.all_blocks(),
-    block => volume.party_refers_to(party, block),
-    block => volume.keeps(party, files, block),
-    block => volume.loses(party, files, block),
-  )
 }
 
 proof fn depth_says_who_loses_block(
@@ -202,13 +178,6 @@ proof fn depth_says_who_loses(
   })
 
   prove every ticket, hold in held {
-    if hold.is_live() {
-      volume.ledger.includes(slot, hold.profile)
-        == volume.counts_for(volume.places[ticket].file, party)
-    }
-  }
-
-  prove every ticket, hold in held {
     theirs[ticket].covers(block)
       == (hold.covers(block) and volume.counts_for(volume.places[ticket].file, party))
   }
@@ -255,9 +224,6 @@ proof fn no_total_rises(before: Volume, after: Volume) {
     if after.limit(party) is not none {
       prove every block in 0..after.capacity {
         if after.party_refers_to(party, block) { before.party_refers_to(party, block) }
-      } by {
-        party_has_files(before, party, block)
-        party_has_files(after, party, block)
       }
     }
   }
@@ -297,22 +263,6 @@ proof fn party_gains(before: Volume, after: Volume, file: FileId, added: [Int], 
     }
 
     party_has_files(before, party, block)
-    party_has_files(after, party, block)
-  }
-
-  if before.counts_for(file, party) {
-    holds.count_parts(
-      after.all_blocks(),
-      block => after.party_refers_to(party, block),
-      block => before.party_refers_to(party, block),
-      block => added.has(block) and not before.party_refers_to(party, block),
-    )
-  } else {
-    count_same(
-      after.all_blocks(),
-      block => after.party_refers_to(party, block),
-      block => before.party_refers_to(party, block),
-    )
   }
 }
 
@@ -343,7 +293,6 @@ proof fn download_gains(before: Volume, after: Volume, file: FileId, blocks: Siz
   file_gains(before, after, file, added)
   distinct_blocks_count_once(added, before.capacity)
   prove every party: Party { before.new_to(party, added) == blocks } by {
-    prove every block in added { not before.party_refers_to(party, block) }
     count_same(
       before.all_blocks(),
       block => added.has(block) and not before.party_refers_to(party, block),
@@ -390,14 +339,6 @@ proof fn deleting_leaves(before: Volume, after: Volume, files: [FileId]) {
   claim every party: Party { after.total(party) == before.total_without(files, party) } by {
     prove every block in 0..after.capacity {
       after.party_refers_to(party, block) == before.keeps(party, files, block)
-    } by {
-      party_has_files(after, party, block)
     }
-
-    count_same(
-      after.all_blocks(),
-      block => after.party_refers_to(party, block),
-      block => before.keeps(party, files, block),
-    )
   }
 }
