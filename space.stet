@@ -1166,7 +1166,7 @@ fn Volume.limits_on(self, profile: ProfileId) -> List<Party> {
 
     group = @groups.id_at(slot) else never
     if @groups.at(group).limit is not none { parties.push(:group(group)) }
-    from = Int(slot) + 1
+    from += Stride(Int(slot) + 1 - from)
   }
 
   parties
