@@ -76,9 +76,10 @@ group's. No other call is. There's no limit at first, and one ends with its prof
 reserves no space, and may be 0, below the present total or larger than the volume. Setting or
 clearing one deletes nothing, and spoils no plan.
 
-`limits_broken_by` returns an `Excess` for each limit, the largest first. That has the `party`, and
-the `blocks` by which its total would be above its limit. The list is empty exactly when the call
-would go ahead. If the call would be refused for another reason, the question fails as it would.
+`limits_broken_by` returns an `Excess` for each limit that the call would break, the largest first.
+That has the `party`, and the `blocks` by which its total would be above its limit. The list is
+empty exactly when the call would go ahead. If the call would be refused for another reason, the
+question fails as it would.
 
 A call that's refused fails with a `Problem`. A size is a `Size`, from 0 to 2^56, so check a number
 from outside with `Size.of(n)`. Use an id or a plan only with the volume that it came from, since
@@ -195,7 +196,8 @@ and counts from nothing (tests/model.tests). It shares no definition with the cl
 which waiting plans should be refused. It finds which limits a call would break by making the call
 on a copy of itself.
 
-test/importer.sh adds the package to a separate program, and runs the example above, the demo and
+slow/importer.sh adds the package to a separate program, and runs the example above, the demo and
 everything in tests/ there. It proves an app that makes every call, under `must terminate`. It also
 checks what `stet add` warns of, and that the compiler refuses a made-up id or plan, and one kind of
-id used as another.
+id used as another. It takes over a minute after a change, so `stet test --scripts` leaves it out.
+Run it with `sh slow/importer.sh`.

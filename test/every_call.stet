@@ -1,5 +1,5 @@
 // Makes each of the package's calls. An app's proof covers only the code that the app reaches, so
-// test/importer.sh proves this one as an app, and checks that no call is missing from it.
+// slow/importer.sh proves this one as an app, and checks that no call is missing from it.
 must only panic explicitly
 must terminate
 

@@ -1,6 +1,8 @@
 #!/bin/sh
 # Tries the package from a separate program that has added it, as the README says to. Code in this
 # project can do things that an app can't, such as compare records that have private fields.
+# Run it from the project's top after any change to the package, which it then takes over a minute
+# to prove again.
 set -eu
 
 project=$PWD
