@@ -1,7 +1,9 @@
 # Notes
 
 ## Open questions about the spec
-None.
+- Should a parent be able to give a file to a child who hasn't room for it under a limit? The ticket
+  for `give_file` doesn't mention limits, and rule 12 covers every call. So such a gift fails with
+  `:over_limit`, as the share that it replaces would. The app can raise the limit first.
 
 ## Rules that must always hold
 1. A block counts once in a total, however many files or members share it.
@@ -25,12 +27,15 @@ None.
     fresh one always is.
 12. No call ever raises a referenced total and leaves it above its limit.
 13. A call is refused as over a limit only if it really would break one, and nothing else is wrong
-    with it. Only a download, a share or a join can be.
+    with it. Only a download, a share, a join or a gift of a file can be.
 14. What the app is told of a profile's room, of what's in a call's way and of what a cleanup would
     leave is exactly what happens if it goes ahead at once.
 15. A limit ends with its profile or group, and no later one inherits it.
 16. Checking limits and answering those questions visit only the runs concerned, and don't slow down
     with other people's files or limits, apart from the costs that the README gives.
+17. Giving a file never changes any file's blocks, or the free space.
+18. Once a file has been given, every total is what it would be if the file had always been its new
+    owner's.
 
 ## Other rules
 - Groups don't nest. A larger group lists the members of a smaller one.
