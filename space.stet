@@ -56,7 +56,7 @@ pub type Plan {
   pub readonly frees: Size,
 
   // How things stood when it was made, for `clean_up` to check.
-  owners: List<ProfileId>,  // One for each file. In a copy of a volume, an id can have another.
+  owners: List<ProfileId>,  // One for each file.
   targets: List<Target>,
   blocks: BlockSet,  // The ones that it would free.
 }
@@ -134,6 +134,7 @@ pub type Volume {
     download,
     share,
     share_part,
+    give_file,
     remove_file,
     remove_profile,
     clean_up,
@@ -565,6 +566,32 @@ fn Volume.share_extent(edit self, file: FileId, source: Extent, skip: Size, size
   extent
 }
 
+// Makes a profile a file's owner. The file keeps its id and its blocks, and no space is used.
+pub fn Volume.give_file(edit self, file: FileId, profile: ProfileId) fails Problem {
+  if not @files.has(file) { fail :unknown_file }
+  @check_profile(profile)
+  if @files.at(file).owner != profile { @change_owner(file, profile) }
+}
+
+fn Volume.change_owner(edit self, id: FileId, owner: ProfileId) {
+  proved require @files.has(id), @profiles.has(owner)
+
+  giver = @files.at(id).owner
+  unlist(edit @profiles.at(giver).folder, @files.at(id).position, edit @files)
+  edit file = @files.at(id)
+  edit folder = @profiles.at(owner).folder
+  file.owner = owner
+  file.position = folder.size
+  folder.push(id)
+
+  // The new reference comes first, so that no run is ever free.
+  for edit piece in file.pieces {
+    was = piece.extent
+    piece.extent = @runs.share(owner.slot, was, 0, was.size, edit @ledger)
+    @runs.release(giver.slot, was, edit @ledger)
+  }
+}
+
 // Deletes a file, and returns how many blocks that freed.
 pub fn Volume.remove_file(edit self, file: FileId) -> Size fails Problem {
   claim succeeds == (old @files).has(file)
@@ -722,9 +749,7 @@ fn Volume.delete_file(edit self, id: FileId) {
   claim @has_deleted(old self, [id]), @free_blocks() >= (old self).free_blocks()
 
   file = @files.remove(id)
-  edit folder = @profiles.at(file.owner).folder
-  folder.swap_remove(file.position)
-  if folder.get(file.position) is some(moved) { @files.at(moved).position = file.position }
+  unlist(edit @profiles.at(file.owner).folder, file.position, edit @files)
   prove have_same_contents(@files, old @files, [id])
   for done, piece in file.pieces {
     invariant @runs.is_counted_by(@ledger),
@@ -741,6 +766,12 @@ fn Volume.delete_file(edit self, id: FileId) {
 
     @runs.release(file.owner.slot, piece.extent, edit @ledger)
   }
+}
+
+// Takes a file out of a folder. The folder's last file fills the gap.
+fn unlist(edit folder: List<FileId>, position: Size, edit files: Slots<File>) {
+  folder.swap_remove(position)
+  if folder.get(position) is some(moved) { files.at(moved).position = position }
 }
 
 // Puts an extent that its owner has just been given at the end of a file.

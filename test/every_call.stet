@@ -22,6 +22,9 @@ fn main() {
   check("the film's sharers", volume.sharers_of(film).map(sharer => sharer.profile) == [cy])
   check("Bo's totals", volume.profile_usage(bo) == Usage { referenced: 60, exclusive: 40 })
   check("the spare copy", volume.remove_file(spare) == 0 and volume.files_of(bo) == [film])
+  volume.give_file(clip, bo)
+  check("the gift", volume.files_of(cy).is_empty() and volume.sharers_of(film).is_empty())
+  volume.give_file(clip, cy)
 
   group = volume.add_group([bo])
   volume.join(group, cy)

@@ -110,6 +110,7 @@ type Step =
   | download(Pick, Pick)
   | share(Pick, Pick)
   | share_part(Pick, Pick, Pick, Pick)
+  | give_file(Pick, Pick)
   | remove_file(Pick)
   | plan(List<Pick>)
   | clean_up
@@ -248,6 +249,11 @@ fn Pair.step(edit self, step: Step) {
       after.files[to].blocks.extend(source.blocks[offset..offset + blocks])
       attempt(edit volume, edit model, request, after)
     }
+    :give_file(pick, profile_pick) => {
+      edit file = model.files[position(model.files, pick) else return]
+      file.owner = model.profiles[profile_pick % model.profiles.size]
+      volume.give_file(file.id, file.owner)
+    }
     :remove_file(pick) => {
       id = model.files[position(model.files, pick) else return].id
       expect volume.remove_file(id) == model.delete(file => file.id == id)
@@ -363,7 +369,7 @@ test "the volume agrees with the model after any steps" (steps: List<Step>) {
 
 fn random_step(edit rng: random.Rng) -> Step {
   [a, b, c, d]: [Pick; 4] = [rng.below(16), rng.below(16), rng.below(16), rng.below(16)]
-  match rng.below(56) {
+  match rng.below(62) {
     0..=1 => :add_profile
     2 => :remove_profile(a)
     3..=9 => :add_file(a)
@@ -376,6 +382,7 @@ fn random_step(edit rng: random.Rng) -> Step {
     43..=44 => :leave(a, b)
     45..=48 => :plan(copy [a, b, c][..1 + d % 3])
     49..=50 => :clean_up
+    51..=56 => :give_file(a, b)
     else => :remove_file(a)
   }
 }

@@ -1,0 +1,151 @@
+import space { FileId, GroupId, Party, ProfileId, Sharer, Target, Volume }
+
+// Bo and Cy have the same 3000 blocks of picture, and 200 blocks each of their own audio. Ann has
+// no files.
+data Family {
+  ann: ProfileId,
+  bo: ProfileId,
+  cy: ProfileId,
+  english: FileId,
+  french: FileId,
+  parents: GroupId,
+  children: GroupId,
+}
+
+fn new_family() -> (Volume, Family) {
+  var volume = Volume.new(8000)
+  [ann, bo, cy] = [volume.add_profile(), volume.add_profile(), volume.add_profile()]
+  [english, french] = [volume.add_file(bo), volume.add_file(cy)]
+  volume.download(english, 3200)
+  volume.share_part(french, english, 0, 3000)
+  volume.download(french, 200)
+  [parents, children] = [volume.add_group([ann]), volume.add_group([bo, cy])]
+  (volume, Family { ann, bo, cy, english, french, parents, children })
+}
+
+// Returns the referenced total and the exclusive one.
+fn totals(volume: Volume, party: Party) -> (Int, Int) {
+  usage = match party {
+    :profile(profile) => volume.profile_usage(profile)
+    :group(group) => volume.group_usage(group)
+  }
+
+  (usage.referenced, usage.exclusive)
+}
+
+test "a given file keeps its id and its blocks, and the totals follow it" {
+  var (volume, family) = new_family()
+  Family { ann, bo, cy, english, french, parents, children } = family
+  layouts = [volume.layout(english), volume.layout(french)]
+  volume.give_file(english, ann)
+  expect volume.file_size(english) == 3200
+  expect [volume.layout(english), volume.layout(french)] == layouts
+  expect volume.files_of(ann) == [english] and volume.files_of(bo).is_empty()
+  for party in [Party.profile(ann), :profile(cy), :group(parents), :group(children)] {
+    expect totals(volume, party) == (3200, 200)
+  }
+
+  expect totals(volume, :profile(bo)) == (0, 0)
+  expect volume.sharers_of(french) == [Sharer { profile: ann, blocks: 3000 }]
+  expect volume.free_blocks() == 4600
+}
+
+test "a given file goes when its new owner does, and not when its old one does" {
+  var (volume, family) = new_family()
+  Family { bo, cy, english, french, children, .. } = family
+  volume.give_file(english, cy)
+  expect totals(volume, :profile(cy)) == (3400, 3400)
+  expect totals(volume, :group(children)) == (3400, 3400)
+  expect volume.sharers_of(english).is_empty() and volume.sharers_of(french).is_empty()
+  expect volume.remove_profile(bo) == 0 and volume.file_size(english) == 3200
+  expect volume.remove_profile(cy) == 3400
+  expect volume.file_size(english) fails :unknown_file
+}
+
+test "the old owner still refers to the blocks that their other files have" {
+  var (volume, family) = new_family()
+  Family { ann, bo, cy, english, parents, .. } = family
+  volume.share_part(volume.add_file(bo), english, 0, 500)
+  volume.give_file(english, ann)
+  expect totals(volume, :profile(bo)) == (500, 0)
+  expect volume.sharers_of(english)
+    == [Sharer { profile: cy, blocks: 3000 }, Sharer { profile: bo, blocks: 500 }]
+
+  plan = volume.plan_cleanup([:group(parents)])
+  expect plan.files == [english] and plan.frees == 200
+  expect volume.clean_up(plan) == 200
+}
+
+test "a file that has its blocks twice is given whole, and then grows for its new owner" {
+  var (volume, family) = new_family()
+  Family { ann, bo, .. } = family
+  song = volume.add_file(bo)
+  volume.download(song, 100)
+  volume.share(song, song)
+  volume.give_file(song, ann)
+  expect volume.file_size(song) == 200
+  expect totals(volume, :profile(ann)) == (100, 100) and totals(volume, :profile(bo)) == (3200, 200)
+
+  volume.download(song, 50)
+  expect totals(volume, :profile(ann)) == (150, 150) and totals(volume, :profile(bo)) == (3200, 200)
+  expect volume.free_blocks() == 4450
+}
+
+test "a file can be given, and given back, on a full volume" {
+  var (volume, family) = new_family()
+  Family { ann, bo, parents, children, .. } = family
+  epic = volume.add_file(ann)
+  volume.download(epic, 4600)
+  expect volume.free_blocks() == 0
+  parties = [Party.profile(bo), :group(children), :group(parents)]
+  volume.give_file(epic, bo)
+  expect parties.map(party => totals(volume, party)) == [(7800, 4800), (8000, 8000), (0, 0)]
+  volume.give_file(epic, ann)
+  expect parties.map(party => totals(volume, party)) == [(3200, 200), (3400, 3400), (4600, 4600)]
+}
+
+test "giving a file to its owner does nothing, and an empty file can be given" {
+  var (volume, family) = new_family()
+  Family { bo, cy, english, french, .. } = family
+  volume.give_file(english, bo)
+  expect volume.files_of(bo) == [english] and totals(volume, :profile(bo)) == (3200, 200)
+
+  empty = volume.add_file(bo)
+  volume.give_file(empty, cy)
+  expect volume.files_of(cy).size == 2 and Set.of(volume.files_of(cy)) == Set.of([french, empty])
+  expect volume.files_of(bo) == [english]
+  expect totals(volume, :profile(bo)) == (3200, 200) and totals(volume, :profile(cy)) == (3200, 200)
+}
+
+test "a gift is refused for an unknown file before an unknown profile" {
+  var (volume, family) = new_family()
+  Family { ann, bo, english, french, .. } = family
+  _ = volume.remove_profile(ann)
+  _ = volume.remove_file(french)
+  expect volume.give_file(english, ann) fails :unknown_profile
+  expect volume.give_file(french, bo) fails :unknown_file
+  expect volume.give_file(french, ann) fails :unknown_file
+  expect volume.files_of(bo) == [english] and totals(volume, :profile(bo)) == (3200, 3200)
+}
+
+test "a plan is refused while one of its files has another owner, even one that it covers" {
+  var (volume, family) = new_family()
+  Family { ann, bo, cy, english, children, .. } = family
+  plan = volume.plan_cleanup([each(Target.file(english), :profile(bo), :group(children))])
+  volume.give_file(english, each(ann, cy))
+  expect volume.clean_up(plan) fails :stale_plan
+  expect volume.referenced_after(plan, :profile(bo)) fails :stale_plan
+  expect volume.file_size(english) == 3200
+
+  volume.give_file(english, bo)
+  expect volume.clean_up(plan) == plan.frees
+}
+
+test "a file that's given to a plan's target neither spoils the plan nor goes with it" {
+  var (volume, family) = new_family()
+  Family { bo, french, .. } = family
+  plan = volume.plan_cleanup([:profile(bo)])
+  volume.give_file(french, bo)
+  expect volume.referenced_after(plan, :profile(bo)) == 3200
+  expect volume.clean_up(plan) == 200 and volume.files_of(bo) == [french]
+}
