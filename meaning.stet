@@ -212,6 +212,7 @@ internal spec fn Volume.is_possible(self, request: Request) -> Bool {
     :share(file, source) => @can_share(file, source, 0, @blocks_of(source).size)
     :share_part(file, source, offset, blocks) => @can_share(file, source, offset, blocks)
     :join(group, profile) => @groups.has(group) and @profiles.has(profile)
+    :give_file(file, profile) => @files.has(file) and @profiles.has(profile)
   }
 }
 
@@ -230,6 +231,11 @@ internal spec fn Volume.gain(self, request: Request, party: Party) -> Int {
       0
     }
     :join(group, profile) => if party == :group(group) { @new_to_group(group, profile) } else { 0 }
+    :give_file(file, profile) => if @includes(party, profile) {
+      @new_to(party, @blocks_of(file))
+    } else {
+      0
+    }
   }
 }
 

@@ -84,6 +84,7 @@ fn make_call(edit volume: Volume, request: Request) {
     :share(file, source) => volume.share(file, source)
     :share_part(file, source, offset, blocks) => volume.share_part(file, source, offset, blocks)
     :join(group, profile) => volume.join(group, profile)
+    :give_file(file, profile) => volume.give_file(file, profile)
   }
 }
 

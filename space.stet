@@ -71,6 +71,7 @@ pub type Request =
   | share(FileId, FileId)
   | share_part(FileId, FileId, Size, Size)
   | join(GroupId, ProfileId)
+  | give_file(FileId, ProfileId)
 
 // A limit that a call would break, and by how much: the total that there would be, less the limit.
 pub data Excess { party: Party, blocks: Size }
@@ -568,8 +569,7 @@ fn Volume.share_extent(edit self, file: FileId, source: Extent, skip: Size, size
 
 // Makes a profile a file's owner. The file keeps its id and its blocks, and no space is used.
 pub fn Volume.give_file(edit self, file: FileId, profile: ProfileId) fails Problem {
-  if not @files.has(file) { fail :unknown_file }
-  @check_profile(profile)
+  @check_request(:give_file(file, profile))
   if @files.at(file).owner != profile { @change_owner(file, profile) }
 }
 
@@ -1170,6 +1170,11 @@ fn Volume.limited_parties(self, request: Request) -> List<Party> {
       is_new = not @ledger.is_member(group.slot, profile.slot)
       if is_new and @groups.at(group).limit is not none { [:group(group)] } else { [] }
     }
+    :give_file(file, profile) => {
+      if not @files.has(file) { fail Problem.unknown_file }
+      @check_profile(profile)
+      @limits_on(profile)
+    }
   }
 }
 
@@ -1216,7 +1221,8 @@ fn Volume.excess(self, request: Request, party: Party) -> Size? {
   headroom = @headroom(party)
   gain = match request {
     :download(_, blocks) => blocks
-    :share(_, source) => @blocks_new_to(party, source, 0, @files.at(source).size)
+    :share(_, source) | :give_file(source, _) =>
+      @blocks_new_to(party, source, 0, @files.at(source).size)
     :share_part(_, source, offset, blocks) => @blocks_new_to(party, source, offset, blocks)
     :join(group, profile) => @contribution(group, profile).referenced
   }

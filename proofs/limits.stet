@@ -11,6 +11,7 @@ spec fn Volume.is_checked(self, request: Request, party: Party) -> Bool {
   match request {
     :download(file, _) | :share(file, _) | :share_part(file, _, _, _) => @counts_for(file, party)
     :join(group, profile) => party == :group(group) and not @is_member(group, profile)
+    :give_file(_, profile) => @includes(party, profile)
   }
 }
 
@@ -95,7 +96,8 @@ proof fn gain_fits(volume: Volume, request: Request, party: Party) {
       block => volume.party_refers_to(party, block),
       block => not volume.is_in_use(block),
     )
-    :share(_, source) => new_blocks_fit(volume, party, volume.blocks_of(source))
+    :share(_, source) | :give_file(source, _) =>
+      new_blocks_fit(volume, party, volume.blocks_of(source))
     :share_part(_, source, offset, blocks) =>
       new_blocks_fit(volume, party, volume.part_of(source, offset, blocks))
     :join(group, profile) => counts_overlap(

@@ -1,4 +1,4 @@
-import space { FileId, GroupId, Party, ProfileId, Sharer, Target, Volume }
+import space { Excess, FileId, GroupId, Party, ProfileId, Sharer, Target, Volume }
 
 // Bo and Cy have the same 3000 blocks of picture, and 200 blocks each of their own audio. Ann has
 // no files.
@@ -148,4 +148,56 @@ test "a file that's given to a plan's target neither spoils the plan nor goes wi
   volume.give_file(french, bo)
   expect volume.referenced_after(plan, :profile(bo)) == 3200
   expect volume.clean_up(plan) == 200 and volume.files_of(bo) == [french]
+}
+
+test "a gift has to fit under the limits of the new owner and of their groups" {
+  var (volume, family) = new_family()
+  Family { ann, bo, english, parents, .. } = family
+  volume.share(english, english)
+  volume.set_limit(:profile(ann), 3199)
+  volume.set_limit(:group(parents), 3000)
+  expect volume.limits_broken_by(:give_file(english, ann))
+    == [Excess { party: :group(parents), blocks: 200 }, Excess { party: :profile(ann), blocks: 1 }]
+  expect volume.give_file(english, ann) fails :over_limit
+  volume.set_limit(:profile(ann), 3200)
+  expect volume.give_file(english, ann) fails :over_limit
+  expect volume.files_of(bo) == [english] and totals(volume, :profile(ann)) == (0, 0)
+
+  volume.set_limit(:group(parents), 3200)
+  expect volume.limits_broken_by(:give_file(english, ann)).is_empty()
+  volume.give_file(english, ann)
+  expect volume.room_for(ann) == 0
+}
+
+test "a gift costs only the blocks that are new, so nothing to a group that has both profiles" {
+  var (volume, family) = new_family()
+  Family { bo, cy, english, children, .. } = family
+  volume.set_limit(:profile(bo), 0)
+  volume.set_limit(:group(children), 0)
+  volume.set_limit(:profile(cy), 3399)
+  expect volume.limits_broken_by(:give_file(english, cy))
+    == [Excess { party: :profile(cy), blocks: 1 }]
+  volume.set_limit(:profile(cy), 3400)
+  volume.give_file(english, cy)
+  expect volume.give_file(english, bo) fails :over_limit
+}
+
+test "far over a limit, a gift that raises no total goes ahead" {
+  var (volume, family) = new_family()
+  Family { ann, bo, cy, english, children, .. } = family
+  clip = volume.add_file(ann)
+  volume.share_part(clip, english, 2900, 300)
+  for party in [Party.profile(bo), :profile(cy), :group(children)] { volume.set_limit(party, 0) }
+  for file in [english, clip, volume.add_file(cy)] { volume.give_file(file, bo) }
+  expect volume.files_of(bo).size == 3 and totals(volume, :profile(bo)) == (3200, 200)
+}
+
+test "a gift with an id that names nothing keeps that problem under a limit" {
+  var (volume, family) = new_family()
+  Family { ann, bo, english, french, .. } = family
+  for profile in [ann, bo] { volume.set_limit(:profile(profile), 0) }
+  _ = volume.remove_profile(ann)
+  _ = volume.remove_file(french)
+  expect volume.limits_broken_by(:give_file(english, ann)) fails :unknown_profile
+  expect volume.limits_broken_by(:give_file(french, each(ann, bo))) fails :unknown_file
 }

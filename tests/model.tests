@@ -154,6 +154,7 @@ fn make_call(edit volume: Volume, request: Request) {
     :share(file, source) => volume.share(file, source)
     :share_part(file, source, offset, blocks) => volume.share_part(file, source, offset, blocks)
     :join(group, profile) => volume.join(group, profile)
+    :give_file(file, profile) => volume.give_file(file, profile)
   }
 }
 
@@ -250,9 +251,11 @@ fn Pair.step(edit self, step: Step) {
       attempt(edit volume, edit model, request, after)
     }
     :give_file(pick, profile_pick) => {
-      edit file = model.files[position(model.files, pick) else return]
-      file.owner = model.profiles[profile_pick % model.profiles.size]
-      volume.give_file(file.id, file.owner)
+      at = position(model.files, pick) else return
+      profile = model.profiles[profile_pick % model.profiles.size]
+      var after = copy model
+      after.files[at].owner = profile
+      attempt(edit volume, edit model, :give_file(after.files[at].id, profile), after)
     }
     :remove_file(pick) => {
       id = model.files[position(model.files, pick) else return].id
