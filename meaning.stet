@@ -231,7 +231,7 @@ internal spec fn Volume.gain(self, request: Request, party: Party) -> Int {
       0
     }
     :join(group, profile) => if party == :group(group) { @new_to_group(group, profile) } else { 0 }
-    :give_file(file, profile) => if @includes(party, profile) {
+    :give_file(file, profile) => if @includes(party, profile) and not @counts_for(file, party) {
       @new_to(party, @blocks_of(file))
     } else {
       0

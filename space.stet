@@ -1171,9 +1171,11 @@ fn Volume.limited_parties(self, request: Request) -> List<Party> {
       if is_new and @groups.at(group).limit is not none { [:group(group)] } else { [] }
     }
     :give_file(file, profile) => {
-      if not @files.has(file) { fail Problem.unknown_file }
+      owner = @files.get(file)?.owner else fail Problem.unknown_file
       @check_profile(profile)
-      @limits_on(profile)
+
+      // Whoever counts the file already has nothing to gain, so its runs needn't be visited.
+      @limits_on(profile).filter(party => not @ledger.includes(party.slot(), owner.slot))
     }
   }
 }

@@ -11,7 +11,7 @@ spec fn Volume.is_checked(self, request: Request, party: Party) -> Bool {
   match request {
     :download(file, _) | :share(file, _) | :share_part(file, _, _, _) => @counts_for(file, party)
     :join(group, profile) => party == :group(group) and not @is_member(group, profile)
-    :give_file(_, profile) => @includes(party, profile)
+    :give_file(file, profile) => @includes(party, profile) and not @counts_for(file, party)
   }
 }
 

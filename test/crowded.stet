@@ -6,7 +6,8 @@ const spare_room = 10
 
 pub data Crowded {
   volume: Volume,
-  ann: ProfileId,    // Ann and Bo own the crowd.
+  ann: ProfileId,  // Ann and Bo own the crowd.
+  bo: ProfileId,
   cy: ProfileId,     // Cy has just `cartoon` and `clip`.
   family: GroupId,   // Everyone.
   parents: GroupId,  // Ann and Bo.
@@ -69,6 +70,7 @@ pub fn crowded(count: Int, idle: Int = 0, has_limits: Bool = false) -> Crowded {
   Crowded {
     volume,
     ann,
+    bo,
     cy,
     family,
     parents,

@@ -59,6 +59,13 @@ fn many_films(count: Int) {
     volume.group_usage(everyone) == Usage { referenced: capacity, exclusive: capacity },
   )
 
+  rng.shuffle(edit films)
+  start = Clock.monotonic()
+  for film in films { volume.give_file(film, profiles[rng.below(8)]) }
+  report("give a film to another profile", count, start)
+  check("a gift frees nothing", volume.free_blocks() == 0)
+
+  rng.shuffle(edit films)
   start = Clock.monotonic()
   for film in films[..count / 2] {
     plan = volume.plan_cleanup([:file(film)])
@@ -95,6 +102,12 @@ fn many_clips(count: Int) {
   for scene in scenes { volume.share_part(clips, film, 10 * scene + 2, 3) }
   report("share a clip", count, start)
   check("the rest is the owner's", volume.profile_usage(ann).exclusive == 7 * count)
+  start = Clock.monotonic()
+  volume.give_file(clips, ann)
+  check("the clips go with their file", volume.profile_usage(ann).exclusive == 10 * count)
+  volume.give_file(film, bo)
+  check("so does the film", volume.profile_usage(bo).exclusive == 7 * count)
+  report("give both files away, for each clip", count, start)
   start = Clock.monotonic()
   check_removal(edit volume, ann)
   check_removal(edit volume, bo)
@@ -161,6 +174,10 @@ fn under_limits(count: Int) {
   broken_by_ann = volume.limits_broken_by(:join(groups[0], ann))
   report("ask about a join, for each film", count, start)
   check("so it does in a join", broken_by_ann.map(excess => excess.blocks) == [count - 1])
+  start = Clock.monotonic()
+  broken_by_gift = volume.limits_broken_by(:give_file(montage, bo))
+  report("ask about giving them all, for each film", count, start)
+  check("and in a gift", broken_by_gift == broken)
 
   plan = volume.plan_cleanup([:profile(ann), :file(kept)])
   start = Clock.monotonic()

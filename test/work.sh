@@ -45,6 +45,9 @@ share_part(it.cartoon, it.film, 3, 5)
 share_part(it.cartoon, it.epic, it.middle, 12)
 share_part(it.cartoon, it.scenes, it.middle, 12)
 share_part(it.scenes, it.cartoon, 1, 3)
+give_file(it.film, it.bo)
+give_file(it.clip, it.ann)
+give_file(it.epic, it.ann)
 remove_file(it.film)
 remove_file(it.clip)
 plan_cleanup([:file(it.film), :profile(it.cy)]).frees
@@ -78,11 +81,15 @@ download(it.film, 4)
 share(it.film, it.clip)
 share_part(it.film, it.epic, it.middle, 12)
 share_part(it.film, it.scenes, it.middle, 12)
+give_file(it.film, it.bo)
+give_file(it.clip, it.ann)
+give_file(it.epic, it.ann)
 limits_broken_by(:download(it.film, 11)).size == 3
 limits_broken_by(:share(it.film, it.clip)).size == 0
 limits_broken_by(:share_part(it.cartoon, it.epic, it.middle, 12)).size == 1
 limits_broken_by(:share_part(it.cartoon, it.scenes, it.middle, 24)).size == 1
 limits_broken_by(:join(it.parents, it.cy)).size == 0
+limits_broken_by(:give_file(it.clip, it.bo)).size == 0
 referenced_after(it.early_plan, :profile(it.ann))
 referenced_after(it.volume.plan_cleanup([:file(it.film), :profile(it.cy)]), :group(it.family))
 END
