@@ -59,6 +59,13 @@ spec fn Volume.changes_only(self, before: Volume, file: FileId) -> Bool {
     and every other: FileId { other == file or @keeps_file(before, other) }
 }
 
+// Whether nothing has happened to any file, except that this one is now the profile's.
+internal spec fn Volume.has_given(self, before: Volume, file: FileId, profile: ProfileId) -> Bool {
+  @owner_of(file) == profile
+    and @blocks_of(file) == before.blocks_of(file)
+    and every other: FileId { other == file or @keeps_file(before, other) }
+}
+
 // Whether a file has gained this many blocks at its end, all different, that nobody was using.
 spec fn Volume.has_new_blocks(self, before: Volume, file: FileId, count: Int) -> Bool {
   had = before.blocks_of(file)
@@ -310,4 +317,13 @@ spec fn Volume.total_without(self, files: [FileId], party: Party) -> Int {
   opaque
 
   @all_blocks().count(block => @keeps(party, files, block))
+}
+
+// The new owner and their groups gain the file's blocks, and everyone else does without the file.
+spec fn Volume.total_after_gift(self, file: FileId, profile: ProfileId, party: Party) -> Int {
+  if @includes(party, profile) {
+    @total(party) + @gain(:give_file(file, profile), party)
+  } else {
+    @total_without([file], party)
+  }
 }

@@ -1,5 +1,5 @@
 // Rules about several calls, written as an app would make them.
-import ./space { FileId, Party, Plan, ProfileId, Request, Target, Volume }
+import ./space { FileId, GroupId, Party, Plan, ProfileId, Request, Target, Volume }
 
 // A plan that's carried out at once is never refused, and frees what it promised.
 pub fn keeps_a_fresh_promise(edit volume: Volume, targets: [Target]) -> Bool {
@@ -86,6 +86,30 @@ fn make_call(edit volume: Volume, request: Request) {
     :join(group, profile) => volume.join(group, profile)
     :give_file(file, profile) => volume.give_file(file, profile)
   }
+}
+
+// A gift leaves the totals of any volume that's the same but for who owns that file, however that
+// one came about. So they're what they would be if the file had always been its new owner's.
+pub fn give_as_if_always(edit volume: Volume, file: FileId, profile: ProfileId, always: Volume) {
+  proved require always.has_members_of(volume), always.has_given(volume, file, profile)
+  claim if succeeds {
+    every each: ProfileId {
+      if volume.has_party(:profile(each)) and always.has_party(:profile(each)) {
+        volume.profile_usage(each) == always.profile_usage(each)
+      }
+    }
+  }
+
+  claim if succeeds {
+    every each: GroupId {
+      if volume.has_party(:group(each)) and always.has_party(:group(each)) {
+        volume.group_usage(each) == always.group_usage(each)
+      }
+    }
+  }
+
+  volume.give_file(file, profile)
+  proof space.same_files_have_same_usage(volume, always)
 }
 
 // A cleanup leaves the total that was foretold, and is refused exactly when the question is.

@@ -567,29 +567,43 @@ fn Volume.share_extent(edit self, file: FileId, source: Extent, skip: Size, size
   extent
 }
 
-// Makes a profile a file's owner. The file keeps its id and its blocks, and no space is used.
+// Makes a profile a file's owner. The file keeps its id and its blocks, and no space is used. It
+// has to fit under the limits of the new owner and of their groups.
 pub fn Volume.give_file(edit self, file: FileId, profile: ProfileId) fails Problem {
+  spec request = Request.give_file(file, profile)
+  claim succeeds == (old self).allows(request)
+  claim fails :over_limit == (old self).is_over_limit(request)
+  claim fails :unknown_file == not (old @files).has(file)
+  claim fails :unknown_profile == ((old @files).has(file) and not (old @profiles).has(profile))
+  claim if succeeds { @has_given(old self, file, profile) }
+  claim if (old self).owner_of(file) == profile { succeeds and identical(self, old self) }
+
+  // No file's blocks change, and nor does the free space.
+  claim every each: FileId { @blocks_of(each) == (old self).blocks_of(each) }
+  claim @free_blocks() == (old self).free_blocks()
+
+  claim if succeeds {
+    every party: Party {
+      @total(party) == (old self).total_after_gift(file, profile, party)
+    }
+  }
+
   @check_request(:give_file(file, profile))
   if @files.at(file).owner != profile { @change_owner(file, profile) }
+  proof gift_moves_totals(old self, self, file, profile)
 }
 
 fn Volume.change_owner(edit self, id: FileId, owner: ProfileId) {
   proved require @files.has(id), @profiles.has(owner)
+  claim @has_people_of(old self), @has_given(old self, id, owner)
 
-  giver = @files.at(id).owner
-  unlist(edit @profiles.at(giver).folder, @files.at(id).position, edit @files)
+  unlist(edit @profiles.at(@files.at(id).owner).folder, @files.at(id).position, edit @files)
   edit file = @files.at(id)
   edit folder = @profiles.at(owner).folder
-  file.owner = owner
   file.position = folder.size
   folder.push(id)
-
-  // The new reference comes first, so that no run is ever free.
-  for edit piece in file.pieces {
-    was = piece.extent
-    piece.extent = @runs.share(owner.slot, was, 0, was.size, edit @ledger)
-    @runs.release(giver.slot, was, edit @ledger)
-  }
+  file.hand_over(owner, edit @runs, edit @ledger)
+  @places = proof_only(@places + places_in(id, file.pieces.size))
 }
 
 // Deletes a file, and returns how many blocks that freed.
@@ -770,6 +784,9 @@ fn Volume.delete_file(edit self, id: FileId) {
 
 // Takes a file out of a folder. The folder's last file fills the gap.
 fn unlist(edit folder: List<FileId>, position: Size, edit files: Slots<File>) {
+  proved require position < folder.size,
+    position == folder.size - 1 or files.has(folder[folder.size - 1])
+
   folder.swap_remove(position)
   if folder.get(position) is some(moved) { files.at(moved).position = position }
 }
@@ -838,6 +855,47 @@ fn File.append(edit self, extent: Extent, edit volume_runs: Runs) {
 
   @size += extent.size
   proof blocks_grow(old @pieces, @pieces, extent)
+}
+
+// Moves each of a file's references from its owner to another profile.
+fn File.hand_over(edit self, owner: ProfileId, edit volume_runs: Runs, edit totals: Ledger) {
+  proved require volume_runs.is_counted_by(totals), totals.has_profile(owner.slot)
+  proved require every piece in @pieces { volume_runs.has(@owner.slot, piece.extent) }
+  proved require @pieces.all_distinct(piece => piece.extent.ticket.at)
+  claim volume_runs.is_counted_by(totals),
+    totals.has_groups_of(old totals),
+    volume_runs.capacity == old volume_runs.capacity
+  claim @owner == owner, @position == old @position, @blocks() == (old self).blocks()
+  claim are_held_anew(
+    @pieces,
+    old @pieces,
+    @pieces.size,
+    owner.slot,
+    volume_runs.held,
+    old volume_runs.held,
+  )
+
+  // The new reference comes first, so that no run is ever free.
+  for at in 0..@pieces.size {
+    invariant volume_runs.is_counted_by(totals),
+      totals.has_groups_of(old totals),
+      volume_runs.capacity == old volume_runs.capacity
+    invariant are_held_anew(
+      @pieces,
+      old @pieces,
+      at,
+      owner.slot,
+      volume_runs.held,
+      old volume_runs.held,
+    )
+
+    was = @pieces[at].extent
+    @pieces[at].extent = volume_runs.share(owner.slot, was, 0, was.size, edit totals)
+    volume_runs.release(@owner.slot, was, edit totals)
+  }
+
+  @owner = owner
+  proof same_ranges_have_same_blocks(@pieces, old @pieces)
 }
 
 fn Piece.end(self) -> Int { @offset + @extent.size }

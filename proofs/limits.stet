@@ -199,7 +199,7 @@ proof fn depth_says_who_loses(
   }
 }
 
-spec fn Volume.has_members_of(self, before: Volume) -> Bool {
+internal spec fn Volume.has_members_of(self, before: Volume) -> Bool {
   @capacity == before.capacity and every group: GroupId { @keeps_members(before, group) }
 }
 
@@ -342,5 +342,77 @@ proof fn deleting_leaves(before: Volume, after: Volume, files: [FileId]) {
     prove every block in 0..after.capacity {
       after.party_refers_to(party, block) == before.keeps(party, files, block)
     }
+  }
+}
+
+proof fn gift_moves_totals(before: Volume, after: Volume, file: FileId, profile: ProfileId) {
+  require after.has_members_of(before), after.has_given(before, file, profile)
+  claim every party: Party {
+    after.total(party) == before.total_after_gift(file, profile, party)
+  } by {
+    gift_moves_total(before, after, file, profile, party)
+  }
+
+  claim after.free_blocks() == before.free_blocks()
+}
+
+proof fn gift_moves_total(
+  before: Volume,
+  after: Volume,
+  file: FileId,
+  profile: ProfileId,
+  party: Party,
+) {
+  require after.has_members_of(before), after.has_given(before, file, profile)
+  claim after.total(party) == before.total_after_gift(file, profile, party)
+
+  claim before.total_without([file], party) <= before.total(party)
+
+  total_is_kept_or_lost(before, party, [file])
+  prove every other: FileId {
+    after.counts_for(other, party)
+      == if other == file {
+        before.includes(party, profile)
+      } else {
+        before.counts_for(other, party)
+      }
+  }
+
+  prove every block in 0..after.capacity {
+    after.party_refers_to(party, block)
+      == if before.includes(party, profile) {
+        before.party_refers_to(party, block) or before.has_block(file, block)
+      } else {
+        before.keeps(party, [file], block)
+      }
+  } by {
+    prove every other: FileId {
+      after.has_block(other, block) == before.has_block(other, block)
+    }
+
+    party_has_files(before, party, block)
+    party_has_files(after, party, block)
+  }
+
+  all = after.all_blocks()
+  if not before.includes(party, profile) {
+    count_same(
+      all,
+      block => after.party_refers_to(party, block),
+      block => before.keeps(party, [file], block),
+    )
+  } else if before.counts_for(file, party) {
+    count_same(
+      all,
+      block => after.party_refers_to(party, block),
+      block => before.party_refers_to(party, block),
+    )
+  } else {
+    holds.count_parts(
+      all,
+      block => after.party_refers_to(party, block),
+      block => before.party_refers_to(party, block),
+      block => before.blocks_of(file).has(block) and not before.party_refers_to(party, block),
+    )
   }
 }

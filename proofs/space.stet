@@ -269,6 +269,61 @@ proof fn blocks_grow(before: [Piece], pieces: [Piece], extent: Extent) {
   claim blocks_in(pieces) == blocks_in(before) + range_list(extent.start, extent.end())
 }
 
+spec fn have_same_ranges(pieces: [Piece], before: [Piece]) -> Bool {
+  pieces.size == before.size and every at, piece in pieces {
+    piece.offset == before[at].offset
+      and piece.extent.start == before[at].extent.start
+      and piece.extent.size == before[at].extent.size
+  }
+}
+
+proof fn same_ranges_have_same_blocks(pieces: [Piece], before: [Piece]) {
+  require have_same_ranges(pieces, before)
+  decreases pieces.size
+  claim blocks_in(pieces) == blocks_in(before)
+
+  if pieces.size > 0 {
+    blocks_split(pieces)
+    blocks_split(before)
+    same_ranges_have_same_blocks(pieces[..pieces.size - 1], before[..before.size - 1])
+  }
+}
+
+// Whether the first `done` pieces have new extents, which the profile holds in place of the old
+// ones.
+spec fn are_held_anew(
+  pieces: [Piece],
+  before: [Piece],
+  done: Int,
+  profile: u32,
+  held: [Hold],
+  held_before: [Hold],
+) -> Bool {
+  have_same_ranges(pieces, before)
+    and 0 <= done <= pieces.size
+    and held.size == held_before.size + done
+    and (every at, piece in pieces {
+      if at < done {
+        piece.extent.ticket.at == held_before.size + at
+          and held[held_before.size + at] == piece.extent.hold(profile)
+      } else {
+        piece == before[at]
+      }
+    })
+    and every ticket, hold in held_before {
+      held[ticket]
+        == if any at in 0..done { before[at].extent.ticket.at == ticket } {
+          hold.released()
+        } else {
+          hold
+        }
+    }
+}
+
+spec fn places_in(file: FileId, pieces: Size) -> List<Place> {
+  range_list(0, pieces).map(piece => Place { file, piece })
+}
+
 // A file has a block exactly when one of the extents that are placed in it does.
 proof fn file_is_held(volume: Volume, file: FileId, block: Int) {
   claim volume.has_block(file, block) == any ticket, hold in volume.runs.held {
@@ -601,5 +656,45 @@ proof fn holders_are_sharers(volume: Volume, file: FileId) {
     volume.profiles.is_filled(who) or volume.blocks_held(file, who, volume.capacity) == 0
   } by {
     prove every block in 0..volume.capacity { not volume.is_held_in(file, who, block) }
+  }
+}
+
+// The totals depend on the files and the members, and not on how they came to be.
+internal proof fn same_files_have_same_usage(a: Volume, b: Volume) {
+  require a.has_members_of(b), every file: FileId { a.keeps_file(b, file) }
+  claim every profile: ProfileId {
+    if a.profiles.has(profile) and b.profiles.has(profile) {
+      a.profile_usage(profile) == b.profile_usage(profile)
+    }
+  } by {
+    count_same(
+      a.all_blocks(),
+      block => a.refers_to(profile, block),
+      block => b.refers_to(profile, block),
+    )
+    count_same(
+      a.all_blocks(),
+      block => a.is_only_for(profile, block),
+      block => b.is_only_for(profile, block),
+    )
+  }
+
+  claim every group: GroupId {
+    if a.groups.has(group) and b.groups.has(group) { a.group_usage(group) == b.group_usage(group) }
+  } by {
+    count_same(
+      a.all_blocks(),
+      block => a.group_refers_to(group, block),
+      block => b.group_refers_to(group, block),
+    )
+    count_same(
+      a.all_blocks(),
+      block => a.is_only_for_group(group, block),
+      block => b.is_only_for_group(group, block),
+    )
+  }
+
+  prove every profile: ProfileId {
+    every block: Int { a.refers_to(profile, block) == b.refers_to(profile, block) }
   }
 }
