@@ -368,7 +368,6 @@ proof fn gift_moves_total(
 
   claim before.total_without([file], party) <= before.total(party)
 
-  total_is_kept_or_lost(before, party, [file])
   prove every other: FileId {
     after.counts_for(other, party)
       == if other == file {
@@ -394,22 +393,15 @@ proof fn gift_moves_total(
     party_has_files(after, party, block)
   }
 
-  all = after.all_blocks()
-  if not before.includes(party, profile) {
+  if before.includes(party, profile) and before.counts_for(file, party) {
     count_same(
-      all,
-      block => after.party_refers_to(party, block),
-      block => before.keeps(party, [file], block),
-    )
-  } else if before.counts_for(file, party) {
-    count_same(
-      all,
+      after.all_blocks(),
       block => after.party_refers_to(party, block),
       block => before.party_refers_to(party, block),
     )
-  } else {
+  } else if before.includes(party, profile) {
     holds.count_parts(
-      all,
+      after.all_blocks(),
       block => after.party_refers_to(party, block),
       block => before.party_refers_to(party, block),
       block => before.blocks_of(file).has(block) and not before.party_refers_to(party, block),

@@ -283,8 +283,6 @@ proof fn same_ranges_have_same_blocks(pieces: [Piece], before: [Piece]) {
   claim blocks_in(pieces) == blocks_in(before)
 
   if pieces.size > 0 {
-    blocks_split(pieces)
-    blocks_split(before)
     same_ranges_have_same_blocks(pieces[..pieces.size - 1], before[..before.size - 1])
   }
 }
@@ -667,11 +665,6 @@ internal proof fn same_files_have_same_usage(a: Volume, b: Volume) {
       a.profile_usage(profile) == b.profile_usage(profile)
     }
   } by {
-    count_same(
-      a.all_blocks(),
-      block => a.refers_to(profile, block),
-      block => b.refers_to(profile, block),
-    )
     count_same(
       a.all_blocks(),
       block => a.is_only_for(profile, block),
