@@ -255,7 +255,9 @@ fn Pair.step(edit self, step: Step) {
       profile = model.profiles[profile_pick % model.profiles.size]
       var after = copy model
       after.files[at].owner = profile
+      layouts = model.files.map(file => volume.layout(file.id))
       attempt(edit volume, edit model, :give_file(after.files[at].id, profile), after)
+      expect model.files.map(file => volume.layout(file.id)) == layouts
     }
     :remove_file(pick) => {
       id = model.files[position(model.files, pick) else return].id
