@@ -49,6 +49,7 @@ demo/main.stet is a longer example, with a table of a family's totals. Build and
 | `add_file(p)`, `remove_file(f)` | A file starts empty. Removing one returns the blocks freed. |
 | `download(f, blocks)` | Adds new blocks to the end of a file. |
 | `share(f, source)`, `share_part(f, source, offset, blocks)` | Adds another file's blocks to the end of a file, and uses no space. |
+| `give_file(f, p)` | Makes a profile a file's owner. The file keeps its id, its size and its layout, and no space is used or freed. Giving a file to its owner does nothing. |
 | `profile_usage(p)`, `group_usage(g)`, `free_blocks()` | Read the totals, in constant time. |
 | `plan_cleanup(targets)` | Says what deleting any mix of `:file(f)`, `:profile(p)` and `:group(g)` would free. |
 | `clean_up(plan)` | Deletes the plan's files. The profiles and groups stay. If the plan no longer means what it did, it fails with `:stale_plan`: plan again. |
@@ -56,7 +57,7 @@ demo/main.stet is a longer example, with a table of a family's totals. Build and
 | `files_of(p)`, `members_of(g)`, `file_size(f)`, `layout(f)` | List what's there. |
 | `set_limit(party, blocks)`, `limit_of(party)`, `clear_limit(party)` | Limit the referenced total of a `Party`, which is `:profile(p)` or `:group(g)`. |
 | `room_for(p)` | Says how many new blocks a profile could download into an empty file now. |
-| `limits_broken_by(request)` | Says what's in the way of `:download(f, blocks)`, `:share(f, source)`, `:share_part(f, source, offset, blocks)` or `:join(g, p)`. |
+| `limits_broken_by(request)` | Says what's in the way of `:download(f, blocks)`, `:share(f, source)`, `:share_part(f, source, offset, blocks)`, `:give_file(f, p)` or `:join(g, p)`. |
 | `referenced_after(plan, party)` | Says what a referenced total would be after a cleanup, or fails with `:stale_plan` if that would. |
 
 A plan lists the files that its targets cover when it's made, and never deletes any other. It's
@@ -67,14 +68,16 @@ carried out exactly when all of these are true:
 - Deleting them would free the very same blocks as when it was made, and not only as many.
 
 Only how things stood then and how they stand now matter, so a change that has been undone spoils
-nothing. A plan of no files returns 0.
+nothing. So a plan is refused once one of its files has been given away, unless it's given back. A
+plan of no files returns 0.
 
 A call breaks a limit when it would raise that referenced total and leave it above the limit. It
 then fails with `:over_limit`, unless something else is wrong with it. A download or a share is
-checked against the limits of the file's owner and of the owner's groups, and a join against the
-group's. No other call is. There's no limit at first, and one ends with its profile or group. It
-reserves no space, and may be 0, below the present total or larger than the volume. Setting or
-clearing one deletes nothing, and spoils no plan.
+checked against the limits of the file's owner and of the owner's groups, a gift against those of
+the new owner and of their groups, and a join against the group's. No other call is. There's no
+limit at first, and one ends with its profile or group. It reserves no space, and may be 0, below
+the present total or larger than the volume. Setting or clearing one deletes nothing, and spoils no
+plan.
 
 `limits_broken_by` returns an `Excess` for each limit that the call would break, the largest first.
 That has the `party`, and the `blocks` by which its total would be above its limit. The list is
@@ -102,17 +105,18 @@ run gains or loses a holder, its other holders decide which totals move, for 64 
 
 So an update's work follows the runs that it affects and how many profiles hold them, plus a search
 of a sorted index where part of a download is shared. Joining or leaving a group visits that
-profile's runs, and a plan visits the runs of its files. Nothing depends on the number of blocks.
+profile's runs, a gift visits the file's, and a plan visits the runs of its files. Nothing depends
+on the number of blocks.
 
-Once a volume has had a limit, a download, a share or `room_for` looks at each of that profile's
-groups. A share, or a question about one, then visits its runs once more for each limit that
-applies, and a join does for its group's. Asking what a plan would leave visits the runs of its
-files.
+Once a volume has had a limit, a download, a share, a gift or `room_for` looks at each of that
+profile's groups. A share or a gift, or a question about one, then visits its runs once more for
+each limit that applies, and a join does for its group's. Asking what a plan would leave visits the
+runs of its files.
 
 The package is for a family's number of profiles and groups. Two other costs show only far beyond a
 family's needs:
-- Sharing or deleting visits a run once for each time that the files have it, and each repeat takes
-  memory. There's no limit on repeats.
+- Sharing, giving or deleting visits a run for each time that the files have it, and each repeat
+  takes memory. There's no limit on repeats.
 - `disband`, `members_of` and making a plan for a group look at every profile, and a changed run may
   take a step for every 64 groups on the volume, as may finding a profile's limits. Carrying out a
   plan, or asking what it would leave, may check each of its files against each of its groups.
@@ -129,14 +133,15 @@ test/large.stet gave these times on one core, with 8 profiles in 12 groups:
 
 The larger volume, of 1.5 million runs, takes about 350 MB. These times are averages, since a list
 now and then grows and moves all of its items. With five limits on the owner, downloading a film and
-sharing a clip take about as long as they do here.
+sharing a clip take about as long as they do here. Giving a film to another profile takes a little
+less than planning and deleting it.
 
 ## What's proved
 These hold after any sequence of calls. The claims are in space.stet and proved.stet, and
 meaning.stet defines their words by looking at each file's blocks, one at a time.
 - **The totals.** A profile's or a group's referenced total is the number of blocks that its files
   have, each counted once. Its exclusive total is the number of those that nobody else's file has.
-  That's also so after a join, a leave or a removal.
+  That's also so after a join, a leave, a gift or a removal.
 - **Plans.** Planning succeeds exactly when every target exists. A plan names just its targets'
   files, and promises the blocks that are in those and in no others. For one profile or one group,
   that's its exclusive total.
@@ -154,11 +159,17 @@ meaning.stet defines their words by looking at each file's blocks, one at a time
   its own source. No other file changes, and no space is used. A share is refused only if one of the
   files has gone, the blocks are past the source's end, the file would pass 2^56 blocks, or it
   would break a limit.
+- **Giving.** The file has the new owner, and every other file has the one that it had. No file's
+  blocks change, and nor does `free_blocks()`. Every total is then the same as on a volume where the
+  file had always been its new owner's. Giving a file to its owner succeeds and changes nothing. A
+  gift fails with `:unknown_file` exactly when the file has gone, and with `:unknown_profile`
+  exactly when only the profile has. Otherwise it's refused only if it would break a limit.
 - **Members.** A group has the members that it was given, as changed by joins, leaves and removed
   profiles. No call adds, removes or changes anything but what the table above says.
 - **Limits.** A profile or group has the limit that was last set and not cleared, and a new one has
-  none. No call raises a referenced total and leaves it above its limit. A download, a share or a
-  join fails with `:over_limit` exactly when it would do that, and nothing else is wrong with it.
+  none. No call raises a referenced total and leaves it above its limit. A download, a share, a
+  gift or a join fails with `:over_limit` exactly when it would do that, and nothing else is wrong
+  with it.
 - **The three questions.** A download into an empty file goes ahead exactly when it's no more than
   `room_for` its owner. `limits_broken_by` lists just the limits that a call would break, each once
   and with the right excess, the largest first. It fails exactly when the call would be refused for
@@ -187,6 +198,8 @@ which can take a minute.
   set or check them and for the three questions. The count takes in reads, and may differ only by
   about what a search of the index costs. test/large.stet makes over a million updates within a
   limit on CPU time.
+- That a gift leaves a file's `layout` cut into the same ranges. That they have the same blocks in
+  the same order is proved.
 - That there are never more runs than the extents need, and that a download is met in few pieces.
 - Which `Problem` a refused call or question fails with, where that isn't given above.
 - The order of `sharers_of`, and that it and `members_of` list a profile only once.
