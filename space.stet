@@ -1089,6 +1089,11 @@ pub fn Volume.limit_of(self, party: Party) -> Size? fails Problem {
 // when the call would go ahead. If it would be refused for another reason, this fails as it would.
 pub fn Volume.limits_broken_by(self, request: Request) -> List<Excess> fails Problem {
   claim succeeds == @is_possible(request), not fails :over_limit
+  claim if request is :give_file(file, profile) {
+    fails :unknown_file == not @files.has(file)
+      and fails :unknown_profile == (@files.has(file) and not @profiles.has(profile))
+  }
+
   claim if succeeds { result.is_empty() == @allows(request) }
   claim if succeeds {
     every party: Party {
@@ -1194,6 +1199,10 @@ fn Volume.would_lose(self, party: Party, files: [FileId]) -> Size {
 // Fails if there's any reason to refuse a call.
 fn Volume.check_request(self, request: Request) {
   claim succeeds == @allows(request), fails Problem.over_limit == @is_over_limit(request)
+  claim if request is :give_file(file, profile) {
+    fails Problem.unknown_file == not @files.has(file)
+      and fails Problem.unknown_profile == (@files.has(file) and not @profiles.has(profile))
+  }
 
   if not @limits_broken_by(request).is_empty() { fail Problem.over_limit }
 }
@@ -1201,6 +1210,11 @@ fn Volume.check_request(self, request: Request) {
 // Those whose limits a call is checked against. Fails if there's another reason to refuse it.
 fn Volume.limited_parties(self, request: Request) -> List<Party> {
   claim succeeds == @is_possible(request), not fails Problem.over_limit
+  claim if request is :give_file(file, profile) {
+    fails Problem.unknown_file == not @files.has(file)
+      and fails Problem.unknown_profile == (@files.has(file) and not @profiles.has(profile))
+  }
+
   claim if succeeds {
     result.all_distinct(party => party) and every party: Party {
       result.has(party) == (@limit(party) is not none and @is_checked(request, party))

@@ -353,6 +353,10 @@ proof fn gift_moves_totals(before: Volume, after: Volume, file: FileId, profile:
     gift_moves_total(before, after, file, profile, party)
   }
 
+  claim every party: Party { before.total_without([file], party) <= before.total(party) } by {
+    total_is_kept_or_lost(before, party, [file])
+  }
+
   claim after.free_blocks() == before.free_blocks()
 }
 
@@ -365,8 +369,6 @@ proof fn gift_moves_total(
 ) {
   require after.has_members_of(before), after.has_given(before, file, profile)
   claim after.total(party) == before.total_after_gift(file, profile, party)
-
-  claim before.total_without([file], party) <= before.total(party)
 
   prove every other: FileId {
     after.counts_for(other, party)
