@@ -353,9 +353,7 @@ proof fn gift_moves_totals(before: Volume, after: Volume, file: FileId, profile:
     gift_moves_total(before, after, file, profile, party)
   }
 
-  claim every party: Party { before.total_without([file], party) <= before.total(party) } by {
-    total_is_kept_or_lost(before, party, [file])
-  }
+  claim every party: Party { before.total_without([file], party) <= before.total(party) }
 
   claim after.free_blocks() == before.free_blocks()
 }
