@@ -145,16 +145,16 @@ meaning.stet defines their words by looking at each file's blocks, one at a time
 - **Plans.** Planning succeeds exactly when every target exists. A plan names just its targets'
   files, and promises the blocks that are in those and in no others. For one profile or one group,
   that's its exclusive total.
-- **Cleanups.** Whatever has happened since a plan was made, it's carried out exactly when the three
-  conditions above are true, so a fresh one always is. It then frees the very blocks that it would
-  have at first, returns the amount that it promised, and `free_blocks()` rises by that. The plan's
-  files are gone, and every other file is as it was. No file goes that the targets no longer cover,
-  or that has another owner. Removing a file or a profile likewise deletes nothing else, and returns
-  what it freed. These claims know a file by its id and a block by its place, so they can't tell a
-  copy's file from another with the same id, owner and blocks.
-- **Free space.** `free_blocks()` is the number of blocks that no file has. A download adds the
-  number of blocks asked for, all different, that no file had. It's refused only if the file has
-  gone, too few are free, the file would pass 2^56 blocks, or it would break a limit.
+- **Cleanups.** A plan is carried out exactly when each of its files still exists, has the same
+  owner and is covered by a target, and deleting them would free the same blocks as at first. So a
+  fresh plan always is. The cleanup deletes the plan's files, and leaves every other file as it was.
+  It frees those very blocks, and returns the amount that it promised.
+- **Removals.** Removing a file deletes only that file, and removing a profile deletes only its
+  files. Each returns the number of blocks that it freed.
+- **Free space.** `free_blocks()` is the number of blocks that no file has.
+- **Downloads.** A file gains as many blocks as were asked for, all different, that no file had. No
+  other file changes. A download is refused only if the file has gone, too few blocks are free, the
+  file would pass 2^56 blocks, or it would break a limit.
 - **Sharing.** A file gains exactly the source's blocks that were asked for, in order, even if it's
   its own source. No other file changes, and no space is used. A share is refused only if one of the
   files has gone, the blocks are past the source's end, the file would pass 2^56 blocks, or it
@@ -165,16 +165,19 @@ meaning.stet defines their words by looking at each file's blocks, one at a time
   gift fails with `:unknown_file` exactly when the file has gone, and with `:unknown_profile`
   exactly when only the profile has. Otherwise it's refused only if it would break a limit.
 - **Members.** A group has the members that it was given, as changed by joins, leaves and removed
-  profiles. No call adds, removes or changes anything but what the table above says.
+  profiles.
+- **No side effects.** A call changes files, profiles, groups and limits only as "The calls" says.
 - **Limits.** A profile or group has the limit that was last set and not cleared, and a new one has
   none. No call raises a referenced total and leaves it above its limit. A download, a share, a
   gift or a join fails with `:over_limit` exactly when it would do that, and nothing else is wrong
   with it.
-- **The three questions.** A download into an empty file goes ahead exactly when it's no more than
-  `room_for` its owner. `limits_broken_by` lists just the limits that a call would break, each once
+- **Room.** A download into an empty file goes ahead exactly when it's no more than `room_for` its
+  owner.
+- **What's in the way.** `limits_broken_by` lists just the limits that a call would break, each once
   and with the right excess, the largest first. It fails exactly when the call would be refused for
-  another reason. `referenced_after` gives the total that the cleanup then leaves. If its party
-  exists, it fails exactly when the cleanup would, and with `:stale_plan`.
+  another reason.
+- **What a cleanup would leave.** `referenced_after` gives the total that the cleanup then leaves.
+  For a profile or group that exists, it fails exactly when the cleanup would, with `:stale_plan`.
 - **Lists.** `files_of`, `members_of` and `sharers_of` list the right ids, and `sharers_of` gives
   the right number of blocks for each. `layout` and `file_size` describe the file's blocks.
 - **Refusals.** A call that's refused changes nothing. Apart from the cases above, a call is refused
@@ -182,26 +185,33 @@ meaning.stet defines their words by looking at each file's blocks, one at a time
 - **Ids.** A new profile, group or file never gets an id that the volume has given out before, even
   for one that has been removed.
 - **Loops and ranges.** Every loop in the package ends, so an app may say `must terminate`. No index
-  or sum in it goes out of range, short of 2^63 ids.
+  or sum in it goes out of range, unless a volume gives out 2^63 ids.
 
-These rules say nothing of a call that panics or runs out of memory, and they assume the claims of
-Stet's own libraries. The package has one call of `panic`, for a count past 32 bits, as with 2^32
-files, runs or references to one run. Stet's sorted map has another. With the limit on ids, those
-are the 2 calls of `panic` and 1 guard that `stet add` warns of. Adding the package runs its proofs,
-which can take a minute.
+The proofs assume the claims of Stet's own libraries, and leave two gaps:
+- **Ids and plans from another volume, or made since a copy that you went back to.** Such an id may
+  name a different file here, and the call then acts on that file. Such a plan may delete it, even
+  if it's a longer file than the one that was planned for.
+- **A call that panics or runs out of memory.** `stet add` warns of 2 calls of `panic` and 1 guard.
+  One call is for a volume with 2^32 files, runs or references to one run, and the other is in
+  Stet's sorted map. The guard is the limit of 2^63 ids.
+
+Adding the package can take over a minute. To prove all of its claims again in your own project, run
+`stet prove deps`.
 
 ## What's only tested
 - **That an update touches only what it affects.** test/work.sh counts the work of each call that
   changes the volume, and of totals, sharers and plans for files and profiles, on two volumes of
   which one has 32 times as many files and runs. It does so again, for all but `disband`, with
   32,000 more profiles and groups. It makes both comparisons under limits too, for the calls that
-  set or check them and for the three questions. The count takes in reads, and may differ only by
-  about what a search of the index costs. test/large.stet makes over a million updates within a
-  limit on CPU time.
+  set or check them, and for `room_for`, `limits_broken_by` and `referenced_after`. The count takes
+  in reads, and may differ only by about what a search of the index costs. test/large.stet makes
+  over a million updates within a limit on CPU time.
 - That a gift leaves a file's `layout` cut into the same ranges. That they have the same blocks in
   the same order is proved.
 - That there are never more runs than the extents need, and that a download is met in few pieces.
-- Which `Problem` a refused call or question fails with, where that isn't given above.
+- Which `Problem` a refused call or question fails with, unless a proved rule names it. So it's only
+  tested that `clean_up` says `:stale_plan`, and that `limits_broken_by` fails with the same problem
+  as a download, a share or a join would.
 - The order of `sharers_of`, and that it and `members_of` list a profile only once.
 
 Generated histories are also compared, after every step, with a plain model that numbers each block
