@@ -1,5 +1,5 @@
 // An app shows a plan, and a parent confirms it later. By then it may not mean what it did.
-import space { FileId, GroupId, ProfileId, Target, Volume }
+import space { FileId, GroupId, ProfileId, Target, Usage, Volume }
 
 // Bo and Cy have the same 3000 blocks of picture, and 200 blocks each of their own audio.
 data Family {
@@ -168,4 +168,21 @@ test "a file's owner has to be the same, even if the plan's group has both" {
   volume = saved
   _ = add_download(edit volume, cy, 500)
   expect volume.clean_up(plan) fails :stale_plan
+}
+
+test "a plan is refused once a film has been shared into one of its files" {
+  var volume = Volume.new(8000)
+  [bo, cy] = [volume.add_profile(), volume.add_profile()]
+  [film, watching] = [add_download(edit volume, cy, 3000), volume.add_file(bo)]
+  plan = volume.plan_cleanup([:profile(bo)])
+  expect plan.frees == 0
+  volume.share(watching, film)
+  expect volume.clean_up(plan) fails :stale_plan
+  expect volume.files_of(bo) == [watching] and volume.free_blocks() == 5000
+  expect volume.profile_usage(bo) == Usage { referenced: 3000, exclusive: 0 }
+
+  fresh = volume.plan_cleanup([:profile(bo)])
+  expect fresh.frees == 0 and volume.clean_up(fresh) == 0
+  expect volume.files_of(bo).is_empty()
+  expect volume.files_of(cy) == [film] and volume.file_size(film) == 3000
 }
