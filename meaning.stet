@@ -32,7 +32,7 @@ spec fn blocks_in(pieces: [Piece]) -> List<Int> {
   pieces.flat_map(piece => range_list(piece.extent.start, piece.extent.end()))
 }
 
-spec fn Volume.blocks_of(self, file: FileId) -> List<Int> {
+internal spec fn Volume.blocks_of(self, file: FileId) -> List<Int> {
   if @files.get(file) is some(found) { found.blocks() } else { [] }
 }
 

@@ -28,6 +28,11 @@ pub fn confirm_later(then: Volume, targets: [Target], edit now: Volume) {
       or (then.is_covered(file, targets) and then.owner_of(file) == (old now).owner_of(file))
   }
 
+  // Nobody loses a file that has grown since.
+  claim every file: FileId {
+    now.keeps_file(old now, file) or (old now).blocks_of(file).size <= then.blocks_of(file).size
+  }
+
   // It frees the very blocks that it would have freed at first, or it changes nothing.
   claim if succeeds {
     every block: Int {
@@ -40,7 +45,9 @@ pub fn confirm_later(then: Volume, targets: [Target], edit now: Volume) {
   // Nothing else spoils a plan.
   claim succeeds
     == ((every file in files {
-      (old now).owner_of(file) == then.owner_of(file) and (old now).is_covered(file, targets)
+      (old now).owner_of(file) == then.owner_of(file)
+        and (old now).blocks_of(file).size == then.blocks_of(file).size
+        and (old now).is_covered(file, targets)
     })
       and every block: Int {
         (old now).is_only_in(files, block) == then.is_only_in(files, block)

@@ -92,8 +92,11 @@ data Planned { plan: Plan, targets: List<Target>, files: List<PlainFile>, blocks
 
 fn Model.allows(self, planned: Planned) -> Bool {
   covered = @covered_by(planned.targets)
-  planned.files.all(was => covered.any(file => file.id == was.id and file.owner == was.owner))
-    and @would_free(planned.plan.files) == planned.blocks
+  are_files_unchanged = planned.files.all(was => covered.any(file => {
+    file.id == was.id and file.owner == was.owner and file.blocks.size == was.blocks.size
+  }))
+
+  are_files_unchanged and @would_free(planned.plan.files) == planned.blocks
 }
 
 // A pick chooses among the things that exist, so that most steps do something.
@@ -438,6 +441,27 @@ test "a waiting plan is refused exactly when the model says, after each change" 
       var trial = copy pair
       trial.step(:clean_up)
       expect trial.volume.free_blocks() == trial.model.free_blocks()
+    }
+  }
+}
+
+// This doesn't ask the model, which would share any mistake in the conditions for a plan.
+test "a cleanup deletes only files that hold just what they did when it was planned" (seed: u32) {
+  set_time_limit(120s)
+  var pair = Pair.new(40), rng = random.new(seed)
+  for _ in 0..20 {
+    then = copy pair.volume
+    plan = then.plan_cleanup(pair.model.target(rng.below(16)).map(target => [target]) else continue)
+    for _ in 0..8 {
+      step = random_step(edit rng)
+      if step != :clean_up { pair.step(step) }
+      var after = copy pair.volume
+      _ = after.clean_up(plan) catch :stale_plan { continue }
+      for file in pair.model.files {
+        if not after.files_of(file.owner).has(file.id) {
+          expect pair.volume.layout(file.id) == then.layout(file.id)
+        }
+      }
     }
   }
 }
