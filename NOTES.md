@@ -23,8 +23,8 @@
    package.
 10. A cleanup never deletes a file that none of its targets covers any more.
 11. A plan is carried out exactly when each of its files still exists with the same owner, each is
-    still covered by one of its targets, and deleting them would free the very same blocks. So a
-    fresh one always is.
+    still covered by one of its targets, each is exactly as long as when the plan was made, and
+    deleting them would free the very same blocks. So a fresh one always is.
 12. No call ever raises a referenced total and leaves it above its limit.
 13. A call is refused as over a limit only if it really would break one, and nothing else is wrong
     with it. Only a download, a share, a join or a gift of a file can be.
@@ -36,6 +36,7 @@
 17. Giving a file never changes any file's blocks, or the free space.
 18. Once a file has been given, every total is what it would be if the file had always been its new
     owner's.
+19. A cleanup never deletes a file that has grown since its plan was made.
 
 ## Other rules
 - Groups don't nest. A larger group lists the members of a smaller one.
@@ -43,7 +44,7 @@
 - Joining a group twice, or leaving one that the profile isn't in, does nothing.
 - A group may be empty, and stays when its last member is removed.
 - Two plans are equal only if they have the same targets in the same order, and the same files,
-  owners and blocks.
+  owners, lengths and blocks.
 - Downloading or sharing no blocks does nothing, but an offset past the source's end is refused.
 - A file's size counts a block as often as the file has it, so a file can be longer than the volume.
 - Setting a limit replaces any earlier one, and clearing a limit that isn't there does nothing.

@@ -65,6 +65,8 @@ carried out exactly when all of these are true:
 - Each of its files still exists, and belongs to the same profile as when the plan was made.
 - Each is still covered by one of its targets: the file itself, its owner, or a group that its owner
   is in now. A disbanded group covers nothing.
+- Each is exactly as long as when the plan was made. So any block that's added to one spoils the
+  plan, even a block that it already had. Adding no blocks doesn't, and other files may grow.
 - Deleting them would free the very same blocks as when it was made, and not only as many.
 
 Only how things stood then and how they stand now matter, so a change that has been undone spoils
@@ -88,7 +90,7 @@ A call that's refused fails with a `Problem`. A size is a `Size`, from 0 to 2^56
 from outside with `Size.of(n)`. Use an id or a plan only with the volume that it came from, since
 another volume may take it for one of its own. A copy of a volume knows the ids so far, and from
 then on is another volume. So if you go back to a saved copy, drop the ids and plans made since.
-The three conditions above catch some such plans, but can't catch them all.
+The four conditions above catch some such plans, but can't catch them all.
 
 The volume is in memory, and names are the app's to keep, as in a `Map<ProfileId, Text>`. Ids of one
 kind can be compared with `==`, and used as a Map's keys or a Set's members. So can cleanup targets
@@ -146,9 +148,10 @@ meaning.stet defines their words by looking at each file's blocks, one at a time
   files, and promises the blocks that are in those and in no others. For one profile or one group,
   that's its exclusive total.
 - **Cleanups.** A plan is carried out exactly when each of its files still exists, has the same
-  owner and is covered by a target, and deleting them would free the same blocks as at first. So a
-  fresh plan always is. The cleanup deletes the plan's files, and leaves every other file as it was.
-  It frees those very blocks, and returns the amount that it promised.
+  owner and length and is covered by a target, and deleting them would free the same blocks as at
+  first. So a fresh plan always is, and no cleanup deletes a file that has grown since its plan was
+  made. The cleanup deletes the plan's files, and leaves every other file as it was. It frees those
+  very blocks, and returns the amount that it promised.
 - **Removals.** Removing a file deletes only that file, and removing a profile deletes only its
   files. Each returns the number of blocks that it freed.
 - **Free space.** `free_blocks()` is the number of blocks that no file has.
@@ -189,8 +192,8 @@ meaning.stet defines their words by looking at each file's blocks, one at a time
 
 The proofs assume the claims of Stet's own libraries, and leave two gaps:
 - **Ids and plans from another volume, or made since a copy that you went back to.** Such an id may
-  name a different file here, and the call then acts on that file. Such a plan may delete it, even
-  if it's a longer file than the one that was planned for.
+  name a different file here, and the call then acts on that file. Such a plan may delete it if
+  it meets the four conditions, even if it shares a different film of the same length.
 - **A call that panics or runs out of memory.** `stet add` warns of 2 calls of `panic` and 1 guard.
   One call is for a volume with 2^32 files, runs or references to one run, and the other is in
   Stet's sorted map. The guard is the limit of 2^63 ids.
@@ -217,7 +220,8 @@ Adding the package can take over a minute. To prove all of its claims again in y
 Generated histories are also compared, after every step, with a plain model that numbers each block
 and counts from nothing (tests/model.tests). It shares no definition with the claims, and also says
 which waiting plans should be refused. It finds which limits a call would break by making the call
-on a copy of itself.
+on a copy of itself. Other histories check, without asking the model, that each file that a cleanup
+deletes has the layout that it had when the plan was made.
 
 slow/importer.sh adds the package to a separate program, and runs the example above, the demo and
 everything in tests/ there. It proves an app that makes every call, under `must terminate`. It also

@@ -39,8 +39,10 @@ internal spec fn Volume.blocks_of(self, file: FileId) -> List<Int> {
 // This is none if there's no such file.
 internal spec fn Volume.owner_of(self, file: FileId) -> ProfileId? { @files.get(file)?.owner }
 
-spec fn Volume.are_owned_by(self, files: [FileId], owners: [ProfileId]) -> Bool {
-  files.size == owners.size and every at, file in files { @owner_of(file) == owners[at] }
+spec fn Volume.are_in_states(self, files: [FileId], states: [FileState]) -> Bool {
+  files.size == states.size and every at, file in files {
+    @owner_of(file) == states[at].owner and @blocks_of(file).size == states[at].size
+  }
 }
 
 spec fn Volume.has_block(self, file: FileId, block: Int) -> Bool { @blocks_of(file).has(block) }
@@ -155,7 +157,7 @@ spec fn Volume.blocks_shared(self, file: FileId, profile: ProfileId) -> Int {
 
 // Whether a plan still means what it did.
 spec fn Volume.accepts(self, plan: Plan) -> Bool {
-  @are_owned_by(plan.files, plan.owners)
+  @are_in_states(plan.files, plan.states)
     and (every file in plan.files { @is_covered(file, plan.targets) })
     and @frees_just(plan.files, plan.blocks)
 }

@@ -56,11 +56,14 @@ pub type Plan {
   pub readonly frees: Size,
 
   // How things stood when it was made, for `clean_up` to check.
-  owners: List<ProfileId>,  // One for each file.
+  states: List<FileState>,  // One for each file.
   targets: List<Target>,
   blocks: BlockSet,  // The ones that it would free.
 }
-  claim @files.all_distinct(file => file), @owners.size == @files.size, @frees == @blocks.size
+  claim @files.all_distinct(file => file), @states.size == @files.size, @frees == @blocks.size
+
+// A file only ever gains blocks, at its end, so one that's as long as it was has the same ones.
+data FileState { owner: ProfileId, size: Size }
 
 // Without this, only code in this project could compare plans or use them as keys.
 Plan is Equal
@@ -914,7 +917,7 @@ pub fn Volume.plan_cleanup(self, targets: [Target]) -> Plan fails Problem {
   claim if succeeds { result.frees == @freed_by(result.files) }
   claim if succeeds {
     result.targets == targets
-      and @are_owned_by(result.files, result.owners)
+      and @are_in_states(result.files, result.states)
       and @frees_just(result.files, result.blocks)
   }
 
@@ -959,15 +962,16 @@ pub fn Volume.plan_cleanup(self, targets: [Target]) -> Plan fails Problem {
   Plan {
     files: planned,
     frees: blocks.size,
-    owners: planned.map(file => @files.at(file).owner),
+    states: planned.map(file => @files.at(file).state()),
     targets,
     blocks,
   }
 }
 
 // Deletes a plan's files, and returns how many blocks that freed, which is always `plan.frees`. It
-// fails with :stale_plan if one of the files has gone, has another owner or is no longer covered by
-// a target, or if deleting them wouldn't free the very same blocks. It deletes no other file.
+// fails with :stale_plan if one of the files has gone, has another owner or length, or is no longer
+// covered by a target, or if deleting them wouldn't free the very same blocks. It deletes no other
+// file.
 pub fn Volume.clean_up(edit self, plan: Plan) -> Size fails Problem {
   claim succeeds == (old self).accepts(plan)
   claim if succeeds { @free_blocks() == (old self).free_blocks() + result }
@@ -988,7 +992,7 @@ fn Volume.check_plan(self, plan: Plan) {
   claim if succeeds { plan.frees == @freed_by(plan.files) }
 
   for at, file in plan.files {
-    if @files.get(file)?.owner != plan.owners[at] { fail Problem.stale_plan }
+    if @files.get(file)?.state() != plan.states[at] { fail Problem.stale_plan }
   }
 
   if not @are_covered(plan.files, plan.targets) { fail Problem.stale_plan }
@@ -996,6 +1000,8 @@ fn Volume.check_plan(self, plan: Plan) {
   proof block_set.same_blocks_are_equal(blocks, plan.blocks)
   if blocks != plan.blocks { fail Problem.stale_plan }
 }
+
+fn File.state(self) -> FileState { FileState { owner: @owner, size: @size } }
 
 // Whether each file is a target, or belongs to one or to a member of one. This starts from the
 // files, since the targets may have gained any number of others.

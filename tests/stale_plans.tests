@@ -118,12 +118,11 @@ test "a plan is refused if a share and a download cancel out" {
   expect volume.free_blocks() == 4550
 }
 
-test "a plan goes ahead after its blocks are cut into other runs" {
+test "a plan goes ahead after its blocks are cut into other runs and joined again" {
   var family = new_family()
   edit volume = family.volume
   plan = volume.plan_cleanup([:profile(family.bo)])
   expect plan.frees == 200
-  volume.share_part(family.english, family.english, 3050, 100)
   clip = volume.add_file(family.cy)
   volume.share_part(clip, family.english, 3020, 40)
   _ = volume.remove_file(clip)
@@ -132,14 +131,29 @@ test "a plan goes ahead after its blocks are cut into other runs" {
   expect volume.files_of(family.bo) == [cartoon] and volume.free_blocks() == 4750
 }
 
-test "a plan goes ahead after its runs are joined" {
+// A plan's own files decide where the runs that it frees are cut, so this takes two copies.
+test "a plan goes ahead however its blocks are cut into runs" {
+  var first = Volume.new(8000)
+  bo = first.add_profile()
+  [film, spare] = [add_download(edit first, bo, 100), first.add_file(bo)]
+  var second = copy first
+  [first_cut, second_cut] = [each(0, 40), each(0, 40, 70)]
+  first.share_part(spare, film, 0, first_cut)
+  first.share_part(spare, film, 0, 100 - first_cut)
+  second.share_part(spare, film, 0, second_cut)
+  second.share_part(spare, film, 0, 100 - second_cut)
+  expect second.clean_up(first.plan_cleanup([:profile(bo)])) == 100
+}
+
+test "a plan is refused once a file has grown, even if it's still in one piece" {
   var volume = Volume.new(8000)
   bo = volume.add_profile()
   [film, spare] = [add_download(edit volume, bo, 100), volume.add_file(bo)]
   volume.share_part(spare, film, 0, 40)
   plan = volume.plan_cleanup([:profile(bo)])
   volume.share_part(spare, film, 40, 60)
-  expect volume.layout(spare).size == 1 and volume.clean_up(plan) == 100
+  expect volume.layout(spare).size == 1
+  expect volume.clean_up(plan) fails :stale_plan
 }
 
 test "after going back to a saved copy, a plan doesn't delete someone else's file" {
@@ -185,4 +199,109 @@ test "a plan is refused once a film has been shared into one of its files" {
   expect fresh.frees == 0 and volume.clean_up(fresh) == 0
   expect volume.files_of(bo).is_empty()
   expect volume.files_of(cy) == [film] and volume.file_size(film) == 3000
+}
+
+test "a plan is refused once a file has shared someone else's blocks, and so is asking about it" {
+  var family = new_family()
+  edit volume = family.volume
+  plan = volume.plan_cleanup([:profile(family.bo)])
+  expect plan.frees == 200
+  volume.share_part(family.english, family.french, 3000, 200)
+  expect volume.profile_usage(family.bo) == Usage { referenced: 3400, exclusive: 200 }
+  expect volume.referenced_after(plan, :profile(family.bo)) fails :stale_plan
+  expect volume.referenced_after(plan, :group(family.children)) fails :stale_plan
+  expect volume.clean_up(plan) fails :stale_plan
+  expect volume.file_size(family.english) == 3400 and volume.free_blocks() == 4600
+}
+
+test "a plan is refused once a file has shared a block that it or the plan already had" {
+  var family = new_family()
+  edit volume = family.volume
+  plan = volume.plan_cleanup([:group(family.children)])
+  expect plan.frees == 3400
+  volume.share_part(family.french, each(family.french, family.english), each(0, 3050), 1)
+  expect volume.clean_up(plan) fails :stale_plan
+  expect volume.files_of(family.bo) == [family.english]
+  expect volume.files_of(family.cy) == [family.french]
+
+  fresh = volume.plan_cleanup([:group(family.children)])
+  expect fresh != plan
+  expect fresh.frees == 3400 and volume.clean_up(fresh) == 3400 and volume.free_blocks() == 8000
+}
+
+test "adding no blocks doesn't spoil a plan, and nor does a call that's refused" {
+  var family = new_family()
+  edit volume = family.volume
+  volume.set_limit(:profile(family.bo), 3200)
+  plan = volume.plan_cleanup([:profile(family.bo)])
+  expect plan.frees == 200
+  volume.download(family.english, 0)
+  volume.share_part(family.english, family.french, 0, 0)
+  expect volume.share_part(family.english, family.french, 3000, 200) fails :over_limit
+  expect volume.download(family.english, 5000) fails :no_room
+  expect volume.clean_up(plan) == 200 and volume.free_blocks() == 4800
+}
+
+test "files outside a plan may grow" {
+  var family = new_family()
+  edit volume = family.volume
+  plan = volume.plan_cleanup([:profile(family.bo)])
+  expect plan.frees == 200
+  volume.share_part(family.french, family.english, 0, 100)
+  volume.download(family.french, 30)
+  clip = volume.add_file(family.cy)
+  volume.share_part(clip, family.english, 3020, 40)
+  _ = volume.remove_file(clip)
+  dubbed = volume.add_file(family.bo)
+  volume.share(dubbed, family.french)
+  expect volume.clean_up(plan) == 200
+  expect volume.files_of(family.bo) == [dubbed] and volume.file_size(dubbed) == 3330
+  expect volume.free_blocks() == 4770
+}
+
+test "a file that's given away and back spoils a plan only if it grew meanwhile" {
+  var family = new_family()
+  edit volume = family.volume
+  plan = volume.plan_cleanup([:profile(family.bo)])
+  expect plan.frees == 200
+  grows = each(true, false)
+  volume.give_file(family.english, family.cy)
+  if grows { volume.share_part(family.english, family.french, 3000, 10) }
+  volume.give_file(family.english, family.bo)
+  if grows {
+    expect volume.clean_up(plan) fails :stale_plan
+    expect volume.free_blocks() == 4600
+  } else {
+    expect volume.clean_up(plan) == 200
+  }
+}
+
+test "after going back to a saved copy, a plan doesn't delete a longer file" {
+  var volume = Volume.new(8000)
+  [bo, cy] = [volume.add_profile(), volume.add_profile()]
+  film = add_download(edit volume, cy, 3000)
+  saved = copy volume
+  plan = volume.plan_cleanup([:file(add_download(edit volume, bo, 200))])
+  expect plan.frees == 200
+
+  volume = saved
+  dubbed = volume.add_file(bo)
+  volume.share(dubbed, film)
+  volume.download(dubbed, 200)
+  expect volume.clean_up(plan) fails :stale_plan
+  expect volume.files_of(bo) == [dubbed] and volume.file_size(dubbed) == 3200
+  expect volume.free_blocks() == 4800
+}
+
+test "after going back to a saved copy, a plan is refused if a file is shorter than it was" {
+  var family = new_family()
+  edit volume = family.volume
+  saved = copy volume
+  volume.share_part(family.english, family.english, 0, 10)
+  plan = volume.plan_cleanup([:group(family.children)])
+
+  // It's refused even if another of its files makes up the difference.
+  volume = saved
+  volume.share_part(family.french, family.french, 0, each(0, 10))
+  expect volume.clean_up(plan) fails :stale_plan
 }
