@@ -86,7 +86,7 @@ pub table Problem | message: Str {
   no_room         | "the volume doesn't have that many free blocks"
   outside_file    | "those blocks are past the end of the file"
   file_too_large  | "a file can't have more than 2^56 blocks"
-  stale_plan      | "the volume has changed, so the plan can't free what it promised"
+  stale_plan      | "the volume has changed, so the plan no longer means what it did"
   over_limit      | "that would take a profile or a group over its limit"
 }
 

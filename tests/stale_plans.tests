@@ -201,6 +201,16 @@ test "a plan is refused once a film has been shared into one of its files" {
   expect volume.files_of(cy) == [film] and volume.file_size(film) == 3000
 }
 
+test "a stale plan is explained in words that fit one that would still free what it promised" {
+  var volume = Volume.new(8000)
+  [bo, cy] = [volume.add_profile(), volume.add_profile()]
+  [film, watching] = [add_download(edit volume, cy, 3000), volume.add_file(bo)]
+  plan = volume.plan_cleanup([:profile(bo)])
+  volume.share(watching, film)
+  shown = "{volume.clean_up(plan)}" catch problem { "{problem}" }
+  expect shown == "the volume has changed, so the plan no longer means what it did"
+}
+
 test "a plan is refused once a file has shared someone else's blocks, and so is asking about it" {
   var family = new_family()
   edit volume = family.volume
