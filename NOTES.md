@@ -1,9 +1,7 @@
 # Notes
 
 ## Open questions about the spec
-- Should a parent be able to give a file to a child who hasn't room for it under a limit? The ticket
-  for `give_file` doesn't mention limits, and rule 12 covers every call. So such a gift fails with
-  `:over_limit`, as the share that it replaces would. The app can raise the limit first.
+None.
 
 ## Rules that must always hold
 1. A block counts once in a total, however many files or members share it.

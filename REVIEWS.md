@@ -1,4 +1,7 @@
 # Reviews
+The owner has since decided every gap below. A plan is now refused once one of its files has another
+length. The rest stay as README.md gives them: a gift may not pass a limit, repeats get no limit,
+and ids and plans are only for the volume that they came from.
 
 ## 2027-01-07, at d5126fe
 **No bug found.** Everything below was tried from a separate program that had added the package.
