@@ -1,41 +1,10 @@
-import space { Excess, FileId, GroupId, Party, ProfileId, Sharer, Target, Volume }
-
-// Bo and Cy have the same 3000 blocks of picture, and 200 blocks each of their own audio. Ann has
-// no files.
-data Family {
-  ann: ProfileId,
-  bo: ProfileId,
-  cy: ProfileId,
-  english: FileId,
-  french: FileId,
-  parents: GroupId,
-  children: GroupId,
-}
-
-fn new_family() -> (Volume, Family) {
-  var volume = Volume.new(8000)
-  [ann, bo, cy] = [volume.add_profile(), volume.add_profile(), volume.add_profile()]
-  [english, french] = [volume.add_file(bo), volume.add_file(cy)]
-  volume.download(english, 3200)
-  volume.share_part(french, english, 0, 3000)
-  volume.download(french, 200)
-  [parents, children] = [volume.add_group([ann]), volume.add_group([bo, cy])]
-  (volume, Family { ann, bo, cy, english, french, parents, children })
-}
-
-// Returns the referenced total and the exclusive one.
-fn totals(volume: Volume, party: Party) -> (Int, Int) {
-  usage = match party {
-    :profile(profile) => volume.profile_usage(profile)
-    :group(group) => volume.group_usage(group)
-  }
-
-  (usage.referenced, usage.exclusive)
-}
+import space { Party, Sharer, Target }
+import ./family { Family, new_family, over, totals }
 
 test "a given file keeps its id and its blocks, and the totals follow it" {
   var (volume, family) = new_family()
-  Family { ann, bo, cy, english, french, parents, children } = family
+  Family { ann, bo, cy, english, french, children } = family
+  parents = volume.add_group([ann])
   layouts = [volume.layout(english), volume.layout(french)]
   volume.give_file(english, ann)
   expect volume.file_size(english) == 3200
@@ -64,7 +33,8 @@ test "a given file goes when its new owner does, and not when its old one does" 
 
 test "the old owner still refers to the blocks that their other files have" {
   var (volume, family) = new_family()
-  Family { ann, bo, cy, english, parents, .. } = family
+  Family { ann, bo, cy, english, .. } = family
+  parents = volume.add_group([ann])
   volume.share_part(volume.add_file(bo), english, 0, 500)
   volume.give_file(english, ann)
   expect totals(volume, :profile(bo)) == (500, 0)
@@ -93,7 +63,8 @@ test "a file that has its blocks twice is given whole, and then grows for its ne
 
 test "a file can be given, and given back, on a full volume" {
   var (volume, family) = new_family()
-  Family { ann, bo, parents, children, .. } = family
+  Family { ann, bo, children, .. } = family
+  parents = volume.add_group([ann])
   epic = volume.add_file(ann)
   volume.download(epic, 4600)
   expect volume.free_blocks() == 0
@@ -152,12 +123,13 @@ test "a file that's given to a plan's target neither spoils the plan nor goes wi
 
 test "a gift has to fit under the limits of the new owner and of their groups" {
   var (volume, family) = new_family()
-  Family { ann, bo, english, parents, .. } = family
+  Family { ann, bo, english, .. } = family
+  parents = volume.add_group([ann])
   volume.share(english, english)
   volume.set_limit(:profile(ann), 3199)
   volume.set_limit(:group(parents), 3000)
   expect volume.limits_broken_by(:give_file(english, ann))
-    == [Excess { party: :group(parents), blocks: 200 }, Excess { party: :profile(ann), blocks: 1 }]
+    == [over(:group(parents), 200), over(:profile(ann), 1)]
   expect volume.give_file(english, ann) fails :over_limit
   volume.set_limit(:profile(ann), 3200)
   expect volume.give_file(english, ann) fails :over_limit
@@ -175,8 +147,7 @@ test "a gift costs only the blocks that are new, so nothing to a group that has 
   volume.set_limit(:profile(bo), 0)
   volume.set_limit(:group(children), 0)
   volume.set_limit(:profile(cy), 3399)
-  expect volume.limits_broken_by(:give_file(english, cy))
-    == [Excess { party: :profile(cy), blocks: 1 }]
+  expect volume.limits_broken_by(:give_file(english, cy)) == [over(:profile(cy), 1)]
   volume.set_limit(:profile(cy), 3400)
   volume.give_file(english, cy)
   expect volume.give_file(english, bo) fails :over_limit

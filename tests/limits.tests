@@ -1,20 +1,5 @@
-import space { Excess, FileId, GroupId, Party, ProfileId, Volume }
-
-// Bo and Cy have the same 3000 blocks of picture, and 200 blocks each of their own audio.
-data Family { bo: ProfileId, cy: ProfileId, english: FileId, french: FileId, children: GroupId }
-
-fn new_family() -> (Volume, Family) {
-  var volume = Volume.new(8000)
-  [bo, cy] = [volume.add_profile(), volume.add_profile()]
-  [english, french] = [volume.add_file(bo), volume.add_file(cy)]
-  volume.download(english, 3200)
-  volume.share_part(french, english, 0, 3000)
-  volume.download(french, 200)
-  children = volume.add_group([bo, cy])
-  (volume, Family { bo, cy, english, french, children })
-}
-
-fn over(party: Party, blocks: Size) -> Excess { Excess { party, blocks } }
+import space { Party, Volume }
+import ./family { Family, new_family, over }
 
 test "a limit of any size can be set, replaced and cleared, and takes no space" {
   var (volume, family) = new_family()
@@ -112,8 +97,7 @@ test "the largest volume can be asked about, with limits of nothing and of every
 
 test "a join is checked against the group's limit, for the blocks that are new to the group" {
   var (volume, family) = new_family()
-  Family { bo, cy, english, children, .. } = family
-  ann = volume.add_profile()
+  Family { ann, bo, cy, english, children, .. } = family
   dubbed = volume.add_file(ann)
   volume.share_part(dubbed, english, 0, 3000)
   volume.download(dubbed, 150)
@@ -191,8 +175,7 @@ test "a block that a share has twice costs once" {
 
 test "a share is checked against every group that the owner is in now" {
   var (volume, family) = new_family()
-  Family { cy, english, french, children, .. } = family
-  ann = volume.add_profile()
+  Family { ann, cy, english, french, children, .. } = family
   dubbed = volume.add_file(ann)
   volume.share_part(dubbed, english, 0, 3000)
   volume.download(dubbed, 150)

@@ -1,88 +1,60 @@
 // An app shows a plan, and a parent confirms it later. By then it may not mean what it did.
-import space { FileId, GroupId, ProfileId, Target, Usage, Volume }
-
-// Bo and Cy have the same 3000 blocks of picture, and 200 blocks each of their own audio.
-data Family {
-  volume: Volume,
-  bo: ProfileId,
-  cy: ProfileId,
-  english: FileId,
-  french: FileId,
-  children: GroupId,
-}
-
-fn new_family() -> Family {
-  var volume = Volume.new(8000)
-  [bo, cy] = [volume.add_profile(), volume.add_profile()]
-  [english, french] = [volume.add_file(bo), volume.add_file(cy)]
-  volume.download(english, 3200)
-  volume.share_part(french, english, 0, 3000)
-  volume.download(french, 200)
-  children = volume.add_group([bo, cy])
-  Family { volume, bo, cy, english, french, children }
-}
-
-fn add_download(edit volume: Volume, owner: ProfileId, blocks: Size) -> FileId {
-  file = volume.add_file(owner)
-  volume.download(file, blocks)
-  file
-}
+import space { Target, Usage, Volume }
+import ./family { Family, add_download, new_family }
 
 test "a group's plan is refused while a member is out of the group" {
-  var family = new_family()
-  edit volume = family.volume
-  plan = volume.plan_cleanup([:group(family.children)])
+  var (volume, family) = new_family()
+  Family { bo, cy, english, french, children, .. } = family
+  plan = volume.plan_cleanup([:group(children)])
   expect plan.frees == 3400
-  volume.leave(family.children, family.cy)
+  volume.leave(children, cy)
   expect volume.clean_up(plan) fails :stale_plan
-  expect volume.files_of(family.bo) == [family.english]
-  expect volume.files_of(family.cy) == [family.french] and volume.free_blocks() == 4600
+  expect volume.files_of(bo) == [english]
+  expect volume.files_of(cy) == [french] and volume.free_blocks() == 4600
 
-  volume.join(family.children, family.cy)
+  volume.join(children, cy)
   expect volume.clean_up(plan) == 3400 and volume.free_blocks() == 8000
 }
 
 test "a disbanded group covers nothing, even once a new group has the same members" {
-  var family = new_family()
-  edit volume = family.volume
-  plan = volume.plan_cleanup([:group(family.children)])
-  volume.disband(family.children)
+  var (volume, family) = new_family()
+  Family { bo, cy, children, .. } = family
+  plan = volume.plan_cleanup([:group(children)])
+  volume.disband(children)
   expect volume.clean_up(plan) fails :stale_plan
-  _ = volume.add_group([family.bo, family.cy])
+  _ = volume.add_group([bo, cy])
   expect volume.clean_up(plan) fails :stale_plan
 }
 
 test "any one of a plan's targets is enough to cover a file" {
-  var family = new_family()
-  edit volume = family.volume
+  var (volume, family) = new_family()
+  Family { cy, french, children, .. } = family
   learners = volume.add_group([])
-  other = each(Target.profile(family.cy), :file(family.french), :group(learners))
-  plan = volume.plan_cleanup([:group(family.children), other])
-  volume.leave(family.children, family.cy)
-  volume.join(learners, family.cy)
+  other = each(Target.profile(cy), :file(french), :group(learners))
+  plan = volume.plan_cleanup([:group(children), other])
+  volume.leave(children, cy)
+  volume.join(learners, cy)
   expect volume.clean_up(plan) == 3400
 }
 
 test "a new member neither spoils a group's plan nor loses a file to it" {
-  var family = new_family()
-  edit volume = family.volume
-  plan = volume.plan_cleanup([:group(family.children)])
+  var (volume, family) = new_family()
+  Family { ann, children, .. } = family
+  plan = volume.plan_cleanup([:group(children)])
   expect plan.frees == 3400
-  ann = volume.add_profile()
   cartoon = add_download(edit volume, ann, 70)
-  volume.join(family.children, ann)
+  volume.join(children, ann)
   expect volume.clean_up(plan) == 3400
   expect volume.files_of(ann) == [cartoon] and volume.free_blocks() == 7930
 }
 
 test "targets and members with no file in a plan may go" {
-  var family = new_family()
-  edit volume = family.volume
-  ann = volume.add_profile()
+  var (volume, family) = new_family()
+  Family { ann, children, .. } = family
   parents = volume.add_group([ann])
-  volume.join(family.children, ann)
+  volume.join(children, ann)
   empty = volume.plan_cleanup([:profile(ann), :group(parents)])
-  plan = volume.plan_cleanup([:profile(ann), :group(parents), :group(family.children)])
+  plan = volume.plan_cleanup([:profile(ann), :group(parents), :group(children)])
   volume.disband(parents)
   _ = volume.remove_profile(ann)
   expect volume.clean_up(empty) == 0 and volume.free_blocks() == 4600
@@ -107,28 +79,28 @@ test "a plan is refused if it would now take the last copy of another episode" {
 }
 
 test "a plan is refused if a share and a download cancel out" {
-  var family = new_family()
-  edit volume = family.volume
-  plan = volume.plan_cleanup([:profile(family.bo)])
+  var (volume, family) = new_family()
+  Family { bo, english, french, .. } = family
+  plan = volume.plan_cleanup([:profile(bo)])
   expect plan.frees == 200
-  volume.share_part(family.french, family.english, 3000, 50)
-  volume.download(family.english, 50)
-  expect volume.profile_usage(family.bo).exclusive == 200
+  volume.share_part(french, english, 3000, 50)
+  volume.download(english, 50)
+  expect volume.profile_usage(bo).exclusive == 200
   expect volume.clean_up(plan) fails :stale_plan
   expect volume.free_blocks() == 4550
 }
 
 test "a plan goes ahead after its blocks are cut into other runs and joined again" {
-  var family = new_family()
-  edit volume = family.volume
-  plan = volume.plan_cleanup([:profile(family.bo)])
+  var (volume, family) = new_family()
+  Family { bo, cy, english, .. } = family
+  plan = volume.plan_cleanup([:profile(bo)])
   expect plan.frees == 200
-  clip = volume.add_file(family.cy)
-  volume.share_part(clip, family.english, 3020, 40)
+  clip = volume.add_file(cy)
+  volume.share_part(clip, english, 3020, 40)
   _ = volume.remove_file(clip)
-  cartoon = add_download(edit volume, family.bo, 50)
+  cartoon = add_download(edit volume, bo, 50)
   expect volume.clean_up(plan) == 200
-  expect volume.files_of(family.bo) == [cartoon] and volume.free_blocks() == 4750
+  expect volume.files_of(bo) == [cartoon] and volume.free_blocks() == 4750
 }
 
 // A plan's own files decide where the runs that it frees are cut, so this takes two copies.
@@ -212,72 +184,72 @@ test "a stale plan is explained in words that fit one that would still free what
 }
 
 test "a plan is refused once a file has shared someone else's blocks, and so is asking about it" {
-  var family = new_family()
-  edit volume = family.volume
-  plan = volume.plan_cleanup([:profile(family.bo)])
+  var (volume, family) = new_family()
+  Family { bo, english, french, children, .. } = family
+  plan = volume.plan_cleanup([:profile(bo)])
   expect plan.frees == 200
-  volume.share_part(family.english, family.french, 3000, 200)
-  expect volume.profile_usage(family.bo) == Usage { referenced: 3400, exclusive: 200 }
-  expect volume.referenced_after(plan, :profile(family.bo)) fails :stale_plan
-  expect volume.referenced_after(plan, :group(family.children)) fails :stale_plan
+  volume.share_part(english, french, 3000, 200)
+  expect volume.profile_usage(bo) == Usage { referenced: 3400, exclusive: 200 }
+  expect volume.referenced_after(plan, :profile(bo)) fails :stale_plan
+  expect volume.referenced_after(plan, :group(children)) fails :stale_plan
   expect volume.clean_up(plan) fails :stale_plan
-  expect volume.file_size(family.english) == 3400 and volume.free_blocks() == 4600
+  expect volume.file_size(english) == 3400 and volume.free_blocks() == 4600
 }
 
 test "a plan is refused once a file has shared a block that it or the plan already had" {
-  var family = new_family()
-  edit volume = family.volume
-  plan = volume.plan_cleanup([:group(family.children)])
+  var (volume, family) = new_family()
+  Family { bo, cy, english, french, children, .. } = family
+  plan = volume.plan_cleanup([:group(children)])
   expect plan.frees == 3400
-  volume.share_part(family.french, each(family.french, family.english), each(0, 3050), 1)
+  volume.share_part(french, each(french, english), each(0, 3050), 1)
   expect volume.clean_up(plan) fails :stale_plan
-  expect volume.files_of(family.bo) == [family.english]
-  expect volume.files_of(family.cy) == [family.french]
+  expect volume.files_of(bo) == [english]
+  expect volume.files_of(cy) == [french]
 
-  fresh = volume.plan_cleanup([:group(family.children)])
+  fresh = volume.plan_cleanup([:group(children)])
   expect fresh != plan
   expect fresh.frees == 3400 and volume.clean_up(fresh) == 3400 and volume.free_blocks() == 8000
 }
 
 test "adding no blocks doesn't spoil a plan, and nor does a call that's refused" {
-  var family = new_family()
-  edit volume = family.volume
-  volume.set_limit(:profile(family.bo), 3200)
-  plan = volume.plan_cleanup([:profile(family.bo)])
+  var (volume, family) = new_family()
+  Family { bo, english, french, .. } = family
+  volume.set_limit(:profile(bo), 3200)
+  plan = volume.plan_cleanup([:profile(bo)])
   expect plan.frees == 200
-  volume.download(family.english, 0)
-  volume.share_part(family.english, family.french, 0, 0)
-  expect volume.share_part(family.english, family.french, 3000, 200) fails :over_limit
-  expect volume.download(family.english, 5000) fails :no_room
+  volume.download(english, 0)
+  volume.share_part(english, french, 0, 0)
+  expect volume.share_part(english, french, 3000, 200) fails :over_limit
+  expect volume.download(english, 5000) fails :no_room
   expect volume.clean_up(plan) == 200 and volume.free_blocks() == 4800
 }
 
 test "files outside a plan may grow" {
-  var family = new_family()
-  edit volume = family.volume
-  plan = volume.plan_cleanup([:profile(family.bo)])
+  var (volume, family) = new_family()
+  Family { bo, cy, english, french, .. } = family
+  plan = volume.plan_cleanup([:profile(bo)])
   expect plan.frees == 200
-  volume.share_part(family.french, family.english, 0, 100)
-  volume.download(family.french, 30)
-  clip = volume.add_file(family.cy)
-  volume.share_part(clip, family.english, 3020, 40)
+  volume.share_part(french, english, 0, 100)
+  volume.download(french, 30)
+  clip = volume.add_file(cy)
+  volume.share_part(clip, english, 3020, 40)
   _ = volume.remove_file(clip)
-  dubbed = volume.add_file(family.bo)
-  volume.share(dubbed, family.french)
+  dubbed = volume.add_file(bo)
+  volume.share(dubbed, french)
   expect volume.clean_up(plan) == 200
-  expect volume.files_of(family.bo) == [dubbed] and volume.file_size(dubbed) == 3330
+  expect volume.files_of(bo) == [dubbed] and volume.file_size(dubbed) == 3330
   expect volume.free_blocks() == 4770
 }
 
 test "a file that's given away and back spoils a plan only if it grew meanwhile" {
-  var family = new_family()
-  edit volume = family.volume
-  plan = volume.plan_cleanup([:profile(family.bo)])
+  var (volume, family) = new_family()
+  Family { bo, cy, english, french, .. } = family
+  plan = volume.plan_cleanup([:profile(bo)])
   expect plan.frees == 200
   grows = each(true, false)
-  volume.give_file(family.english, family.cy)
-  if grows { volume.share_part(family.english, family.french, 3000, 10) }
-  volume.give_file(family.english, family.bo)
+  volume.give_file(english, cy)
+  if grows { volume.share_part(english, french, 3000, 10) }
+  volume.give_file(english, bo)
   if grows {
     expect volume.clean_up(plan) fails :stale_plan
     expect volume.free_blocks() == 4600
@@ -304,14 +276,14 @@ test "after going back to a saved copy, a plan doesn't delete a longer file" {
 }
 
 test "after going back to a saved copy, a plan is refused if a file is shorter than it was" {
-  var family = new_family()
-  edit volume = family.volume
+  var (volume, family) = new_family()
+  Family { english, french, children, .. } = family
   saved = copy volume
-  volume.share_part(family.english, family.english, 0, 10)
-  plan = volume.plan_cleanup([:group(family.children)])
+  volume.share_part(english, english, 0, 10)
+  plan = volume.plan_cleanup([:group(children)])
 
   // It's refused even if another of its files makes up the difference.
   volume = saved
-  volume.share_part(family.french, family.french, 0, each(0, 10))
+  volume.share_part(french, french, 0, each(0, 10))
   expect volume.clean_up(plan) fails :stale_plan
 }
