@@ -98,7 +98,7 @@ fn Bench.totals(self) -> List<(Int, Int)> {
   usages.map(usage => (Int(usage.referenced), Int(usage.exclusive)))
 }
 
-test "only a profile's first and last reference to a run are reported" {
+test "totals move only with a profile's first and last reference to a run" {
   var bench = Bench.new(10)
   film = bench.allocate(0, 10)
   short = bench.part(1, film, 0, 4)

@@ -1,5 +1,9 @@
-import space { Usage }
+// Making a plan, asking what it would leave, and carrying it out. Plans that have to wait are in
+// stale_plans.tests.
+import space { Party, Usage }
 import ./family { Family, new_family }
+
+// Making a plan and carrying it out
 
 test "a cleanup frees more than its parts would, and counts a repeated target once" {
   var (volume, family) = new_family()
@@ -17,32 +21,6 @@ test "a cleanup frees more than its parts would, and counts a repeated target on
   expect volume.clean_up(plan) fails :stale_plan
 }
 
-test "a plan is refused if it would now free less" {
-  var (volume, family) = new_family()
-  Family { bo, english, french, .. } = family
-  plan = volume.plan_cleanup([:profile(bo)])
-  volume.share_part(french, english, 3199, 1)
-  expect volume.clean_up(plan) fails :stale_plan
-  expect volume.file_size(english) == 3200
-}
-
-test "a plan is refused if it would now take the last copy of a film" {
-  var (volume, family) = new_family()
-  Family { bo, french, .. } = family
-  plan = volume.plan_cleanup([:profile(bo)])
-  _ = volume.remove_file(french)
-  expect volume.clean_up(plan) fails :stale_plan
-}
-
-test "a later download neither spoils a plan nor is deleted by it" {
-  var (volume, family) = new_family()
-  Family { bo, .. } = family
-  plan = volume.plan_cleanup([:profile(bo)])
-  cartoon = volume.add_file(bo)
-  volume.download(cartoon, 50)
-  expect volume.clean_up(plan) == 200 and volume.files_of(bo) == [cartoon]
-}
-
 test "a target that has gone is refused" {
   var (volume, family) = new_family()
   Family { bo, english, french, .. } = family
@@ -54,25 +32,42 @@ test "a target that has gone is refused" {
   expect volume.plan_cleanup([:file(french), :file(english)]) fails :unknown_file
 }
 
-test "a plan is refused if it would free as much as it promised, but of other blocks" {
-  var (volume, family) = new_family()
-  Family { bo, cy, english, french, .. } = family
-  plan = volume.plan_cleanup([:profile(bo)])
-  _ = volume.remove_file(french)
-  kept = volume.add_file(cy)
-  volume.share_part(kept, english, 200, 3000)
+// What a plan would leave
 
-  // Bo's audio was to go. What would go now is the last copy of the picture's first 200 blocks.
-  expect volume.clean_up(plan) fails :stale_plan
-  expect volume.free_blocks() == 4800
-  expect volume.profile_usage(cy) == Usage { referenced: 3000, exclusive: 0 }
+test "a plan may take far more off a total than it frees, and a new limit doesn't spoil it" {
+  var (volume, family) = new_family()
+  Family { bo, cy, english, children, .. } = family
+  volume.share_part(volume.add_file(bo), english, 0, 500)
+  plan = volume.plan_cleanup([:file(english)])
+  expect plan.frees == 200
+  parties = [Party.profile(bo), :profile(cy), :group(children)]
+  expect parties.map(party => volume.referenced_after(plan, party)) == [500, 3200, 3200]
+
+  volume.set_limit(:profile(bo), 0)
+  expect volume.clean_up(plan) == 200
+  expect volume.profile_usage(bo).referenced == 500
+  expect volume.profile_usage(cy).referenced == 3200
+  expect volume.group_usage(children).referenced == 3200
+  expect volume.referenced_after(plan, :profile(bo)) fails :stale_plan
 }
 
-test "a group's plan doesn't delete the files of a member who has since left" {
+test "what a plan would leave follows changes that don't make it stale" {
   var (volume, family) = new_family()
-  Family { bo, cy, french, children, .. } = family
+  Family { bo, english, french, .. } = family
+  plan = volume.plan_cleanup([:file(english)])
+  expect volume.referenced_after(plan, :profile(bo)) == 0
+  volume.share_part(volume.add_file(bo), french, 2990, 30)
+  expect volume.referenced_after(plan, :profile(bo)) == 30
+  expect volume.referenced_after(plan, :group(volume.add_group([bo]))) == 30
+}
+
+test "an id that names nothing is refused before a stale plan is" {
+  var (volume, family) = new_family()
+  Family { bo, cy, children, .. } = family
   plan = volume.plan_cleanup([:group(children)])
-  volume.leave(children, cy)
-  expect volume.clean_up(plan) fails :stale_plan
-  expect volume.files_of(cy) == [french]
+  _ = volume.remove_profile(bo)
+  volume.disband(children)
+  expect volume.referenced_after(plan, :profile(bo)) fails :unknown_profile
+  expect volume.referenced_after(plan, :group(children)) fails :unknown_group
+  expect volume.referenced_after(plan, :profile(cy)) fails :stale_plan
 }

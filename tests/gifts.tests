@@ -1,5 +1,7 @@
-import space { Party, Sharer, Target }
+import space { Party, Sharer }
 import ./family { Family, new_family, over, totals }
+
+// What a gift changes
 
 test "a given file keeps its id and its blocks, and the totals follow it" {
   var (volume, family) = new_family()
@@ -88,38 +90,7 @@ test "giving a file to its owner does nothing, and an empty file can be given" {
   expect totals(volume, :profile(bo)) == (3200, 200) and totals(volume, :profile(cy)) == (3200, 200)
 }
 
-test "a gift is refused for an unknown file before an unknown profile" {
-  var (volume, family) = new_family()
-  Family { ann, bo, english, french, .. } = family
-  _ = volume.remove_profile(ann)
-  _ = volume.remove_file(french)
-  expect volume.give_file(english, ann) fails :unknown_profile
-  expect volume.give_file(french, bo) fails :unknown_file
-  expect volume.give_file(french, ann) fails :unknown_file
-  expect volume.files_of(bo) == [english] and totals(volume, :profile(bo)) == (3200, 3200)
-}
-
-test "a plan is refused while one of its files has another owner, even one that it covers" {
-  var (volume, family) = new_family()
-  Family { ann, bo, cy, english, children, .. } = family
-  plan = volume.plan_cleanup([each(Target.file(english), :profile(bo), :group(children))])
-  volume.give_file(english, each(ann, cy))
-  expect volume.clean_up(plan) fails :stale_plan
-  expect volume.referenced_after(plan, :profile(bo)) fails :stale_plan
-  expect volume.file_size(english) == 3200
-
-  volume.give_file(english, bo)
-  expect volume.clean_up(plan) == plan.frees
-}
-
-test "a file that's given to a plan's target neither spoils the plan nor goes with it" {
-  var (volume, family) = new_family()
-  Family { bo, french, .. } = family
-  plan = volume.plan_cleanup([:profile(bo)])
-  volume.give_file(french, bo)
-  expect volume.referenced_after(plan, :profile(bo)) == 3200
-  expect volume.clean_up(plan) == 200 and volume.files_of(bo) == [french]
-}
+// Gifts under limits
 
 test "a gift has to fit under the limits of the new owner and of their groups" {
   var (volume, family) = new_family()
@@ -161,6 +132,19 @@ test "far over a limit, a gift that raises no total goes ahead" {
   for party in [Party.profile(bo), :profile(cy), :group(children)] { volume.set_limit(party, 0) }
   for file in [english, clip, volume.add_file(cy)] { volume.give_file(file, bo) }
   expect volume.files_of(bo).size == 3 and totals(volume, :profile(bo)) == (3200, 200)
+}
+
+// Ids that name nothing
+
+test "a gift is refused for an unknown file before an unknown profile" {
+  var (volume, family) = new_family()
+  Family { ann, bo, english, french, .. } = family
+  _ = volume.remove_profile(ann)
+  _ = volume.remove_file(french)
+  expect volume.give_file(english, ann) fails :unknown_profile
+  expect volume.give_file(french, bo) fails :unknown_file
+  expect volume.give_file(french, ann) fails :unknown_file
+  expect volume.files_of(bo) == [english] and totals(volume, :profile(bo)) == (3200, 3200)
 }
 
 test "a gift with an id that names nothing keeps that problem under a limit" {

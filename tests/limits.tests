@@ -1,6 +1,8 @@
 import space { Party, Volume }
 import ./family { Family, new_family, over }
 
+// Setting a limit
+
 test "a limit of any size can be set, replaced and cleared, and takes no space" {
   var (volume, family) = new_family()
   Family { bo, cy, children, .. } = family
@@ -42,6 +44,8 @@ test "a limit ends with its profile or group, and no later one inherits it" {
   volume.download(volume.add_file(dee), 4800)
 }
 
+// Downloads and room
+
 test "a download has to fit under its owner's limit and its owner's groups'" {
   var (volume, family) = new_family()
   Family { bo, cy, english, children, .. } = family
@@ -60,27 +64,6 @@ test "a download has to fit under its owner's limit and its owner's groups'" {
   expect volume.room_for(bo) == 100 and volume.room_for(cy) == 4400
 }
 
-test "a call that's wrong in another way keeps that problem" {
-  var (volume, family) = new_family()
-  Family { bo, english, french, .. } = family
-  volume.set_limit(:profile(bo), 0)
-  gone = volume.add_file(bo)
-  _ = volume.remove_file(gone)
-  expect volume.download(english, 4601) fails :no_room
-  expect volume.limits_broken_by(:download(english, 4601)) fails :no_room
-  expect volume.download(english, 1 << 56) fails :file_too_large
-  expect volume.limits_broken_by(:download(english, 1 << 56)) fails :file_too_large
-  expect volume.download(gone, 1) fails :unknown_file
-  expect volume.limits_broken_by(:download(gone, 1)) fails :unknown_file
-  expect volume.share_part(english, french, 3000, 201) fails :outside_file
-  expect volume.limits_broken_by(:share_part(english, french, 3000, 201)) fails :outside_file
-  for (file, source) in [(gone, french), (english, gone)] {
-    expect volume.share(file, source) fails :unknown_file
-    expect volume.limits_broken_by(:share(file, source)) fails :unknown_file
-    expect volume.limits_broken_by(:share_part(file, source, 0, 0)) fails :unknown_file
-  }
-}
-
 test "the largest volume can be asked about, with limits of nothing and of everything" {
   var volume = Volume.new(1 << 56)
   bo = volume.add_profile()
@@ -95,51 +78,7 @@ test "the largest volume can be asked about, with limits of nothing and of every
   expect Set.of(tied) == Set.of([over(:group(alone), 1 << 56), over(:group(also), 1 << 56)])
 }
 
-test "a join is checked against the group's limit, for the blocks that are new to the group" {
-  var (volume, family) = new_family()
-  Family { ann, bo, cy, english, children, .. } = family
-  dubbed = volume.add_file(ann)
-  volume.share_part(dubbed, english, 0, 3000)
-  volume.download(dubbed, 150)
-  volume.set_limit(:group(children), 3500)
-  expect volume.limits_broken_by(:join(children, ann)) == [over(:group(children), 50)]
-  expect volume.join(children, ann) fails :over_limit
-  expect Set.of(volume.members_of(children)) == Set.of([bo, cy])
-
-  // Her own limit has no say, since her own total stays as it is.
-  volume.set_limit(:profile(ann), 0)
-  volume.set_limit(:group(children), 3550)
-  volume.join(children, ann)
-  expect volume.group_usage(children).referenced == 3550
-}
-
-test "far over a limit, leaving, deleting, disbanding and making a group all work" {
-  var (volume, family) = new_family()
-  Family { bo, cy, english, children, .. } = family
-  plan = volume.plan_cleanup([:profile(cy)])
-  for party in [Party.profile(bo), :profile(cy), :group(children)] { volume.set_limit(party, 0) }
-  expect volume.group_usage(volume.add_group([bo, cy])).referenced == 3400
-  volume.leave(children, cy)
-  expect volume.join(children, cy) fails :over_limit
-  expect volume.clean_up(plan) == 200
-  volume.join(children, cy)
-  expect volume.remove_file(english) == 3200
-  volume.disband(children)
-}
-
-test "a share that would make a file too long keeps that problem" {
-  var volume = Volume.new(1 << 56)
-  [bo, cy] = [volume.add_profile(), volume.add_profile()]
-  [epic, short] = [volume.add_file(bo), volume.add_file(cy)]
-  volume.download(epic, (1 << 56) - 2)
-  volume.download(short, 2)
-  volume.share(short, short)
-  volume.set_limit(:profile(cy), 0)
-  expect volume.share(short, epic) fails :file_too_large
-  expect volume.limits_broken_by(:share(short, epic)) fails :file_too_large
-  expect volume.limits_broken_by(:share_part(short, epic, 0, (1 << 56) - 4))
-    == [over(:profile(cy), (1 << 56) - 2)]
-}
+// Shares
 
 test "a share may reach a limit exactly, and blocks that are already referred to cost nothing" {
   var (volume, family) = new_family()
@@ -190,6 +129,28 @@ test "a share is checked against every group that the owner is in now" {
   volume.share_part(french, english, 3000, 10)
 }
 
+// Joins
+
+test "a join is checked against the group's limit, for the blocks that are new to the group" {
+  var (volume, family) = new_family()
+  Family { ann, bo, cy, english, children, .. } = family
+  dubbed = volume.add_file(ann)
+  volume.share_part(dubbed, english, 0, 3000)
+  volume.download(dubbed, 150)
+  volume.set_limit(:group(children), 3500)
+  expect volume.limits_broken_by(:join(children, ann)) == [over(:group(children), 50)]
+  expect volume.join(children, ann) fails :over_limit
+  expect Set.of(volume.members_of(children)) == Set.of([bo, cy])
+
+  // Her own limit has no say, since her own total stays as it is.
+  volume.set_limit(:profile(ann), 0)
+  volume.set_limit(:group(children), 3550)
+  volume.join(children, ann)
+  expect volume.group_usage(children).referenced == 3550
+}
+
+// Totals that are already above their limits
+
 test "a total that's above its limit can't rise, but calls that don't raise it go ahead" {
   var (volume, family) = new_family()
   Family { bo, english, french, children, .. } = family
@@ -206,40 +167,53 @@ test "a total that's above its limit can't rise, but calls that don't raise it g
   volume.join(children, bo)
 }
 
-test "a plan may take far more off a total than it frees, and a new limit doesn't spoil it" {
+test "far over a limit, leaving, deleting, disbanding and making a group all work" {
   var (volume, family) = new_family()
   Family { bo, cy, english, children, .. } = family
-  volume.share_part(volume.add_file(bo), english, 0, 500)
-  plan = volume.plan_cleanup([:file(english)])
-  expect plan.frees == 200
-  parties = [Party.profile(bo), :profile(cy), :group(children)]
-  expect parties.map(party => volume.referenced_after(plan, party)) == [500, 3200, 3200]
-
-  volume.set_limit(:profile(bo), 0)
+  plan = volume.plan_cleanup([:profile(cy)])
+  for party in [Party.profile(bo), :profile(cy), :group(children)] { volume.set_limit(party, 0) }
+  expect volume.group_usage(volume.add_group([bo, cy])).referenced == 3400
+  volume.leave(children, cy)
+  expect volume.join(children, cy) fails :over_limit
   expect volume.clean_up(plan) == 200
-  expect volume.profile_usage(bo).referenced == 500
-  expect volume.profile_usage(cy).referenced == 3200
-  expect volume.group_usage(children).referenced == 3200
-  expect volume.referenced_after(plan, :profile(bo)) fails :stale_plan
+  volume.join(children, cy)
+  expect volume.remove_file(english) == 3200
+  volume.disband(children)
 }
 
-test "what a plan would leave follows changes that don't make it stale" {
+// Calls that are refused for another reason
+
+test "a call that's wrong in another way keeps that problem" {
   var (volume, family) = new_family()
   Family { bo, english, french, .. } = family
-  plan = volume.plan_cleanup([:file(english)])
-  expect volume.referenced_after(plan, :profile(bo)) == 0
-  volume.share_part(volume.add_file(bo), french, 2990, 30)
-  expect volume.referenced_after(plan, :profile(bo)) == 30
-  expect volume.referenced_after(plan, :group(volume.add_group([bo]))) == 30
+  volume.set_limit(:profile(bo), 0)
+  gone = volume.add_file(bo)
+  _ = volume.remove_file(gone)
+  expect volume.download(english, 4601) fails :no_room
+  expect volume.limits_broken_by(:download(english, 4601)) fails :no_room
+  expect volume.download(english, 1 << 56) fails :file_too_large
+  expect volume.limits_broken_by(:download(english, 1 << 56)) fails :file_too_large
+  expect volume.download(gone, 1) fails :unknown_file
+  expect volume.limits_broken_by(:download(gone, 1)) fails :unknown_file
+  expect volume.share_part(english, french, 3000, 201) fails :outside_file
+  expect volume.limits_broken_by(:share_part(english, french, 3000, 201)) fails :outside_file
+  for (file, source) in [(gone, french), (english, gone)] {
+    expect volume.share(file, source) fails :unknown_file
+    expect volume.limits_broken_by(:share(file, source)) fails :unknown_file
+    expect volume.limits_broken_by(:share_part(file, source, 0, 0)) fails :unknown_file
+  }
 }
 
-test "an id that names nothing is refused before a stale plan is" {
-  var (volume, family) = new_family()
-  Family { bo, cy, children, .. } = family
-  plan = volume.plan_cleanup([:group(children)])
-  _ = volume.remove_profile(bo)
-  volume.disband(children)
-  expect volume.referenced_after(plan, :profile(bo)) fails :unknown_profile
-  expect volume.referenced_after(plan, :group(children)) fails :unknown_group
-  expect volume.referenced_after(plan, :profile(cy)) fails :stale_plan
+test "a share that would make a file too long keeps that problem" {
+  var volume = Volume.new(1 << 56)
+  [bo, cy] = [volume.add_profile(), volume.add_profile()]
+  [epic, short] = [volume.add_file(bo), volume.add_file(cy)]
+  volume.download(epic, (1 << 56) - 2)
+  volume.download(short, 2)
+  volume.share(short, short)
+  volume.set_limit(:profile(cy), 0)
+  expect volume.share(short, epic) fails :file_too_large
+  expect volume.limits_broken_by(:share(short, epic)) fails :file_too_large
+  expect volume.limits_broken_by(:share_part(short, epic, 0, (1 << 56) - 4))
+    == [over(:profile(cy), (1 << 56) - 2)]
 }
