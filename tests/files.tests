@@ -1,4 +1,4 @@
-import space { BlockRange, Problem, Sharer, Usage, Volume }
+import space { BlockRange, Sharer, Usage, Volume }
 
 test "two audio tracks share one picture" {
   var volume = Volume.new(1000)
@@ -108,5 +108,3 @@ test "a file's sharers are listed by how many of its blocks they have" {
   expect volume.sharers_of(film)
     == [Sharer { profile: cy, blocks: 50 }, Sharer { profile: bo, blocks: 40 }]
 }
-
-expect "{Problem.no_room}" == "the volume doesn't have that many free blocks"

@@ -1,5 +1,5 @@
-import space { Party, Volume }
-import ./family { Family, new_family, over }
+import space { Party, Sharer, Volume }
+import ./family { Family, new_family, over, totals }
 
 // Setting a limit
 
@@ -42,6 +42,18 @@ test "a limit ends with its profile or group, and no later one inherits it" {
   expect volume.room_for(bo) fails :unknown_profile
   expect volume.room_for(dee) == 4800
   volume.download(volume.add_file(dee), 4800)
+}
+
+test "a copy of a volume has its limits and takes its plans, and then goes its own way" {
+  var (volume, family) = new_family()
+  Family { bo, children, .. } = family
+  volume.set_limit(:group(children), 3500)
+  plan = volume.plan_cleanup([:profile(bo)])
+  var twin = copy volume
+  expect twin.clean_up(plan) == 200 and twin.room_for(bo) == 300
+  twin.clear_limit(:group(children))
+  expect twin.room_for(bo) == 4800
+  expect volume.room_for(bo) == 100 and volume.clean_up(plan) == 200
 }
 
 // Downloads and room
@@ -93,6 +105,22 @@ test "a share may reach a limit exactly, and blocks that are already referred to
 
   expect volume.download(french, 1) fails :over_limit
   volume.download(french, 0)
+}
+
+test "a share across two pieces of its source costs the blocks of both" {
+  var (volume, family) = new_family()
+  Family { ann, bo, cy, french, children, .. } = family
+  clip = volume.add_file(ann)
+  volume.set_limit(:profile(ann), 199)
+  expect volume.limits_broken_by(:share_part(clip, french, 2900, 200)) == [over(:profile(ann), 1)]
+
+  volume.set_limit(:profile(ann), 200)
+  volume.share_part(clip, french, 2900, 200)
+  expect volume.layout(clip).map(range => (range.start, range.size)) == [(2900, 100), (3200, 100)]
+  expect volume.sharers_of(clip)
+    == [Sharer { profile: cy, blocks: 200 }, Sharer { profile: bo, blocks: 100 }]
+  expect totals(volume, :profile(cy)) == (3200, 100)
+  expect totals(volume, :group(children)) == (3400, 3200)
 }
 
 test "a block that a share has twice costs once" {
