@@ -146,9 +146,9 @@ fn position<T: Any>(items: [T], pick: Pick) -> Int? {
 }
 
 // The model knows things by the volume's ids, so it wouldn't notice by itself if two were equal.
-fn expect_new(edit issued: Set<Target>, id: Target) {
-  expect not issued.has(id) and issued.all(earlier => earlier != id)
-  issued.add(id)
+fn Pair.expect_new(edit self, id: Target) {
+  expect not @issued.has(id) and @issued.all(earlier => earlier != id)
+  @issued.add(id)
 }
 
 fn make_call(edit volume: Volume, request: Request) {
@@ -162,161 +162,197 @@ fn make_call(edit volume: Volume, request: Request) {
 }
 
 // Asks what's in a call's way, and then makes it. `after` is the model as the call would leave it.
-fn attempt(edit volume: Volume, edit model: Model, request: Request, take after: Model) {
-  expected = model.excesses(after)
-  broken = volume.limits_broken_by(request)
+fn Pair.attempt(edit self, request: Request, take after: Model) {
+  expected = @model.excesses(after)
+  broken = @volume.limits_broken_by(request)
   expect Map.of(broken, each => (each.party, Int(each.blocks))) == expected
   expect broken.map(each => Int(each.blocks)) == expected.values().sorted().reversed()
   if expected.is_empty() {
-    make_call(edit volume, request)
-    model = after
+    make_call(edit @volume, request)
+    @model = after
   } else {
-    expect make_call(edit volume, request) fails :over_limit
+    expect make_call(edit @volume, request) fails :over_limit
   }
 }
 
+// Each step makes a call on both the volume and the model, or does nothing if there's nothing to
+// pick.
 fn Pair.step(edit self, step: Step) {
-  edit volume = @volume
-  edit model = @model
   match step {
-    :add_profile => {
-      id = volume.add_profile()
-      expect_new(edit @issued, :profile(id))
-      model.profiles.push(id)
-    }
-    :remove_profile(pick) => {
-      profile = model.profiles.remove(position(model.profiles, pick) else return)
-      expect volume.remove_profile(profile) == model.delete(file => file.owner == profile)
-      for edit group in model.groups { group.members.retain(member => member != profile) }
-    }
-    :add_group(pick, other_pick) => {
-      members = [pick, other_pick].filter_map(n => model.profiles[try position(model.profiles, n)])
-      id = volume.add_group(members)
-      expect_new(edit @issued, :group(id))
-      model.groups.push(PlainGroup { id, members })
-    }
-    :disband(pick) =>
-      volume.disband(model.groups.remove(position(model.groups, pick) else return).id)
-    :join(pick, profile_pick) => {
-      profile = model.profiles[position(model.profiles, profile_pick) else return]
-      at = position(model.groups, pick) else return
-      var after = copy model
-      after.groups[at].members.push(profile)
-      attempt(edit volume, edit model, :join(after.groups[at].id, profile), after)
-    }
-    :leave(pick, profile_pick) => {
-      profile = model.profiles[position(model.profiles, profile_pick) else return]
-      edit group = model.groups[position(model.groups, pick) else return]
-      volume.leave(group.id, profile)
-      group.members.retain(member => member != profile)
-    }
-    :add_file(pick) => {
-      owner = model.profiles[position(model.profiles, pick) else return]
-      id = volume.add_file(owner)
-      expect_new(edit @issued, :file(id))
-      model.files.push(PlainFile { id, owner })
-    }
-    :download(pick, blocks) => {
-      to = position(model.files, pick) else return
-      request = Request.download(model.files[to].id, blocks)
-      if blocks > model.free_blocks() {
-        expect volume.limits_broken_by(request) fails :no_room
-        expect make_call(edit volume, request) fails :no_room
-        return
-      }
-
-      var after = copy model
-      after.files[to].blocks.append(List.filled_by(blocks, n => model.downloaded + n))
-      after.downloaded += blocks
-      attempt(edit volume, edit model, request, after)
-    }
-    :share(pick, source_pick) => {
-      to = position(model.files, pick) else return
-      source = copy model.files[source_pick % model.files.size]
-      if source.blocks.size > 60 { return }  // Files would double until the model couldn't keep up.
-      var after = copy model
-      after.files[to].blocks.extend(source.blocks)
-      attempt(edit volume, edit model, :share(after.files[to].id, source.id), after)
-    }
-    :share_part(pick, source_pick, offset_pick, blocks) => {
-      to = position(model.files, pick) else return
-      source = copy model.files[source_pick % model.files.size]
-      offset = offset_pick * source.blocks.size / 15
-      request = Request.share_part(model.files[to].id, source.id, offset, blocks)
-      if offset + blocks > source.blocks.size {
-        expect volume.limits_broken_by(request) fails :outside_file
-        expect make_call(edit volume, request) fails :outside_file
-        return
-      }
-
-      var after = copy model
-      after.files[to].blocks.extend(source.blocks[offset..offset + blocks])
-      attempt(edit volume, edit model, request, after)
-    }
-    :give_file(pick, profile_pick) => {
-      at = position(model.files, pick) else return
-      profile = model.profiles[profile_pick % model.profiles.size]
-      var after = copy model
-      after.files[at].owner = profile
-      layouts = model.files.map(file => volume.layout(file.id))
-      attempt(edit volume, edit model, :give_file(after.files[at].id, profile), after)
-      expect model.files.map(file => volume.layout(file.id)) == layouts
-    }
-    :remove_file(pick) => {
-      id = model.files[position(model.files, pick) else return].id
-      expect volume.remove_file(id) == model.delete(file => file.id == id)
-    }
-    :plan(picks) => {
-      targets = picks.filter_map(pick => model.target(pick))
-      plan = volume.plan_cleanup(targets)
-      doomed = model.covered_by(targets)
-      expect Set.of(plan.files) == Set.of(doomed.map(file => file.id))
-      blocks = model.would_free(plan.files)
-      expect plan.files.size == doomed.size and plan.frees == blocks.size
-      @planned = Planned { plan, targets, files: doomed, blocks }
-    }
-    // Any steps may have come since the plan, including this one.
-    :clean_up => {
-      planned = @planned else return
-      plan = planned.plan
-      if model.allows(planned) {
-        foretold = model.parties().map(party => Int(volume.referenced_after(plan, party)))
-        expect volume.clean_up(plan) == model.delete(file => plan.files.has(file.id))
-        expect foretold == model.parties().map(party => model.referenced(party))
-      } else {
-        for party in model.parties() {
-          expect volume.referenced_after(plan, party) fails :stale_plan
-        }
-
-        expect volume.clean_up(plan) fails :stale_plan
-      }
-    }
-    // The limit is near the present total, on either side of it, so that it's likely to matter.
-    :set_limit(pick, size_pick) => {
-      party = model.party(pick) else return
-      limit = max(model.referenced(party) + size_pick - 4, 0)
-      volume.set_limit(party, limit)
-      model.limits[party] = limit
-    }
-    :clear_limit(pick) => {
-      party = model.party(pick) else return
-      volume.clear_limit(party)
-      _ = model.limits.swap_remove(party)
-    }
+    :add_profile => @add_profile()
+    :remove_profile(profile) => @remove_profile(profile)
+    :add_group(member, other_member) => @add_group([member, other_member])
+    :disband(group) => @disband(group)
+    :join(group, profile) => @join(group, profile)
+    :leave(group, profile) => @leave(group, profile)
+    :add_file(owner) => @add_file(owner)
+    :download(file, blocks) => @download(file, blocks)
+    :share(file, source) => @share(file, source)
+    :share_part(file, source, offset, blocks) => @share_part(file, source, offset, blocks)
+    :give_file(file, profile) => @give_file(file, profile)
+    :remove_file(file) => @remove_file(file)
+    :plan(targets) => @plan(targets)
+    :clean_up => @clean_up()
+    :set_limit(party, size) => @set_limit(party, size)
+    :clear_limit(party) => @clear_limit(party)
   }
 }
+
+fn Pair.add_profile(edit self) {
+  id = @volume.add_profile()
+  @expect_new(:profile(id))
+  @model.profiles.push(id)
+}
+
+fn Pair.remove_profile(edit self, pick: Pick) {
+  profile = @model.profiles.remove(position(@model.profiles, pick) else return)
+  expect @volume.remove_profile(profile) == @model.delete(file => file.owner == profile)
+  for edit group in @model.groups { group.members.retain(member => member != profile) }
+}
+
+fn Pair.add_group(edit self, picks: [Pick]) {
+  members = picks.filter_map(pick => @model.profile(pick))
+  id = @volume.add_group(members)
+  @expect_new(:group(id))
+  @model.groups.push(PlainGroup { id, members })
+}
+
+fn Pair.disband(edit self, pick: Pick) {
+  group = @model.groups.remove(position(@model.groups, pick) else return)
+  @volume.disband(group.id)
+}
+
+fn Pair.join(edit self, pick: Pick, profile_pick: Pick) {
+  profile = @model.profile(profile_pick) else return
+  at = position(@model.groups, pick) else return
+  var after = copy @model
+  after.groups[at].members.push(profile)
+  @attempt(:join(after.groups[at].id, profile), after)
+}
+
+fn Pair.leave(edit self, pick: Pick, profile_pick: Pick) {
+  profile = @model.profile(profile_pick) else return
+  edit group = @model.groups[position(@model.groups, pick) else return]
+  @volume.leave(group.id, profile)
+  group.members.retain(member => member != profile)
+}
+
+fn Pair.add_file(edit self, pick: Pick) {
+  owner = @model.profile(pick) else return
+  id = @volume.add_file(owner)
+  @expect_new(:file(id))
+  @model.files.push(PlainFile { id, owner })
+}
+
+fn Pair.download(edit self, pick: Pick, blocks: Size) {
+  to = position(@model.files, pick) else return
+  request = Request.download(@model.files[to].id, blocks)
+  if blocks > @model.free_blocks() {
+    expect @volume.limits_broken_by(request) fails :no_room
+    expect make_call(edit @volume, request) fails :no_room
+    return
+  }
+
+  var after = copy @model
+  after.files[to].blocks.append(List.filled_by(blocks, n => @model.downloaded + n))
+  after.downloaded += blocks
+  @attempt(request, after)
+}
+
+fn Pair.share(edit self, pick: Pick, source_pick: Pick) {
+  to = position(@model.files, pick) else return
+  source = copy @model.files[source_pick % @model.files.size]
+  if source.blocks.size > 60 { return }  // Files would double until the model couldn't keep up.
+  var after = copy @model
+  after.files[to].blocks.extend(source.blocks)
+  @attempt(:share(after.files[to].id, source.id), after)
+}
+
+fn Pair.share_part(edit self, pick: Pick, source_pick: Pick, offset_pick: Pick, blocks: Size) {
+  to = position(@model.files, pick) else return
+  source = copy @model.files[source_pick % @model.files.size]
+  offset = offset_pick * source.blocks.size / 15
+  request = Request.share_part(@model.files[to].id, source.id, offset, blocks)
+  if offset + blocks > source.blocks.size {
+    expect @volume.limits_broken_by(request) fails :outside_file
+    expect make_call(edit @volume, request) fails :outside_file
+    return
+  }
+
+  var after = copy @model
+  after.files[to].blocks.extend(source.blocks[offset..offset + blocks])
+  @attempt(request, after)
+}
+
+fn Pair.give_file(edit self, pick: Pick, profile_pick: Pick) {
+  at = position(@model.files, pick) else return
+  profile = @model.profiles[profile_pick % @model.profiles.size]
+  var after = copy @model
+  after.files[at].owner = profile
+  layouts = @model.files.map(file => @volume.layout(file.id))
+  @attempt(:give_file(after.files[at].id, profile), after)
+  expect @model.files.map(file => @volume.layout(file.id)) == layouts
+}
+
+fn Pair.remove_file(edit self, pick: Pick) {
+  id = @model.files[position(@model.files, pick) else return].id
+  expect @volume.remove_file(id) == @model.delete(file => file.id == id)
+}
+
+fn Pair.plan(edit self, picks: [Pick]) {
+  targets = picks.filter_map(pick => @model.target(pick))
+  plan = @volume.plan_cleanup(targets)
+  doomed = @model.covered_by(targets)
+  expect Set.of(plan.files) == Set.of(doomed.map(file => file.id))
+  blocks = @model.would_free(plan.files)
+  expect plan.files.size == doomed.size and plan.frees == blocks.size
+  @planned = Planned { plan, targets, files: doomed, blocks }
+}
+
+// Any steps may have come since the plan, including this one.
+fn Pair.clean_up(edit self) {
+  planned = @planned else return
+  plan = planned.plan
+  if @model.allows(planned) {
+    foretold = @model.parties().map(party => Int(@volume.referenced_after(plan, party)))
+    expect @volume.clean_up(plan) == @model.delete(file => plan.files.has(file.id))
+    expect foretold == @model.parties().map(party => @model.referenced(party))
+  } else {
+    for party in @model.parties() {
+      expect @volume.referenced_after(plan, party) fails :stale_plan
+    }
+
+    expect @volume.clean_up(plan) fails :stale_plan
+  }
+}
+
+// The limit is near the present total, on either side of it, so that it's likely to matter.
+fn Pair.set_limit(edit self, pick: Pick, size_pick: Pick) {
+  party = @model.party(pick) else return
+  limit = max(@model.referenced(party) + size_pick - 4, 0)
+  @volume.set_limit(party, limit)
+  @model.limits[party] = limit
+}
+
+fn Pair.clear_limit(edit self, pick: Pick) {
+  party = @model.party(pick) else return
+  @volume.clear_limit(party)
+  _ = @model.limits.swap_remove(party)
+}
+
+fn Model.profile(self, pick: Pick) -> ProfileId? { @profiles[try position(@profiles, pick)] }
 
 fn Model.target(self, pick: Pick) -> Target? {
   match pick {
     0..=9 => :file(@files[try position(@files, pick)].id)
-    10..=12 => :profile(@profiles[try position(@profiles, pick)])
+    10..=12 => :profile(try @profile(pick))
     else => :group(@groups[try position(@groups, pick)].id)
   }
 }
 
 fn Model.party(self, pick: Pick) -> Party? {
   if pick < 8 {
-    :profile(@profiles[try position(@profiles, pick)])
+    :profile(try @profile(pick))
   } else {
     :group(@groups[@groups.size - 1 - try position(@groups, pick)].id)
   }
