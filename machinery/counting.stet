@@ -1,0 +1,213 @@
+// Answers questions about some files by visiting their runs. None of this changes the volume.
+part of space
+
+fn Volume.extents_of(self, files: [FileId]) -> List<Extent> {
+  proved require files.all_distinct(file => file), every file in files { @files.has(file) }
+  claim @are_extents_of(result, files)
+
+  var extents = List<Extent>()
+  for done, file in files {
+    for at, piece in @files.at(file).pieces {
+      invariant @are_extents_up_to(extents, files[..done], file, at)
+
+      extents.push(piece.extent)
+    }
+  }
+
+  extents
+}
+
+// What a profile adds to a group's totals by being a member.
+fn Volume.contribution(self, group: GroupId, profile: ProfileId) -> Usage {
+  proved require @profiles.has(profile)
+  spec held = @runs.held
+  claim result.referenced == range_list(0, @capacity)
+    .count(block => @ledger.adds_reference(group.slot, profile.slot, held, block))
+  claim result.exclusive == range_list(0, @capacity)
+    .count(block => @ledger.adds_exclusive(group.slot, profile.slot, held, block))
+
+  var total = Usage {}, sweep = @runs.sweep(@extents_of(@profiles.at(profile).folder))
+  spec extents = sweep.given
+  spec var counted = 0
+  proof folder_covers_holds(self, profile, extents)
+  while sweep.next(@runs) is some(run) {
+    invariant sweep.is_over(@runs), sweep.given == extents, counted == sweep.reached <= @capacity
+    invariant total.referenced == range_list(0, counted)
+      .count(block => @ledger.adds_reference(group.slot, profile.slot, held, block))
+    invariant total.exclusive == range_list(0, counted)
+      .count(block => @ledger.adds_exclusive(group.slot, profile.slot, held, block))
+    decreases (1 << 56) - sweep.reached
+
+    spec start = sweep.reached - run.size
+    proof @ledger.read_run(
+      held, @capacity, group.slot, profile.slot, run.holders, start, sweep.reached,
+    )
+    part = @ledger.contribution(group.slot, profile.slot, run.holders, run.size)
+    proof holds.count_run(
+      counted,
+      start,
+      sweep.reached,
+      part.referenced > 0,
+      block => @ledger.adds_reference(group.slot, profile.slot, held, block),
+    )
+    proof holds.count_run(
+      counted,
+      start,
+      sweep.reached,
+      part.exclusive > 0,
+      block => @ledger.adds_exclusive(group.slot, profile.slot, held, block),
+    )
+    total.referenced += part.referenced
+    total.exclusive += part.exclusive
+    spec counted = sweep.reached
+  }
+
+  proof holds.count_run(
+    counted,
+    @capacity,
+    @capacity,
+    false,
+    block => @ledger.adds_reference(group.slot, profile.slot, held, block),
+  )
+  proof holds.count_run(
+    counted,
+    @capacity,
+    @capacity,
+    false,
+    block => @ledger.adds_exclusive(group.slot, profile.slot, held, block),
+  )
+  total
+}
+
+// How many of a file's blocks each profile holds, by its slot.
+fn Volume.blocks_by_holder(self, file: FileId) -> Map<u32, Size> {
+  proved require @files.has(file)
+  claim @tallies(result, file, @capacity)
+
+  var shared = Map<u32, Size>(), sweep = @runs.sweep(@extents_of([file]))
+  spec extents = sweep.given
+  spec var counted = 0
+  proof extents_cover_file(self, file, extents)
+  while sweep.next(@runs) is some(run) {
+    invariant sweep.is_over(@runs), sweep.given == extents, counted == sweep.reached <= @capacity
+    invariant @tallies(shared, file, counted)
+    decreases (1 << 56) - sweep.reached
+
+    proof run_adds_to_tallies(
+      self,
+      file,
+      run.holders,
+      counted,
+      sweep.reached - run.size,
+      sweep.reached,
+    )
+    for done, holder in run.holders {
+      invariant every slot: u32 {
+        is_done = any earlier in run.holders[..done] { earlier.profile == slot }
+        is_tally(
+          shared.get(slot),
+          @blocks_held(file, slot, if is_done { sweep.reached } else { counted }),
+        )
+      }
+
+      shared.get_or_insert(holder.profile, 0) += run.size
+    }
+
+    spec counted = sweep.reached
+  }
+
+  proof gap_adds_to_no_tally(self, file, counted)
+  shared
+}
+
+// A run is freed when the files account for every reference to it.
+fn Volume.would_free(self, files: [FileId]) -> BlockSet {
+  proved require files.all_distinct(file => file), every file in files { @files.has(file) }
+  claim result.size == @freed_by(files), @frees_just(files, result)
+
+  proof blocks_are_on_volume(self)
+  var freed = BlockSet.new(), sweep = @runs.sweep(@extents_of(files))
+  spec extents = sweep.given
+  spec var counted = 0
+  proof depth_says_who_has_block(self, files, extents)
+  while sweep.next(@runs) is some(run) {
+    invariant sweep.is_over(@runs), sweep.given == extents, counted == sweep.reached <= @capacity
+    invariant freed.size == range_list(0, counted).count(block => @is_only_in(files, block))
+    invariant freed.end() <= counted,
+      every block: Int {
+        freed.has(block) == (block < counted and @is_only_in(files, block))
+      }
+
+    decreases (1 << 56) - sweep.reached
+
+    is_freed = run.depth == run.holders.sum(holder => i128(holder.references))
+    start = sweep.reached - run.size
+    proof holds.add_up_references(run.holders, @runs.held, start, sweep.reached)
+    proof holds.count_run(
+      counted,
+      start,
+      sweep.reached,
+      is_freed,
+      block => @is_only_in(files, block),
+    )
+    if is_freed { freed.push(start, sweep.reached) }
+    spec counted = sweep.reached
+  }
+
+  proof holds.count_run(counted, @capacity, @capacity, false, block => @is_only_in(files, block))
+  freed
+}
+
+// A party loses a run when the files account for every reference that its profiles have to it.
+fn Volume.would_lose(self, party: Party, files: [FileId]) -> Size {
+  proved require @has_party(party),
+    files.all_distinct(file => file),
+    every file in files { @files.has(file) }
+  claim result == @all_blocks().count(block => @loses(party, files, block))
+
+  slot = party.slot()
+  var own = List<FileId>()
+  for done, file in files {
+    invariant every each: FileId {
+      own.has(each) == (files[..done].has(each) and @counts_for(each, party))
+    }
+
+    if @ledger.includes(slot, @files.at(file).owner.slot) { own.push(file) }
+  }
+
+  var lost = 0, sweep = @runs.sweep(@extents_of(own))
+  spec extents = sweep.given
+  spec var counted = 0
+  proof depth_says_who_loses_block(self, party, files, own, extents)
+  while sweep.next(@runs) is some(run) {
+    invariant sweep.is_over(@runs), sweep.given == extents, counted == sweep.reached <= @capacity
+    invariant lost == range_list(0, counted).count(block => @loses(party, files, block))
+    decreases (1 << 56) - sweep.reached
+
+    is_lost = run.depth == @ledger.references_by(slot, run.holders)
+    spec start = sweep.reached - run.size
+    proof @ledger.add_up_party(slot, run.holders, @runs.held, start, sweep.reached)
+    proof holds.count_run(
+      counted,
+      start,
+      sweep.reached,
+      is_lost,
+      block => @loses(party, files, block),
+    )
+    if is_lost { lost += run.size }
+    spec counted = sweep.reached
+  }
+
+  proof holds.count_run(counted, @capacity, @capacity, false, block => @loses(party, files, block))
+  lost
+}
+
+// How many different blocks in this part of a file the party doesn't yet refer to.
+fn Volume.blocks_new_to(self, party: Party, file: FileId, offset: Size, blocks: Size) -> Size {
+  proved require @has_party(party), @files.has(file) and offset + blocks <= @files.at(file).size
+  claim result == @new_to(party, @part_of(file, offset, blocks))
+
+  clips = @files.at(file).clips(offset, offset + blocks)
+  proof clips_are_counted(self, party, clips, @part_of(file, offset, blocks))
+  @runs.count_new(clips, party.slot(), @ledger)
+}
