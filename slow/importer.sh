@@ -29,7 +29,13 @@ echo "An app that uses the package can be proved, even if it says that every loo
 stet prove --thorough
 
 echo "So can one that makes every call."
-for call in $(sed -n 's/^pub fn Volume\.\([a-z_]*\)(.*/\1/p' "$project/space.stet"); do
+calls=$(cd "$project" && stet doc space.stet --quiet |
+  sed -n 's/^pub fn Volume\.\([a-z_]*\)(.*/\1/p')
+if [ -z "$calls" ]; then
+  echo "Found none of the package's calls."
+  exit 1
+fi
+for call in $calls; do
   if ! grep -q "[Vv]olume\.$call(" "$project/test/every_call.stet"; then
     echo "test/every_call.stet doesn't call $call."
     exit 1
