@@ -1,5 +1,23 @@
-// The checks that refuse a call.
+// Every reason to refuse a call. A call makes these checks before it changes anything, and fails
+// with the first problem that they find, so an app can tell if their order changes.
 part of space
+
+pub table Problem | message: Str {
+  unknown_profile | "there's no such profile"
+  unknown_group   | "there's no such group"
+  unknown_file    | "there's no such file"
+  no_room         | "the volume doesn't have that many free blocks"
+  outside_file    | "those blocks are past the end of the file"
+  file_too_large  | "a file can't have more than 2^56 blocks"
+  stale_plan      | "the volume has changed, so the plan no longer means what it did"
+  over_limit      | "that would take a profile or a group over its limit"
+}
+
+Problem is Shown {
+  fn text(self) -> Text { @message }
+}
+
+// Ids
 
 fn Volume.check_profile(self, profile: ProfileId) {
   if not @profiles.has(profile) { fail Problem.unknown_profile }
@@ -9,6 +27,10 @@ fn Volume.check_group(self, group: GroupId) {
   if not @groups.has(group) { fail Problem.unknown_group }
 }
 
+fn Volume.check_file(self, file: FileId) {
+  if not @files.has(file) { fail Problem.unknown_file }
+}
+
 fn Volume.check_party(self, party: Party) {
   match party {
     :profile(profile) => @check_profile(profile)
@@ -16,21 +38,65 @@ fn Volume.check_party(self, party: Party) {
   }
 }
 
-// Fails if there's any reason to refuse a call.
+// Downloads, shares, joins and gifts
+
+// Fails if there's any reason to refuse a call. Limits come last.
 fn Volume.check_request(self, request: Request) {
   claim succeeds == @allows(request), fails Problem.over_limit == @is_over_limit(request)
-  claim if request is :give_file(file, profile) {
-    fails Problem.unknown_file == not @files.has(file)
-      and fails Problem.unknown_profile == (@files.has(file) and not @profiles.has(profile))
-  }
 
-  if not @limits_broken_by(request).is_empty() { fail Problem.over_limit }
+  @check_possible(request)
+  @check_limits(request)
+}
+
+// Fails if the call would be refused even with no limits.
+fn Volume.check_possible(self, request: Request) {
+  claim succeeds == @is_possible(request), not fails Problem.over_limit
+
+  match request {
+    :download(file, blocks) => {
+      @check_file(file)
+      @check_growth(file, blocks)
+      if blocks > @free_blocks() { fail Problem.no_room }
+    }
+    :share(file, source) => {
+      @check_file(file)
+      @check_file(source)
+      @check_growth(file, @files.at(source).size)
+    }
+    :share_part(file, source, offset, blocks) => {
+      @check_file(file)
+      @check_growth(file, blocks)
+      @check_file(source)
+      if blocks > @files.at(source).size - offset { fail Problem.outside_file }
+    }
+    :join(group, profile) => {
+      @check_group(group)
+      @check_profile(profile)
+    }
+    :give_file(file, profile) => {
+      @check_file(file)
+      @check_profile(profile)
+    }
+  }
+}
+
+fn Volume.check_limits(self, request: Request) {
+  proved require @is_possible(request)
+  claim succeeds == @allows(request), succeeds or fails Problem.over_limit
+
+  for party in @limited_parties(request) {
+    if @excess(request, party) is not none { fail Problem.over_limit }
+  }
 }
 
 // Sharing lets a file grow longer than the volume.
 fn Volume.check_growth(self, file: FileId, blocks: Size) {
-  if Size.of(@file_size(file) + blocks) is none { fail Problem.file_too_large }
+  proved require @files.has(file)
+
+  if Size.of(@files.at(file).size + blocks) is none { fail Problem.file_too_large }
 }
+
+// Plans
 
 fn Volume.check_plan(self, plan: Plan) {
   claim succeeds == @accepts(plan), succeeds or fails Problem.stale_plan

@@ -39,21 +39,6 @@ pub type Group { limit: Size? = none }
 // Whoever has totals, and may have a limit.
 pub type Party = profile(ProfileId) | group(GroupId)
 
-pub table Problem | message: Str {
-  unknown_profile | "there's no such profile"
-  unknown_group   | "there's no such group"
-  unknown_file    | "there's no such file"
-  no_room         | "the volume doesn't have that many free blocks"
-  outside_file    | "those blocks are past the end of the file"
-  file_too_large  | "a file can't have more than 2^56 blocks"
-  stale_plan      | "the volume has changed, so the plan no longer means what it did"
-  over_limit      | "that would take a profile or a group over its limit"
-}
-
-Problem is Shown {
-  fn text(self) -> Text { @message }
-}
-
 pub type Volume {
   pub readonly capacity: Size,
   runs: Runs,

@@ -55,12 +55,19 @@ pub fn Volume.plan_cleanup(self, targets: [Target]) -> Plan fails Problem {
     invariant every file: FileId { files.has(file) == targets[..done].has(:file(file)) }
 
     match target {
-      :file(file) => if @files.has(file) { files.add(file) } else { fail :unknown_file }
+      :file(file) => {
+        @check_file(file)
+        files.add(file)
+      }
       :profile(profile) => owners.add(profile)
-      :group(group) => owners.extend(@members_of(group))
+      :group(group) => {
+        @check_group(group)
+        owners.extend(@members(group))
+      }
     }
   }
 
+  // An unknown profile is refused only here, so after any unknown file or group.
   for owner in owners {
     invariant every who in owners { _rest.has(who) or @profiles.has(who) }
     invariant every file: FileId {
@@ -69,7 +76,8 @@ pub fn Volume.plan_cleanup(self, targets: [Target]) -> Plan fails Problem {
           or (@owner_of(file) is some(who) and owners.has(who) and not _rest.has(who)))
     }
 
-    files.extend(@files_of(owner))
+    @check_profile(owner)
+    files.extend(@profiles.at(owner).folder)
   }
 
   planned = files.into_list()

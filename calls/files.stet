@@ -72,7 +72,8 @@ pub fn Volume.share(edit self, file: FileId, source: FileId) fails Problem {
       and @blocks_of(file) == (old self).blocks_of(file) + (old self).blocks_of(source)
   }
 
-  @share_part(file, source, 0, @file_size(source))
+  @check_file(source)
+  @share_part(file, source, 0, @files.at(source).size)
 }
 
 // The same, for `blocks` of the source's blocks from `offset` on. A file can be its own source.
@@ -151,7 +152,7 @@ pub fn Volume.remove_file(edit self, file: FileId) -> Size fails Problem {
 
   claim if succeeds { @free_blocks() == (old self).free_blocks() + result }
 
-  if not @files.has(file) { fail :unknown_file }
+  @check_file(file)
   @delete_files([file])
 }
 
@@ -160,7 +161,8 @@ pub fn Volume.file_size(self, file: FileId) -> Size fails Problem {
   claim succeeds == @files.has(file)
   claim if succeeds { result == @blocks_of(file).size }
 
-  @files.get(file)?.size else fail :unknown_file
+  @check_file(file)
+  @files.at(file).size
 }
 
 // Says where a file's blocks are on the volume, in the file's order.
@@ -170,7 +172,8 @@ pub fn Volume.layout(self, file: FileId) -> List<BlockRange> fails Problem {
     result.flat_map(range => range_list(range.start, range.start + range.size)) == @blocks_of(file)
   }
 
-  found = @files.get(file) else fail :unknown_file
+  @check_file(file)
+  found = @files.at(file)
   ranges =
     found.pieces.map(piece => BlockRange { start: piece.extent.start, size: piece.extent.size })
   proof ranges_have_blocks(ranges, found.pieces)  // The search is slow without this.
@@ -195,7 +198,8 @@ pub fn Volume.sharers_of(self, file: FileId) -> List<Sharer> fails Problem {
     }
   }
 
-  owner = @files.get(file)?.owner else fail :unknown_file
+  @check_file(file)
+  owner = @files.at(file).owner
   shared = @blocks_by_holder(file)
   proof holders_are_sharers(self, file)
   var sharers = List<Sharer>()

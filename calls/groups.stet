@@ -76,7 +76,7 @@ pub fn Volume.members_of(self, group: GroupId) -> List<ProfileId> fails Problem 
   }
 
   @check_group(group)
-  @profiles.ids().filter(profile => @ledger.is_member(group.slot, profile.slot))
+  @members(group)
 }
 
 pub fn Volume.group_usage(self, group: GroupId) -> Usage fails Problem {

@@ -17,6 +17,7 @@ pub fn Volume.set_limit(edit self, party: Party, limit: Size) fails Problem {
   claim succeeds == (old self).has_party(party)
   claim if succeeds { @changes_only_limit(old self, party, limit) }
 
+  @check_party(party)
   @put_limit(party, limit)
 }
 
@@ -25,6 +26,7 @@ pub fn Volume.clear_limit(edit self, party: Party) fails Problem {
   claim succeeds == (old self).has_party(party)
   claim @changes_only_limit(old self, party, none)
 
+  @check_party(party)
   @put_limit(party, none)
 }
 
@@ -41,6 +43,9 @@ pub fn Volume.limit_of(self, party: Party) -> Size? fails Problem {
 // when the call would go ahead. If it would be refused for another reason, this fails as it would.
 pub fn Volume.limits_broken_by(self, request: Request) -> List<Excess> fails Problem {
   claim succeeds == @is_possible(request), not fails :over_limit
+
+  // `give_file` claims which problem it fails with, and this says that the question agrees. For the
+  // other requests, that's only tested.
   claim if request is :give_file(file, profile) {
     fails :unknown_file == not @files.has(file)
       and fails :unknown_profile == (@files.has(file) and not @profiles.has(profile))
@@ -64,6 +69,7 @@ pub fn Volume.limits_broken_by(self, request: Request) -> List<Excess> fails Pro
     result.all_distinct(excess => excess.party) and result.sorted((a, b) => a.blocks > b.blocks)
   }
 
+  @check_possible(request)
   var broken = List<Excess>()
   parties = @limited_parties(request)
   for done, party in parties {

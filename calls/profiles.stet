@@ -33,7 +33,8 @@ pub fn Volume.remove_profile(edit self, profile: ProfileId) -> Size fails Proble
   claim if succeeds { @free_blocks() == (old self).free_blocks() + result }
   claim @changes_only_limit(old self, :profile(profile), none)
 
-  freed = @delete_files(@files_of(profile))
+  @check_profile(profile)
+  freed = @delete_files(copy @profiles.at(profile).folder)
   proof folder_frees_exclusive(old self, profile, (old @profiles).at(profile).folder)
   spec emptied = @ledger
   proof empty_profile_holds_nothing(self, profile)

@@ -8,6 +8,13 @@ fn Party.slot(self) -> PartySlot {
   }
 }
 
+fn Volume.members(self, group: GroupId) -> List<ProfileId> {
+  proved require @groups.has(group)
+  claim every profile: ProfileId { result.has(profile) == @is_member(group, profile) }
+
+  @profiles.ids().filter(profile => @ledger.is_member(group.slot, profile.slot))
+}
+
 // Only the runs that this profile holds can change the group's totals.
 fn Volume.set_member(edit self, group: GroupId, profile: ProfileId, is_member: Bool) {
   proved require @groups.has(group), @profiles.has(profile)
@@ -49,9 +56,9 @@ fn Volume.get_limit(self, party: Party) -> Size? {
 }
 
 fn Volume.put_limit(edit self, party: Party, limit: Size?) {
+  proved require @has_party(party)
   claim @keeps_to_limits(old self)
 
-  @check_party(party)
   if limit is not none { @has_had_limits = true }
   match party {
     :profile(profile) => @profiles.at(profile).limit = limit
@@ -97,46 +104,24 @@ fn Volume.limits_on(self, profile: ProfileId) -> List<Party> {
   parties
 }
 
-// Those whose limits a call is checked against. Fails if there's another reason to refuse it.
+// Those whose limits a call is checked against.
 fn Volume.limited_parties(self, request: Request) -> List<Party> {
-  claim succeeds == @is_possible(request), not fails Problem.over_limit
-  claim if request is :give_file(file, profile) {
-    fails Problem.unknown_file == not @files.has(file)
-      and fails Problem.unknown_profile == (@files.has(file) and not @profiles.has(profile))
-  }
-
-  claim if succeeds {
-    result.all_distinct(party => party) and every party: Party {
-      result.has(party) == (@limit(party) is not none and @is_checked(request, party))
-    }
+  proved require @is_possible(request)
+  claim result.all_distinct(party => party)
+  claim every party: Party {
+    result.has(party) == (@limit(party) is not none and @is_checked(request, party))
   }
 
   match request {
-    :download(file, blocks) => {
-      @check_growth(file, blocks)
-      if blocks > @free_blocks() { fail Problem.no_room }
+    :download(file, _) | :share(file, _) | :share_part(file, _, _, _) =>
       @limits_on(@files.at(file).owner)
-    }
-    :share(file, source) => {
-      @check_growth(file, @file_size(source))
-      @limits_on(@files.at(file).owner)
-    }
-    :share_part(file, source, offset, blocks) => {
-      @check_growth(file, blocks)
-      if blocks > @file_size(source) - offset { fail Problem.outside_file }
-      @limits_on(@files.at(file).owner)
-    }
     :join(group, profile) => {
-      @check_group(group)
-      @check_profile(profile)
       is_new = not @ledger.is_member(group.slot, profile.slot)
       if is_new and @groups.at(group).limit is not none { [:group(group)] } else { [] }
     }
+    // Whoever counts the file already has nothing to gain, so its runs needn't be visited.
     :give_file(file, profile) => {
-      owner = @files.get(file)?.owner else fail Problem.unknown_file
-      @check_profile(profile)
-
-      // Whoever counts the file already has nothing to gain, so its runs needn't be visited.
+      owner = @files.at(file).owner
       @limits_on(profile).filter(party => not @ledger.includes(party.slot(), owner.slot))
     }
   }
