@@ -22,7 +22,7 @@ import ./inner/block_set { BlockSet }
 import ./inner/holds { Hold, Holder, references }
 import ./inner/ledger { Ledger, PartySlot }
 import ./inner/limits { Stride }
-import ./inner/runs { Clip, Extent, Runs, any_covers, depth_at }
+import ./inner/runs { Clip, Extent, Runs, Sweep, Visit, any_covers, depth_at }
 import ./inner/slots { Id, Slots }
 
 pub type Usage = ledger.Usage

@@ -132,8 +132,7 @@ test "overlapping extents are visited a run at a time, and the gaps between them
   film = bench.allocate(0, 100)
   _ = bench.part(2, film, 40, 10)
   extents = [bench.part(1, film, 90, 10), bench.part(1, film, 5, 8), bench.part(1, film, 0, 7)]
-  var sweep = bench.runs.sweep(copy extents[..])
-  while sweep.next(bench.runs) is some(run) { visits.push((run.size, run.depth)) }
+  for run in bench.runs.sweep(copy extents[..]) { visits.push((run.size(), run.depth)) }
   expect visits == [(5, 1), (2, 2), (6, 1), (10, 1)]
 }
 

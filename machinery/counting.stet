@@ -1,6 +1,16 @@
 // Answers questions about some files by visiting their runs. None of this changes the volume.
 part of space
 
+// Visits each run that any of the files has, once.
+fn Volume.runs_of(self, files: [FileId]) -> Sweep {
+  from self
+  proved require files.all_distinct(file => file), every file in files { @files.has(file) }
+  claim identical(result.runs, @runs), @are_extents_of(result.given, files)
+  claim result.passed() == if result.given.size == 0 { @capacity } else { 0 }
+
+  @runs.sweep(@extents_of(files))
+}
+
 fn Volume.extents_of(self, files: [FileId]) -> List<Extent> {
   proved require files.all_distinct(file => file), every file in files { @files.has(file) }
   claim @are_extents_of(result, files)
@@ -26,56 +36,31 @@ fn Volume.contribution(self, group: GroupId, profile: ProfileId) -> Usage {
   claim result.exclusive == range_list(0, @capacity)
     .count(block => @ledger.adds_exclusive(group.slot, profile.slot, held, block))
 
-  var total = Usage {}, sweep = @runs.sweep(@extents_of(@profiles.at(profile).folder))
-  spec extents = sweep.given
-  spec var counted = 0
-  proof folder_covers_holds(self, profile, extents)
-  while sweep.next(@runs) is some(run) {
-    invariant sweep.is_over(@runs), sweep.given == extents, counted == sweep.reached <= @capacity
-    invariant total.referenced == range_list(0, counted)
+  var total = Usage {}
+  sweep = @runs_of(@profiles.at(profile).folder)
+  proof folder_covers_holds(self, profile, sweep.given)
+  for run in sweep {
+    invariant total.referenced == range_list(0, _rest.passed())
       .count(block => @ledger.adds_reference(group.slot, profile.slot, held, block))
-    invariant total.exclusive == range_list(0, counted)
+    invariant total.exclusive == range_list(0, _rest.passed())
       .count(block => @ledger.adds_exclusive(group.slot, profile.slot, held, block))
-    decreases (1 << 56) - sweep.reached
 
-    spec start = sweep.reached - run.size
     proof @ledger.read_run(
-      held, @capacity, group.slot, profile.slot, run.holders, start, sweep.reached,
+      held, @capacity, group.slot, profile.slot, run.holders, run.start, run.end,
     )
-    part = @ledger.contribution(group.slot, profile.slot, run.holders, run.size)
-    proof holds.count_run(
-      counted,
-      start,
-      sweep.reached,
+    part = @ledger.contribution(group.slot, profile.slot, run.holders, run.size())
+    proof run.adds_to_count(
       part.referenced > 0,
       block => @ledger.adds_reference(group.slot, profile.slot, held, block),
     )
-    proof holds.count_run(
-      counted,
-      start,
-      sweep.reached,
+    proof run.adds_to_count(
       part.exclusive > 0,
       block => @ledger.adds_exclusive(group.slot, profile.slot, held, block),
     )
     total.referenced += part.referenced
     total.exclusive += part.exclusive
-    spec counted = sweep.reached
   }
 
-  proof holds.count_run(
-    counted,
-    @capacity,
-    @capacity,
-    false,
-    block => @ledger.adds_reference(group.slot, profile.slot, held, block),
-  )
-  proof holds.count_run(
-    counted,
-    @capacity,
-    @capacity,
-    false,
-    block => @ledger.adds_exclusive(group.slot, profile.slot, held, block),
-  )
   total
 }
 
@@ -84,39 +69,26 @@ fn Volume.blocks_by_holder(self, file: FileId) -> Map<u32, Size> {
   proved require @files.has(file)
   claim @tallies(result, file, @capacity)
 
-  var shared = Map<u32, Size>(), sweep = @runs.sweep(@extents_of([file]))
-  spec extents = sweep.given
-  spec var counted = 0
-  proof extents_cover_file(self, file, extents)
-  while sweep.next(@runs) is some(run) {
-    invariant sweep.is_over(@runs), sweep.given == extents, counted == sweep.reached <= @capacity
-    invariant @tallies(shared, file, counted)
-    decreases (1 << 56) - sweep.reached
+  var shared = Map<u32, Size>()
+  sweep = @runs_of([file])
+  proof extents_cover_file(self, file, sweep.given)
+  for run in sweep {
+    invariant @tallies(shared, file, _rest.passed())
 
-    proof run_adds_to_tallies(
-      self,
-      file,
-      run.holders,
-      counted,
-      sweep.reached - run.size,
-      sweep.reached,
-    )
+    proof run_adds_to_tallies(self, file, run)
     for done, holder in run.holders {
       invariant every slot: u32 {
         is_done = any earlier in run.holders[..done] { earlier.profile == slot }
         is_tally(
           shared.get(slot),
-          @blocks_held(file, slot, if is_done { sweep.reached } else { counted }),
+          @blocks_held(file, slot, if is_done { run.after } else { run.before }),
         )
       }
 
-      shared.get_or_insert(holder.profile, 0) += run.size
+      shared.get_or_insert(holder.profile, 0) += run.size()
     }
-
-    spec counted = sweep.reached
   }
 
-  proof gap_adds_to_no_tally(self, file, counted)
   shared
 }
 
@@ -126,35 +98,22 @@ fn Volume.would_free(self, files: [FileId]) -> BlockSet {
   claim result.size == @freed_by(files), @frees_just(files, result)
 
   proof blocks_are_on_volume(self)
-  var freed = BlockSet.new(), sweep = @runs.sweep(@extents_of(files))
-  spec extents = sweep.given
-  spec var counted = 0
-  proof depth_says_who_has_block(self, files, extents)
-  while sweep.next(@runs) is some(run) {
-    invariant sweep.is_over(@runs), sweep.given == extents, counted == sweep.reached <= @capacity
-    invariant freed.size == range_list(0, counted).count(block => @is_only_in(files, block))
-    invariant freed.end() <= counted,
+  var freed = BlockSet.new()
+  sweep = @runs_of(files)
+  proof depth_says_who_has_block(self, files, sweep.given)
+  for run in sweep {
+    invariant freed.size == range_list(0, _rest.passed()).count(block => @is_only_in(files, block))
+    invariant freed.end() <= _rest.passed(),
       every block: Int {
-        freed.has(block) == (block < counted and @is_only_in(files, block))
+        freed.has(block) == (block < _rest.passed() and @is_only_in(files, block))
       }
 
-    decreases (1 << 56) - sweep.reached
-
     is_freed = run.depth == run.holders.sum(holder => i128(holder.references))
-    start = sweep.reached - run.size
-    proof holds.add_up_references(run.holders, @runs.held, start, sweep.reached)
-    proof holds.count_run(
-      counted,
-      start,
-      sweep.reached,
-      is_freed,
-      block => @is_only_in(files, block),
-    )
-    if is_freed { freed.push(start, sweep.reached) }
-    spec counted = sweep.reached
+    proof holds.add_up_references(run.holders, @runs.held, run.start, run.end)
+    proof run.adds_to_count(is_freed, block => @is_only_in(files, block))
+    if is_freed { freed.push(run.start, run.end) }
   }
 
-  proof holds.count_run(counted, @capacity, @capacity, false, block => @is_only_in(files, block))
   freed
 }
 
@@ -175,30 +134,18 @@ fn Volume.would_lose(self, party: Party, files: [FileId]) -> Size {
     if @ledger.includes(slot, @files.at(file).owner.slot) { own.push(file) }
   }
 
-  var lost = 0, sweep = @runs.sweep(@extents_of(own))
-  spec extents = sweep.given
-  spec var counted = 0
-  proof depth_says_who_loses_block(self, party, files, own, extents)
-  while sweep.next(@runs) is some(run) {
-    invariant sweep.is_over(@runs), sweep.given == extents, counted == sweep.reached <= @capacity
-    invariant lost == range_list(0, counted).count(block => @loses(party, files, block))
-    decreases (1 << 56) - sweep.reached
+  var lost = 0
+  sweep = @runs_of(own)
+  proof depth_says_who_loses_block(self, party, files, own, sweep.given)
+  for run in sweep {
+    invariant lost == range_list(0, _rest.passed()).count(block => @loses(party, files, block))
 
     is_lost = run.depth == @ledger.references_by(slot, run.holders)
-    spec start = sweep.reached - run.size
-    proof @ledger.add_up_party(slot, run.holders, @runs.held, start, sweep.reached)
-    proof holds.count_run(
-      counted,
-      start,
-      sweep.reached,
-      is_lost,
-      block => @loses(party, files, block),
-    )
-    if is_lost { lost += run.size }
-    spec counted = sweep.reached
+    proof @ledger.add_up_party(slot, run.holders, @runs.held, run.start, run.end)
+    proof run.adds_to_count(is_lost, block => @loses(party, files, block))
+    if is_lost { lost += run.size() }
   }
 
-  proof holds.count_run(counted, @capacity, @capacity, false, block => @loses(party, files, block))
   lost
 }
 

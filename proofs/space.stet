@@ -603,33 +603,21 @@ proof fn extents_cover_file(volume: Volume, file: FileId, extents: [Extent]) {
   }
 }
 
-proof fn run_adds_to_tallies(
-  volume: Volume,
-  file: FileId,
-  holders: [Holder],
-  from: Size,
-  start: Size,
-  end: Size,
-) {
-  require from <= start < end, holds.lists_all(holders, volume.runs.held, start, end)
-  require every block in from..end { volume.has_block(file, block) == (block >= start) }
-  claim holders.all_distinct(holder => holder.profile)
-  claim every who: u32 {
-    is_holder = any holder in holders { holder.profile == who }
-    volume.blocks_held(file, who, end)
-      == volume.blocks_held(file, who, from) + if is_holder { end - start } else { 0 }
-  } by {
-    is_holder = any holder in holders { holder.profile == who }
-
-    holds.count_run(from, start, end, is_holder, block => volume.is_held_in(file, who, block))
+proof fn run_adds_to_tallies(volume: Volume, file: FileId, run: Visit) {
+  require run.before <= run.start < run.end <= run.after,
+    holds.lists_all(run.holders, volume.runs.held, run.start, run.end)
+  require every block in run.before..run.after {
+    volume.has_block(file, block) == (run.start <= block < run.end)
   }
-}
 
-proof fn gap_adds_to_no_tally(volume: Volume, file: FileId, from: Size) {
-  require from <= volume.capacity,
-    every block in from..volume.capacity { not volume.has_block(file, block) }
+  claim run.holders.all_distinct(holder => holder.profile)
   claim every who: u32 {
-    volume.blocks_held(file, who, volume.capacity) == volume.blocks_held(file, who, from)
+    is_holder = any holder in run.holders { holder.profile == who }
+    volume.blocks_held(file, who, run.after)
+      == volume.blocks_held(file, who, run.before) + if is_holder { run.size() } else { 0 }
+  } by {
+    is_holder = any holder in run.holders { holder.profile == who }
+    run.adds_to_count(is_holder, block => volume.is_held_in(file, who, block))
   }
 }
 
