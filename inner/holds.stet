@@ -35,12 +35,6 @@ pub spec fn references(holds: [Hold], profile: u32, block: Int) -> Int {
   holds.count(hold => hold.profile == profile and hold.covers(block))
 }
 
-pub spec fn all_references(holds: [Hold], block: Int) -> Int {
-  opaque
-
-  holds.count(hold => hold.covers(block))
-}
-
 // How many extents begin or end just before this block.
 pub spec fn edges_at(holds: [Hold], block: Int) -> Int {
   opaque

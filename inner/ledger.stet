@@ -12,7 +12,8 @@ pub data Usage {
   exclusive: Size = 0,   // Those of them that nobody else refers to.
 }
 
-pub type PartySlot = profile(u32) | group(u32)
+// Whose files count. What `everyone` would lose is what the volume would free.
+pub type PartySlot = profile(u32) | group(u32) | everyone
 
 type Account { usage: Usage = Usage {}, groups: BitSet = BitSet.new() }
 
@@ -108,6 +109,7 @@ pub fn Ledger.includes(self, party: PartySlot, profile: u32) -> Bool {
   match party {
     :profile(slot) => slot == profile
     :group(slot) => profile < @profiles.size and @is_member(slot, profile)
+    :everyone => true
   }
 }
 

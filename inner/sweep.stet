@@ -45,6 +45,8 @@ pub proof fn Visit.adds_to_count(self, counts: Bool, f: fn(Int) -> Bool) {
 // The blocks before this are dealt with. It's the volume's end once no run is left, so a loop's
 // invariant about those blocks gives its answer for the whole volume.
 pub spec fn Sweep.passed(self) -> Size {
+  opaque
+
   if @ended == @ends.size { @runs.capacity } else { @reached }
 }
 
@@ -111,7 +113,10 @@ pub Sweep is Iterator {
 
     @id = run.next
     @reached += Stride(run.start + run.size - @reached)
-    proof sweep_steps(@runs, self)
+    prove every block in @reached..@passed() { depth_at(@given, block) == 0 } by {
+      sweep_steps(@runs, self)
+    }
+
     Visit {
       holders: run.holders,
       start: run.start,

@@ -92,7 +92,18 @@ fn Volume.blocks_by_holder(self, file: FileId) -> Map<u32, Size> {
   shared
 }
 
-// A run is freed when the files account for every reference to it.
+// A party loses a run with the swept files if they account for all of its references to the run.
+inline fn Volume.is_lost(self, party: PartySlot, run: Visit) -> Bool {
+  proved require holds.lists_all(run.holders, @runs.held, run.start, run.end)
+  claim every block in run.start..run.end {
+    result == (run.depth == @ledger.holds_by(party, @runs.held, block))
+  }
+
+  proof @ledger.add_up_party(party, run.holders, @runs.held, run.start, run.end)
+  run.depth == @ledger.references_by(party, run.holders)
+}
+
+// The blocks that everyone would lose if these files were deleted.
 fn Volume.would_free(self, files: [FileId]) -> BlockSet {
   proved require files.all_distinct(file => file), every file in files { @files.has(file) }
   claim result.size == @freed_by(files), @frees_just(files, result)
@@ -100,7 +111,14 @@ fn Volume.would_free(self, files: [FileId]) -> BlockSet {
   proof blocks_are_on_volume(self)
   var freed = BlockSet.new()
   sweep = @runs_of(files)
-  proof depth_says_who_has_block(self, files, sweep.given)
+  prove every block: Int {
+    @is_only_in(files, block)
+      == (0 < depth_at(sweep.given, block) == @ledger.holds_by(:everyone, @runs.held, block))
+  } by {
+    depth_says_who_loses(self, :everyone, files, sweep.given)
+    prove @is_only_in(files, block) == @has_only_in(:everyone, files, block)
+  }
+
   for run in sweep {
     invariant freed.size == range_list(0, _rest.passed()).count(block => @is_only_in(files, block))
     invariant freed.end() <= _rest.passed(),
@@ -108,8 +126,7 @@ fn Volume.would_free(self, files: [FileId]) -> BlockSet {
         freed.has(block) == (block < _rest.passed() and @is_only_in(files, block))
       }
 
-    is_freed = run.depth == run.holders.sum(holder => i128(holder.references))
-    proof holds.add_up_references(run.holders, @runs.held, run.start, run.end)
+    is_freed = @is_lost(:everyone, run)
     proof run.adds_to_count(is_freed, block => @is_only_in(files, block))
     if is_freed { freed.push(run.start, run.end) }
   }
@@ -117,7 +134,8 @@ fn Volume.would_free(self, files: [FileId]) -> BlockSet {
   freed
 }
 
-// A party loses a run when the files account for every reference that its profiles have to it.
+// How many blocks one party would lose. This has a loop of its own, since sharing `would_free`'s
+// would build a set of blocks just to read its size.
 fn Volume.would_lose(self, party: Party, files: [FileId]) -> Size {
   proved require @has_party(party),
     files.all_distinct(file => file),
@@ -136,12 +154,20 @@ fn Volume.would_lose(self, party: Party, files: [FileId]) -> Size {
 
   var lost = 0
   sweep = @runs_of(own)
-  proof depth_says_who_loses_block(self, party, files, own, sweep.given)
+  prove every block: Int {
+    @loses(party, files, block)
+      == (0 < depth_at(sweep.given, block) == @ledger.holds_by(slot, @runs.held, block))
+  } by {
+    prove every file: FileId { @counts_for(file, party) == @counts_in(file, slot) }
+    depth_says_who_loses(self, slot, own, sweep.given)
+    party_has_files(self, party, block)
+    prove @loses(party, files, block) == @has_only_in(slot, own, block)
+  }
+
   for run in sweep {
     invariant lost == range_list(0, _rest.passed()).count(block => @loses(party, files, block))
 
-    is_lost = run.depth == @ledger.references_by(slot, run.holders)
-    proof @ledger.add_up_party(slot, run.holders, @runs.held, run.start, run.end)
+    is_lost = @is_lost(slot, run)
     proof run.adds_to_count(is_lost, block => @loses(party, files, block))
     if is_lost { lost += run.size() }
   }

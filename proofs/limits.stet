@@ -133,72 +133,6 @@ proof fn total_is_kept_or_lost(volume: Volume, party: Party, files: [FileId]) {
   }
 }
 
-proof fn depth_says_who_loses_block(
-  volume: Volume,
-  party: Party,
-  files: [FileId],
-  own: [FileId],
-  extents: [Extent],
-) {
-  require volume.has_party(party), volume.are_extents_of(extents, own)
-  require every file: FileId {
-    own.has(file) == (files.has(file) and volume.counts_for(file, party))
-  }
-
-  spec held = volume.runs.held
-  claim every block: Int {
-    volume.loses(party, files, block)
-      == (0 < depth_at(extents, block) == volume.ledger.holds_by(party.slot(), held, block))
-  } by {
-    depth_says_who_loses(volume, party, files, own, extents, block)
-  }
-}
-
-proof fn depth_says_who_loses(
-  volume: Volume,
-  party: Party,
-  files: [FileId],
-  own: [FileId],
-  extents: [Extent],
-  block: Int,
-) {
-  require volume.has_party(party), volume.are_extents_of(extents, own)
-  require every file: FileId {
-    own.has(file) == (files.has(file) and volume.counts_for(file, party))
-  }
-
-  spec held = volume.runs.held
-  spec slot = party.slot()
-  claim volume.loses(party, files, block)
-    == (0 < depth_at(extents, block) == volume.ledger.holds_by(slot, held, block))
-
-  // Everyone else's extents are emptied, which leaves the same question as for the whole volume.
-  theirs = held.map(hold => if volume.ledger.includes(slot, hold.profile) {
-    hold
-  } else {
-    hold.released()
-  })
-
-  prove every ticket, hold in held {
-    theirs[ticket].covers(block)
-      == (hold.covers(block) and volume.counts_for(volume.places[ticket].file, party))
-  }
-
-  prove theirs.count(hold => hold.covers(block)) == volume.ledger.holds_by(slot, held, block)
-  extents_are_among_holds(extents, theirs, block)
-  party_has_files(volume, party, block)
-  prove every file: FileId {
-    volume.has_block(file, block)
-      == any ticket, hold in held { volume.places[ticket].file == file and hold.covers(block) }
-  } by {
-    file_is_held(volume, file, block)
-  }
-
-  prove every ticket, hold in held {
-    if hold.covers(block) { volume.has_block(volume.places[ticket].file, block) }
-  }
-}
-
 internal spec fn Volume.has_members_of(self, before: Volume) -> Bool {
   @capacity == before.capacity and every group: GroupId { @keeps_members(before, group) }
 }

@@ -119,62 +119,11 @@ spec fn Volume.has_deleted(self, before: Volume, deleted: [FileId]) -> Bool {
   @has_people_of(before) and have_same_contents(@files, before.files, deleted)
 }
 
-// Whether these are the extents of some files, and of the first pieces of one more, each once.
-spec fn Volume.are_extents_up_to(
-  self,
-  extents: [Extent],
-  files: [FileId],
-  next: FileId,
-  pieces: Int,
-) -> Bool {
-  extents.all_distinct(extent => extent.ticket.at)
-    and (every extent in extents { @runs.has_extent(extent) })
-    and every ticket, place in @places {
-      if @runs.held[ticket].is_live() {
-        (any extent in extents { extent.ticket.at == ticket })
-          == (files.has(place.file) or (place.file == next and place.piece < pieces))
-      }
-    }
-}
-
-spec fn Volume.are_extents_of(self, extents: [Extent], files: [FileId]) -> Bool {
-  extents.all_distinct(extent => extent.ticket.at)
-    and (every extent in extents { @runs.has_extent(extent) })
-    and every ticket, place in @places {
-      if @runs.held[ticket].is_live() {
-        (any extent in extents { extent.ticket.at == ticket }) == files.has(place.file)
-      }
-    }
-}
-
 proof fn empty_profile_holds_nothing(volume: Volume, profile: ProfileId) {
   require volume.profiles.get(profile) is some(found) and found.folder.size == 0
   claim holds.holds_nothing(volume.runs.held, profile.slot)
 
   prove every hold in volume.runs.held { not hold.is_live() or hold.profile != profile.slot }
-}
-
-proof fn folder_covers_holds(volume: Volume, profile: ProfileId, extents: [Extent]) {
-  require volume.profiles.get(profile) is some(found)
-    and volume.are_extents_of(extents, found.folder)
-
-  spec held = volume.runs.held
-  claim every block: Int {
-    (depth_at(extents, block) > 0) == (references(held, profile.slot, block) > 0)
-  }
-
-  prove every ticket, hold in held {
-    if hold.is_live() {
-      (hold.profile == profile.slot)
-        == volume.profiles.at(profile).folder.has(volume.places[ticket].file)
-    }
-  }
-
-  prove every block: Int {
-    (depth_at(extents, block) > 0) == (references(held, profile.slot, block) > 0)
-  } by {
-    holds.find_references(held, profile.slot, block)
-  }
 }
 
 // Whether the last piece has grown to take in this extent.
@@ -491,57 +440,6 @@ spec fn Volume.names_owner(self, target: Target, owner: ProfileId) -> Bool {
   target == :profile(owner) or (target is :group(group) and @is_member(group, owner))
 }
 
-// Some extents are all of a block's references exactly when they're as many.
-proof fn extents_are_among_holds(extents: [Extent], held: [Hold], block: Int) {
-  require extents.all_distinct(extent => extent.ticket.at)
-  require every extent in extents {
-    0 <= extent.ticket.at < held.size
-      and held[extent.ticket.at].covers(block) == extent.covers(block)
-  }
-
-  decreases extents.size
-
-  spec depth = extents.count(extent => extent.covers(block))
-  spec all = held.count(hold => hold.covers(block))
-  claim depth <= all
-  claim (depth == all) == every ticket, hold in held {
-    if hold.covers(block) {
-      any extent in extents { extent.ticket.at == ticket }
-    }
-  }
-
-  if extents.size > 0 {
-    at = extents[extents.size - 1].ticket.at
-    extents_are_among_holds(
-      extents[..extents.size - 1],
-      held.with_item_at(at, held[at].released()),
-      block,
-    )
-  }
-}
-
-proof fn depth_says_who_has_block(volume: Volume, files: [FileId], extents: [Extent]) {
-  require volume.are_extents_of(extents, files)
-
-  spec held = volume.runs.held
-  claim every block: Int {
-    volume.is_only_in(files, block)
-      == (0 < depth_at(extents, block) == holds.all_references(held, block))
-  } by {
-    extents_are_among_holds(extents, held, block)
-    prove every file: FileId {
-      volume.has_block(file, block)
-        == any ticket, hold in held { volume.places[ticket].file == file and hold.covers(block) }
-    } by {
-      file_is_held(volume, file, block)
-    }
-
-    prove every ticket, hold in held {
-      if hold.covers(block) { volume.has_block(volume.places[ticket].file, block) }
-    }
-  }
-}
-
 proof fn deleting_frees(before: Volume, after: Volume, files: [FileId]) {
   require after.has_deleted(before, files)
   claim after.deletes_only(before, files)
@@ -570,78 +468,6 @@ proof fn folders_free_exclusive(volume: Volume, group: GroupId, files: [FileId])
 
   prove every block in 0..volume.capacity {
     volume.is_only_in(files, block) == volume.is_only_for_group(group, block)
-  }
-}
-
-spec fn Volume.is_held_in(self, file: FileId, who: u32, block: Int) -> Bool {
-  @has_block(file, block) and references(@runs.held, who, block) > 0
-}
-
-// How many of a file's blocks before `end` the profile in this slot holds.
-spec fn Volume.blocks_held(self, file: FileId, who: u32, end: Int) -> Int {
-  opaque
-
-  claim 0 <= result <= max(end, 0)
-
-  range_list(0, end).count(block => @is_held_in(file, who, block))
-}
-
-spec fn is_tally(tally: Size?, count: Int) -> Bool {
-  if tally is some(blocks) { 0 < blocks == count } else { count == 0 }
-}
-
-spec fn Volume.tallies(self, shared: Map<u32, Size>, file: FileId, end: Int) -> Bool {
-  every who: u32 { is_tally(shared.get(who), @blocks_held(file, who, end)) }
-}
-
-proof fn extents_cover_file(volume: Volume, file: FileId, extents: [Extent]) {
-  require volume.are_extents_of(extents, [file])
-  claim every block: Int {
-    (depth_at(extents, block) > 0) == volume.has_block(file, block)
-  } by {
-    file_is_held(volume, file, block)
-  }
-}
-
-proof fn run_adds_to_tallies(volume: Volume, file: FileId, run: Visit) {
-  require run.before <= run.start < run.end <= run.after,
-    holds.lists_all(run.holders, volume.runs.held, run.start, run.end)
-  require every block in run.before..run.after {
-    volume.has_block(file, block) == (run.start <= block < run.end)
-  }
-
-  claim run.holders.all_distinct(holder => holder.profile)
-  claim every who: u32 {
-    is_holder = any holder in run.holders { holder.profile == who }
-    volume.blocks_held(file, who, run.after)
-      == volume.blocks_held(file, who, run.before) + if is_holder { run.size() } else { 0 }
-  } by {
-    is_holder = any holder in run.holders { holder.profile == who }
-    run.adds_to_count(is_holder, block => volume.is_held_in(file, who, block))
-  }
-}
-
-proof fn holders_are_sharers(volume: Volume, file: FileId) {
-  claim every profile: ProfileId {
-    volume.blocks_shared(file, profile)
-      == if volume.profiles.has(profile) {
-        volume.blocks_held(file, profile.slot, volume.capacity)
-      } else {
-        0
-      }
-  } by {
-    prove every block in 0..volume.capacity {
-      volume.refers_to(profile, block)
-        == (volume.profiles.has(profile) and references(volume.runs.held, profile.slot, block) > 0)
-    } by {
-      holders_are_owners(volume, block)
-    }
-  }
-
-  claim every who: u32 {
-    volume.profiles.is_filled(who) or volume.blocks_held(file, who, volume.capacity) == 0
-  } by {
-    prove every block in 0..volume.capacity { not volume.is_held_in(file, who, block) }
   }
 }
 

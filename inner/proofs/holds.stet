@@ -297,33 +297,3 @@ pub proof fn count_after_gap(
 
   if from < end { count_after_gap(from, min(start, end - 1), end - 1, f, g) }
 }
-
-proof fn add_up_holders(holders: [Holder], holds: [Hold], block: Int) {
-  require holders.all_distinct(holder => holder.profile)
-  require every holder in holders {
-    holder.references == references(holds, holder.profile, block)
-  }
-
-  decreases holders.size
-  claim holders.sum(holder => holder.references)
-    == holds.count(hold => hold.covers(block) and has_any([hold.profile], holders))
-
-  if holders.size > 0 {
-    rest = holders[..holders.size - 1]
-    add_up_holders(rest, holds, block)
-  }
-}
-
-pub proof fn add_up_references(holders: [Holder], holds: [Hold], start: Int, end: Int) {
-  require lists_all(holders, holds, start, end)
-  claim every block in start..end {
-    holders.sum(holder => holder.references) == all_references(holds, block)
-  } by {
-    add_up_holders(holders, holds, block)
-    prove every hold in holds {
-      if hold.covers(block) { has_any([hold.profile], holders) }
-    } by {
-      find_references(holds, hold.profile, block)
-    }
-  }
-}
