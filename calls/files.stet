@@ -94,24 +94,18 @@ pub fn Volume.share_part(edit self, file: FileId, source: FileId, offset: Size, 
   @check_request(:share_part(file, source, offset, blocks))
 
   end = offset + blocks
-  var at = offset, next = @files.at(source).pieces.partition_point(piece => piece.end() <= offset)
-  while at < end {
-    invariant @has_lengthened(old self, file),
-      offset <= at <= end,
-      @free_blocks() == (old self).free_blocks()
-    invariant @files.at(file).size == (old @files).at(file).size + at - offset
-    invariant at == end
-      or (@files.at(source).pieces.get(next) is some(piece) and piece.offset <= at < piece.end())
-    invariant @blocks_of(file) == (old self).blocks_of(file) + wanted[offset..at]
-    decreases end - at
+  var walk = @files.at(source).walk(offset, end)
+  while walk.at < end {
+    invariant @has_lengthened(old self, file), @free_blocks() == (old self).free_blocks()
+    invariant walk.is_in(@files.at(source)), offset <= walk.at, walk.end == end
+    invariant @files.at(file).size == (old @files).at(file).size + walk.at - offset
+    invariant @blocks_of(file) == (old self).blocks_of(file) + wanted[offset..walk.at]
+    decreases end - walk.at
 
-    piece = @files.at(source).pieces[next]
-    size = Stride(min(end, piece.end()) - at)
-    proof piece_has_blocks(@files.at(source).pieces, next, at, size)
-    prove @blocks_of(source)[at..at + size] == wanted[at..at + size]
-    _ = @share_extent(file, piece.extent, at - piece.offset, size)
-    at += size
-    next += 1
+    spec at = walk.at
+    clip = walk.next(@files.at(source))
+    prove @blocks_of(source)[at..walk.at] == wanted[at..walk.at]
+    _ = @share_clip(file, clip)
   }
 
   proof file_gains(old self, self, file, wanted[offset..end])

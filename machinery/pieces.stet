@@ -14,6 +14,40 @@ type Piece { offset: Size, extent: Extent }
 
 fn Piece.end(self) -> Int { @offset + @extent.size }
 
+// A walk over a file's blocks at `at..end`, a piece at a time. It's handed the file at each step
+// and doesn't borrow it, since a file that shares its own blocks grows during the walk.
+type Walk { at: Size, end: Size, piece: Size }
+
+spec fn Walk.is_in(self, file: File) -> Bool {
+  @at <= @end <= file.size
+    and (@at == @end
+      or (file.pieces.get(@piece) is some(piece) and piece.offset <= @at < piece.end()))
+}
+
+fn File.walk(self, offset: Size, end: Size) -> Walk {
+  proved require offset <= end <= @size
+  claim result.is_in(self), result.at == offset, result.end == end
+
+  Walk { at: offset, end, piece: @pieces.partition_point(piece => piece.end() <= offset) }
+}
+
+// This is inline so that an app with `must terminate` can see that `at` moves.
+inline fn Walk.next(edit self, file: File) -> Clip {
+  proved require @is_in(file), @at < @end
+  proved require every piece in file.pieces { piece.extent.end() <= 1 << 56 }
+  claim @is_in(file), @end == old @end, file.has_clip(result)
+  claim @at == old @at + result.end - result.start
+  claim file.blocks()[old @at..@at] == range_list(result.start, result.end)
+
+  piece = file.pieces[@piece]
+  size = Stride(min(@end, piece.end()) - @at)
+  start = piece.extent.start + @at - piece.offset
+  proof piece_has_blocks(file.pieces, @piece, @at, size)
+  @at += size
+  @piece += 1
+  Clip { extent: piece.extent, start, end: start + size }
+}
+
 // Where the blocks are that a file has in `offset..end`.
 fn File.clips(self, offset: Size, end: Size) -> List<Clip> {
   proved require offset <= end <= @size
@@ -23,20 +57,19 @@ fn File.clips(self, offset: Size, end: Size) -> List<Clip> {
     any_covers(result, block) == @blocks()[offset..end].has(block)
   }
 
-  var clips = List<Clip>(), at = offset
-  var next = @pieces.partition_point(piece => piece.end() <= offset)
-  while at < end {
-    invariant at == end or (@pieces.get(next) is some(piece) and piece.offset <= at < piece.end())
-    decreases end - at
+  var clips = List<Clip>(), walk = @walk(offset, end)
+  while walk.at < end {
+    invariant walk.is_in(self), offset <= walk.at, walk.end == end
+    invariant every block: Int {
+      any_covers(clips, block) == @blocks()[offset..walk.at].has(block)
+    }
 
-    piece = @pieces[next]
-    size = Stride(min(end, piece.end()) - at)
-    start = piece.extent.start + at - piece.offset
-    proof piece_has_blocks(@pieces, next, at, size)
-    proof slice_gains_range(@blocks(), offset, at, size, start)
-    clips.push(Clip { extent: piece.extent, start, end: start + size })
-    at += size
-    next += 1
+    decreases end - walk.at
+
+    spec at = walk.at
+    clip = walk.next(self)
+    proof slice_gains_range(@blocks(), offset, at, walk.at - at, clip.start)
+    clips.push(clip)
   }
 
   clips
@@ -58,15 +91,14 @@ fn Volume.download_extent(edit self, file: FileId, wanted: Size) -> Extent {
   extent
 }
 
-fn Volume.share_extent(edit self, file: FileId, source: Extent, skip: Size, size: Size) -> Extent {
-  proved require @files.has(file) and @files.at(file).size + size <= 1 << 56
-  proved require @runs.has_extent(source), 0 < size <= source.size - skip
-  claim @has_appended(old self, file, result),
-    result.start == source.start + skip,
-    result.size == size
+fn Volume.share_clip(edit self, file: FileId, clip: Clip) -> Extent {
+  proved require @files.has(file) and @files.at(file).size + clip.end - clip.start <= 1 << 56
+  proved require @runs.has_clip(clip)
+  claim @has_appended(old self, file, result), result.start == clip.start, result.end() == clip.end
   claim @free_blocks() == (old self).free_blocks()
 
-  extent = @runs.share(@files.at(file).owner.slot, source, skip, size, edit @ledger)
+  [skip, size] = [clip.start - clip.extent.start, clip.end - clip.start]
+  extent = @runs.share(@files.at(file).owner.slot, clip.extent, skip, size, edit @ledger)
   place(edit @files, file, extent, edit @runs, edit @places, proof_only(@ledger))
   extent
 }
