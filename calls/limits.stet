@@ -81,7 +81,7 @@ pub fn Volume.limits_broken_by(self, request: Request) -> List<Excess> fails Pro
     if @excess(request, party) is some(blocks) { broken.push(Excess { party, blocks }) }
   }
 
-  broken.sort_by(excess => -excess.blocks)
+  if broken.size > 1 { broken.sort_by(excess => -excess.blocks) }  // Even an empty sort takes time.
   broken
 }
 

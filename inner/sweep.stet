@@ -60,7 +60,8 @@ pub spec fn depth_at(extents: [Extent], block: Int) -> Int {
   extents.count(extent => extent.covers(block))
 }
 
-pub fn Runs.sweep(self, take extents: List<Extent>) -> Sweep {
+// This is inline, since a call would show in the time to sweep a small file.
+pub inline fn Runs.sweep(self, take extents: List<Extent>) -> Sweep {
   proved require @is_valid(), every extent in extents { @has_extent(extent) }
   claim identical(result.runs, self), result.given == extents
   claim result.passed() == if extents.size == 0 { @capacity } else { 0 }

@@ -2,7 +2,7 @@
 part of space
 
 // Visits each run that any of the files has, once.
-fn Volume.runs_of(self, files: [FileId]) -> Sweep {
+inline fn Volume.runs_of(self, files: [FileId]) -> Sweep {
   from self
   proved require files.all_distinct(file => file), every file in files { @files.has(file) }
   claim identical(result.runs, @runs), @are_extents_of(result.given, files)
