@@ -309,7 +309,7 @@ spec fn Volume.has_room(self, profile: ProfileId, blocks: Int) -> Bool {
 }
 
 // Whether a party has a block in some file other than these.
-spec fn Volume.keeps(self, party: Party, files: [FileId], block: Int) -> Bool {
+spec fn Volume.refers_to_without(self, party: Party, files: [FileId], block: Int) -> Bool {
   any file: FileId {
     not files.has(file) and @counts_for(file, party) and @has_block(file, block)
   }
@@ -318,7 +318,7 @@ spec fn Volume.keeps(self, party: Party, files: [FileId], block: Int) -> Bool {
 spec fn Volume.total_without(self, files: [FileId], party: Party) -> Int {
   opaque
 
-  @all_blocks().count(block => @keeps(party, files, block))
+  @all_blocks().count(block => @refers_to_without(party, files, block))
 }
 
 // The new owner and their groups gain the file's blocks, and everyone else does without the file.

@@ -21,7 +21,7 @@ part meaning, proofs/space, proofs/counting, proofs/limits
 import ./inner/block_set { BlockSet }
 import ./inner/holds { Hold, Holder, references }
 import ./inner/ledger { Ledger, PartySlot }
-import ./inner/limits { Stride }
+import ./inner/numbers { Stride }
 import ./inner/runs { Clip, Extent, Runs, Sweep, Visit, any_covers, depth_at }
 import ./inner/slots { Id, Slots }
 

@@ -1,6 +1,6 @@
 // Finds a free run for a request in constant time, by keeping the free runs in bins by size.
 
-import ./limits { narrow }
+import ./numbers { narrow }
 
 // Bin n has the runs of at least 2^n blocks and fewer than twice that.
 pub type FreeRuns {

@@ -10,7 +10,7 @@ import sorted { SortedMap }
 import ./free_runs { FreeRuns }
 import ./holds { Change, Hold, Holder, adds, edges_at, lists, references }
 import ./ledger { Ledger, PartySlot }
-import ./limits { Stride, narrow }
+import ./numbers { Stride, narrow }
 
 type Run {
   start: Size,

@@ -3,7 +3,7 @@
 // The library's IdMap doesn't show its slots' numbers, which back references and group bits need.
 // It also checks every slot on each add in a development build.
 
-import ./limits { narrow }
+import ./numbers { narrow }
 
 pub type Id<T> { pub readonly slot: u32, serial: Int }
 

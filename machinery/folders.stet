@@ -3,7 +3,7 @@ part of space
 
 fn Volume.change_owner(edit self, id: FileId, owner: ProfileId) {
   proved require @files.has(id), @profiles.has(owner)
-  claim @has_people_of(old self), @has_given(old self, id, owner)
+  claim @differs_only_in_files(old self), @has_given(old self, id, owner)
 
   unlist(edit @profiles.at(@files.at(id).owner).folder, @files.at(id).position, edit @files)
   edit file = @files.at(id)

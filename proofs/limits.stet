@@ -113,7 +113,7 @@ proof fn new_blocks_fit(volume: Volume, party: Party, blocks: [Int]) {
 }
 
 spec fn Volume.loses(self, party: Party, files: [FileId], block: Int) -> Bool {
-  @party_refers_to(party, block) and not @keeps(party, files, block)
+  @party_refers_to(party, block) and not @refers_to_without(party, files, block)
 }
 
 // A party refers to the blocks of the files that count for it.
@@ -129,7 +129,7 @@ proof fn total_is_kept_or_lost(volume: Volume, party: Party, files: [FileId]) {
       + volume.all_blocks().count(block => volume.loses(party, files, block))
 
   prove every block in 0..volume.capacity {
-    if volume.keeps(party, files, block) { volume.party_refers_to(party, block) }
+    if volume.refers_to_without(party, files, block) { volume.party_refers_to(party, block) }
   }
 }
 
@@ -274,7 +274,7 @@ proof fn deleting_leaves(before: Volume, after: Volume, files: [FileId]) {
   require after.has_members_of(before), after.deletes_only(before, files)
   claim every party: Party { after.total(party) == before.total_without(files, party) } by {
     prove every block in 0..after.capacity {
-      after.party_refers_to(party, block) == before.keeps(party, files, block)
+      after.party_refers_to(party, block) == before.refers_to_without(party, files, block)
     }
   }
 }
@@ -316,7 +316,7 @@ proof fn gift_moves_total(
       == if before.includes(party, profile) {
         before.party_refers_to(party, block) or before.has_block(file, block)
       } else {
-        before.keeps(party, [file], block)
+        before.refers_to_without(party, [file], block)
       }
   } by {
     prove every other: FileId {

@@ -69,7 +69,8 @@ spec fn are_numbered(totals: Ledger, profiles: Slots<Profile>, groups: Slots<Gro
     }
 }
 
-spec fn Volume.has_people_of(self, before: Volume) -> Bool {
+// Whether the profiles, groups, members and limits are as they were, and every used id stays used.
+spec fn Volume.differs_only_in_files(self, before: Volume) -> Bool {
   @capacity == before.capacity
     and identical(@groups, before.groups)
     and @ledger.has_groups_of(before.ledger)
@@ -81,7 +82,7 @@ spec fn Volume.has_people_of(self, before: Volume) -> Bool {
 
 // Whether nothing has changed but the blocks of one file.
 spec fn Volume.has_lengthened(self, before: Volume, id: FileId) -> Bool {
-  @has_people_of(before)
+  @differs_only_in_files(before)
     and @files.differs_only_at(before.files, id)
     and @files.get(id) is some(file)
     and before.files.get(id) is some(was)
@@ -116,7 +117,7 @@ spec fn have_same_contents(files: Slots<File>, before: Slots<File>, deleted: [Fi
 }
 
 spec fn Volume.has_deleted(self, before: Volume, deleted: [FileId]) -> Bool {
-  @has_people_of(before) and have_same_contents(@files, before.files, deleted)
+  @differs_only_in_files(before) and have_same_contents(@files, before.files, deleted)
 }
 
 proof fn empty_profile_holds_nothing(volume: Volume, profile: ProfileId) {
