@@ -1,5 +1,5 @@
-// The words that space.stet's claims use. They speak only of files and their blocks, and not of
-// runs, back references or saved totals. None of this is built.
+// The words that the public calls' claims use. They speak only of files and their blocks, and not
+// of runs, back references or saved totals. None of this is built.
 part of space
 
 spec fn Volume.is_member(self, group: GroupId, profile: ProfileId) -> Bool {
@@ -10,6 +10,11 @@ spec fn Volume.keeps_members(self, before: Volume, group: GroupId) -> Bool {
   every profile: ProfileId {
     @is_member(group, profile) == before.is_member(group, profile)
   }
+}
+
+// Whether the two volumes have the same size, and each group has the same members on both.
+internal spec fn Volume.has_members_of(self, before: Volume) -> Bool {
+  @capacity == before.capacity and every group: GroupId { @keeps_members(before, group) }
 }
 
 spec fn Volume.changes_only_group(self, before: Volume, group: GroupId) -> Bool {

@@ -16,7 +16,7 @@ must terminate
 
 part calls/profiles, calls/groups, calls/files, calls/cleanups, calls/limits
 part refusals, machinery/counting, machinery/folders, machinery/parties, machinery/pieces
-part meaning, proofs/space, proofs/counting, proofs/limits
+part meaning, proofs/space, proofs/counting, proofs/gifts, proofs/limits, proofs/totals
 
 import ./inner/block_set { BlockSet }
 import ./inner/holds { Hold, Holder, references }

@@ -175,6 +175,20 @@ proof fn piece_has_blocks(pieces: [Piece], at: Int, offset: Int, size: Int) {
   }
 }
 
+spec fn File.has_clip(self, clip: Clip) -> Bool {
+  clip.extent.start <= clip.start < clip.end <= clip.extent.end()
+    and any piece in @pieces { piece.extent == clip.extent }
+}
+
+proof fn slice_gains_range(blocks: [Int], offset: Int, at: Int, size: Int, start: Int) {
+  require 0 <= offset <= at <= at + size <= blocks.size
+  require blocks[at..at + size] == range_list(start, start + size)
+  claim every block: Int {
+    blocks[offset..at + size].has(block)
+      == (blocks[offset..at].has(block) or start <= block < start + size)
+  }
+}
+
 proof fn ranges_have_blocks(ranges: [BlockRange], pieces: [Piece]) {
   require ranges.size == pieces.size
   require every at, range in ranges {
@@ -217,59 +231,6 @@ proof fn blocks_grow(before: [Piece], pieces: [Piece], extent: Extent) {
       and pieces[at].extent.end() == extent.end())
 
   claim blocks_in(pieces) == blocks_in(before) + range_list(extent.start, extent.end())
-}
-
-spec fn have_same_ranges(pieces: [Piece], before: [Piece]) -> Bool {
-  pieces.size == before.size and every at, piece in pieces {
-    piece.offset == before[at].offset
-      and piece.extent.start == before[at].extent.start
-      and piece.extent.size == before[at].extent.size
-  }
-}
-
-proof fn same_ranges_have_same_blocks(pieces: [Piece], before: [Piece]) {
-  require have_same_ranges(pieces, before)
-  decreases pieces.size
-  claim blocks_in(pieces) == blocks_in(before)
-
-  if pieces.size > 0 {
-    same_ranges_have_same_blocks(pieces[..pieces.size - 1], before[..before.size - 1])
-  }
-}
-
-// Whether the first `done` pieces have new extents, which the profile holds in place of the old
-// ones.
-spec fn are_held_anew(
-  pieces: [Piece],
-  before: [Piece],
-  done: Int,
-  profile: u32,
-  held: [Hold],
-  held_before: [Hold],
-) -> Bool {
-  have_same_ranges(pieces, before)
-    and 0 <= done <= pieces.size
-    and held.size == held_before.size + done
-    and (every at, piece in pieces {
-      if at < done {
-        piece.extent.ticket.at == held_before.size + at
-          and held[held_before.size + at] == piece.extent.hold(profile)
-      } else {
-        piece == before[at]
-      }
-    })
-    and every ticket, hold in held_before {
-      held[ticket]
-        == if any at in 0..done { before[at].extent.ticket.at == ticket } {
-          hold.released()
-        } else {
-          hold
-        }
-    }
-}
-
-spec fn places_in(file: FileId, pieces: Size) -> List<Place> {
-  range_list(0, pieces).map(piece => Place { file, piece })
 }
 
 // A file has a block exactly when one of the extents that are placed in it does.
@@ -469,40 +430,5 @@ proof fn folders_free_exclusive(volume: Volume, group: GroupId, files: [FileId])
 
   prove every block in 0..volume.capacity {
     volume.is_only_in(files, block) == volume.is_only_for_group(group, block)
-  }
-}
-
-// The totals depend on the files and the members, and not on how they came to be.
-internal proof fn same_files_have_same_usage(a: Volume, b: Volume) {
-  require a.has_members_of(b), every file: FileId { a.keeps_file(b, file) }
-  claim every profile: ProfileId {
-    if a.profiles.has(profile) and b.profiles.has(profile) {
-      a.profile_usage(profile) == b.profile_usage(profile)
-    }
-  } by {
-    count_same(
-      a.all_blocks(),
-      block => a.is_only_for(profile, block),
-      block => b.is_only_for(profile, block),
-    )
-  }
-
-  claim every group: GroupId {
-    if a.groups.has(group) and b.groups.has(group) { a.group_usage(group) == b.group_usage(group) }
-  } by {
-    count_same(
-      a.all_blocks(),
-      block => a.group_refers_to(group, block),
-      block => b.group_refers_to(group, block),
-    )
-    count_same(
-      a.all_blocks(),
-      block => a.is_only_for_group(group, block),
-      block => b.is_only_for_group(group, block),
-    )
-  }
-
-  prove every profile: ProfileId {
-    every block: Int { a.refers_to(profile, block) == b.refers_to(profile, block) }
   }
 }
