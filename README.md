@@ -1,12 +1,29 @@
-# space
-Tracks shared and exclusive space for overlapping groups of profiles on a simulated volume, and says
-exactly what removing any of them would free.
+# Who shares this space
+This package tells an app how much of a device's storage each profile or group of profiles uses, and
+exactly how much deleting their files would free.
 
-Each profile and group has two totals, in blocks. **Referenced** is the blocks that its files refer
-to, each counted once. **Exclusive** is those of them that nobody outside it refers to, which is
-what deleting all of its files would free.
+A family that downloads to one tablet often picks the same film with different audio tracks, and the
+picture is stored only once. File sizes then mislead: deleting Bo's copy of a film frees only his
+audio, as long as Cy has the picture too. With this package, the app can show what each person
+really takes up, keep the children within an allowance, and promise a parent the very amount that a
+cleanup will return. It keeps the accounts for a simulated volume in memory, and touches no real
+files.
 
-Add the package to your program with `stet add PATH/TO/THIS/FOLDER family/space`, and then:
+Sizes are counted in blocks, and each profile and group has two totals:
+- **Referenced** is the blocks that its files refer to, each counted once.
+- **Exclusive** is those of them that nobody outside it refers to, which is what deleting all of its
+  files would free.
+
+## Try it
+Make a program and add the package to it, which can take over a minute:
+
+```sh
+stet new tablet tool empty
+cd tablet
+stet add PATH/TO/THIS/FOLDER family/space
+```
+
+Put this in src/main.stet, and run it with `stet run`. It prints the numbers in its comments.
 
 ```stet
 import family/space { Volume }
@@ -27,19 +44,21 @@ fn main() {
   Console.print("{volume.profile_usage(bo).referenced}")  // 3200
   Console.print("{volume.profile_usage(bo).exclusive}")   // 200
 
+  // The children have 3400 blocks between them, and may have 3600.
   volume.set_limit(:group(children), 3600)
   Console.print("{volume.room_for(bo)}")  // 200
   in_the_way = volume.limits_broken_by(:download(english, 301))
   Console.print("{in_the_way[0].blocks}")  // 101
 
+  // Deleting both films frees the picture too.
   plan = volume.plan_cleanup([:group(children)])
   Console.print("{plan.frees}")             // 3400
   Console.print("{volume.clean_up(plan)}")  // 3400
 }
 ```
 
-demo/main.stet is a longer example, with a table of a family's totals. Build and run it with
-`stet build demo/main.stet -o tmp/demo && tmp/demo`.
+demo/main.stet is a longer example, with a table of a family's totals. To run it, give the command
+`stet run demo/main.stet` in this folder.
 
 ## The calls
 | Call | What it does |
@@ -60,50 +79,67 @@ demo/main.stet is a longer example, with a table of a family's totals. Build and
 | `limits_broken_by(request)` | Says what's in the way of `:download(f, blocks)`, `:share(f, source)`, `:share_part(f, source, offset, blocks)`, `:give_file(f, p)` or `:join(g, p)`. |
 | `referenced_after(plan, party)` | Says what a referenced total would be after a cleanup, or fails with `:stale_plan` if that would. |
 
-A plan lists the files that its targets cover when it's made, and never deletes any other. It's
-carried out exactly when all of these are true:
-- Each of its files still exists, and belongs to the same profile as when the plan was made.
-- Each is still covered by one of its targets: the file itself, its owner, or a group that its owner
-  is in now. A disbanded group covers nothing.
-- Each is exactly as long as when the plan was made. So any block that's added to one spoils the
-  plan, even a block that it already had. Adding no blocks doesn't, and other files may grow.
-- Deleting them would free the very same blocks as when it was made, and not only as many.
+A call that's refused fails with a `Problem`, and changes nothing. A size is a `Size`, from 0 to
+2^56, so check a number from outside with `Size.of(n)`.
+
+### Ids
+Adding a profile, a group or a file returns its id. Names are the app's to keep, as in a
+`Map<ProfileId, Text>`. Ids of one kind can be compared with `==`, and used as a Map's keys or a
+Set's members. So can cleanup targets and parties, and sharers and excesses can be compared.
+
+Two ids from one volume are equal exactly when they name the same profile, group or file, whichever
+calls returned them. A removed one's id still finds its name in your table, and never equals a later
+one's. An app can read an id's `slot`, but slots are reused, so only the whole id names something.
+An app can't make up an id or a plan, or use one kind of id as another.
+
+**Use an id or a plan only with the volume that it came from.** Another volume may take the id for
+one of its own, and act on a different file with no warning. A copy of a volume knows the ids so
+far, and from then on is another volume. So if you go back to a saved copy, drop the ids and plans
+made since. The four conditions below catch some such plans, but one that meets them deletes the
+file, even if that shares a different film of the same length.
+
+### Plans
+A plan lists in `files` the files that its targets cover when it's made, and never deletes any
+other. Its `frees` is the space that it promises. It's carried out exactly when all of these are
+true:
+1. Each of its files still exists, and belongs to the same profile as when the plan was made.
+2. Each is still covered by one of its targets: the file itself, its owner, or a group that its
+   owner is in now. A disbanded group covers nothing.
+3. Each is exactly as long as when the plan was made. So any block that's added to one spoils the
+   plan, even a block that it already had. Adding no blocks doesn't, and other files may grow.
+4. Deleting them would free the very same blocks as when it was made, and not only as many.
 
 Only how things stood then and how they stand now matter, so a change that has been undone spoils
-nothing. So a plan is refused once one of its files has been given away, unless it's given back. A
-plan of no files returns 0.
+nothing. For example, a plan is refused once one of its files has been given away, unless it's given
+back. A plan of no files returns 0.
+
+### Limits
+A profile or a group has no limit at first, and a limit ends with its profile or group. It reserves
+no space, and may be 0, below the present total or larger than the volume. Setting or clearing one
+deletes nothing, and spoils no plan.
 
 A call breaks a limit when it would raise that referenced total and leave it above the limit. It
-then fails with `:over_limit`, unless something else is wrong with it. A download or a share is
-checked against the limits of the file's owner and of the owner's groups, a gift against those of
-the new owner and of their groups, and a join against the group's. No other call is. There's no
-limit at first, and one ends with its profile or group. It reserves no space, and may be 0, below
-the present total or larger than the volume. Setting or clearing one deletes nothing, and spoils no
-plan.
+then fails with `:over_limit`, unless something else is wrong with it. Only these calls are checked:
+- A download or a share is checked against the limits of the file's owner and of the owner's groups.
+- A gift is checked against those of the new owner and of their groups.
+- A join is checked against the group's.
 
 `limits_broken_by` returns an `Excess` for each limit that the call would break, the largest first.
 That has the `party`, and the `blocks` by which its total would be above its limit. The list is
 empty exactly when the call would go ahead. If the call would be refused for another reason, the
 question fails as it would.
 
-A call that's refused fails with a `Problem`. A size is a `Size`, from 0 to 2^56, so check a number
-from outside with `Size.of(n)`. Use an id or a plan only with the volume that it came from, since
-another volume may take it for one of its own. A copy of a volume knows the ids so far, and from
-then on is another volume. So if you go back to a saved copy, drop the ids and plans made since.
-The four conditions above catch some such plans, but can't catch them all.
-
-The volume is in memory, and names are the app's to keep, as in a `Map<ProfileId, Text>`. Ids of one
-kind can be compared with `==`, and used as a Map's keys or a Set's members. So can cleanup targets
-and parties, and sharers and excesses can be compared. Two ids from one volume are equal exactly
-when they name the same profile, group or file, whichever calls returned them. A removed one's id
-still finds its name in your table, and never equals a later one's. An app can't make up an id or a
-plan, or use one kind of id as another.
-
 ## How it works, and how fast
-The volume is a ring of runs, each with back references to the profiles that hold it
-(inner/runs.stet). A run is split when part of it is shared, and merged again when that ends. When a
-run gains or loses a holder, its other holders decide which totals move, for 64 groups at a time
-(inner/ledger.stet).
+The code and the rest of this page use three words:
+- An **extent** is a range of blocks that lie together on the volume, and that one file refers to. A
+  file is a list of extents.
+- A **run** is a range of blocks in which no extent begins or ends, so all of its blocks are in the
+  same files, or all are free.
+- A **holder** of a run is a profile with a file that refers to it.
+
+The volume is a ring of runs, each of which lists its holders (inner/runs.stet). A run is split when
+part of it is shared, and merged again when that ends. When a run gains or loses a holder, its other
+holders decide which totals move, for 64 groups at a time (inner/ledger.stet).
 
 So an update's work follows the runs that it affects and how many profiles hold them, plus a search
 of a sorted index where part of a download is shared. Joining or leaving a group visits that
@@ -139,8 +175,9 @@ sharing a clip take about as long as they do here. Giving a film to another prof
 less than planning and deleting it.
 
 ## What's proved
-These hold after any sequence of calls. The claims are in space.stet and proved.stet, and
-meaning.stet defines their words by looking at each file's blocks, one at a time.
+The compiler proves that these hold after any sequence of calls. The claims are in space.stet,
+calls/ and proved.stet, and meaning.stet defines their words by looking at each file's blocks, one
+at a time.
 - **The totals.** A profile's or a group's referenced total is the number of blocks that its files
   have, each counted once. Its exclusive total is the number of those that nobody else's file has.
   That's also so after a join, a leave, a gift or a removal.
@@ -190,32 +227,27 @@ meaning.stet defines their words by looking at each file's blocks, one at a time
 - **Loops and ranges.** Every loop in the package ends, so an app may say `must terminate`. No index
   or sum in it goes out of range, unless a volume gives out 2^63 ids.
 
-The proofs assume the claims of Stet's own libraries, and leave two gaps:
-- **Ids and plans from another volume, or made since a copy that you went back to.** Such an id may
-  name a different file here, and the call then acts on that file. Such a plan may delete it if
-  it meets the four conditions, even if it shares a different film of the same length.
-- **A call that panics or runs out of memory.** `stet add` warns of 2 calls of `panic` and 1 guard.
-  One call is for a volume with 2^32 files, runs or references to one run, and the other is in
-  Stet's sorted map. The guard is the limit of 2^63 ids.
-
-Adding the package can take over a minute. To prove all of its claims again in your own project, run
-`stet prove deps`.
+The proofs assume the claims of Stet's own libraries. They say nothing of a call that panics or runs
+out of memory, and `stet add` warns of 2 calls of `panic` and 1 guard. One call is for a volume with
+2^32 files, runs or references to one run, and the other is in Stet's sorted map. The guard is the
+limit of 2^63 ids. To prove all of the claims again in your own project, run `stet prove deps`.
 
 ## What's only tested
-- **That an update touches only what it affects.** test/work.sh counts the work of each call that
+- An update touches only what it affects. test/work.sh counts the work of each call that
   changes the volume, and of totals, sharers and plans for files and profiles, on two volumes of
   which one has 32 times as many files and runs. It does so again, for all but `disband`, with
   32,000 more profiles and groups. It makes both comparisons under limits too, for the calls that
   set or check them, and for `room_for`, `limits_broken_by` and `referenced_after`. The count takes
   in reads, and may differ only by about what a search of the index costs. test/large.stet makes
   over a million updates within a limit on CPU time.
-- That a gift leaves a file's `layout` cut into the same ranges. That they have the same blocks in
-  the same order is proved.
-- That there are never more runs than the extents need, and that a download is met in few pieces.
-- Which `Problem` a refused call or question fails with, unless a proved rule names it. So it's only
-  tested that `clean_up` says `:stale_plan`, and that `limits_broken_by` fails with the same problem
-  as a download, a share or a join would.
-- The order of `sharers_of`, and that it and `members_of` list a profile only once.
+- A gift leaves a file's `layout` cut into the same ranges. That they have the same blocks in the
+  same order is proved.
+- There are never more runs than the extents need, and a download is met in few pieces.
+- A refused call or question fails with the right `Problem`, where no proved rule names it. So it's
+  only tested that `clean_up` says `:stale_plan`, and that `limits_broken_by` fails with the same
+  problem as a download, a share or a join would.
+- `sharers_of` starts with whoever shares the most, and it and `members_of` list a profile only
+  once.
 
 Generated histories are also compared, after every step, with a plain model that numbers each block
 and counts from nothing (tests/model.tests). It shares no definition with the claims, and also says
@@ -223,8 +255,18 @@ which waiting plans should be refused. It finds which limits a call would break 
 on a copy of itself. Other histories check, without asking the model, that each file that a cleanup
 deletes has the layout that it had when the plan was made.
 
-slow/importer.sh adds the package to a separate program, and runs the example above, the demo and
-everything in tests/ there. It proves an app that makes every call, under `must terminate`. It also
-checks what `stet add` warns of, and that the compiler refuses a made-up id or plan, and one kind of
-id used as another. It takes over a minute after a change, so `stet test --scripts` leaves it out.
-Run it with `sh slow/importer.sh`.
+## Working on the package
+The top of space.stet says where each part of the code is. The checks are in these places:
+
+| Where | What's there | How to run it |
+|-|-|-|
+| tests/ | These are Stet tests that use only the public calls, with a file for each subject. Most start from the family in family.tests. | `stet test` |
+| inner/, demo/ | A .tests file here tests the module beside it. | `stet test` |
+| test/ | These are scripts and whole programs, which count the work, time large volumes and make every call. Stet looks for scripts in a folder of this name. | `stet test --scripts` |
+| slow/ | importer.sh tries the package from a separate program. | `sh slow/importer.sh` |
+
+A change has to pass `stet prove --thorough` and then `stet test --thorough --scripts`. Those leave
+out slow/importer.sh, which can take over a minute, so run it too. It adds the package to a separate
+program, and runs the example above, the demo and everything in tests/ there. It proves an app that
+makes every call, under `must terminate`. It also checks what `stet add` warns of, and that the
+compiler refuses a made-up id or plan, and one kind of id used as another.

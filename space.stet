@@ -6,6 +6,7 @@
 // - refusals.stet has every check that can refuse a call.
 // - machinery/ has the private code that the calls are made of, which builds on inner/.
 // - meaning.stet defines the words of the calls' claims, and proofs/ has the lemmas.
+// proved.stet is a module of its own, with the rules about several calls.
 //
 // `stet doc space.stet` lists everything that an app can use.
 
@@ -28,7 +29,8 @@ import ./inner/slots { Id, Slots }
 pub type Usage = ledger.Usage
 
 // An id belongs to the volume that gave it out. Once what it names is removed, it's refused. Ids of
-// one kind can be compared and used as keys, and are equal only if they name the same thing.
+// one kind can be compared and used as keys, and are equal only if they name the same thing. An
+// id's `slot` is reused, so it names nothing by itself.
 pub type ProfileId = Id<Profile>
 pub type GroupId = Id<Group>
 pub type FileId = Id<File>

@@ -56,6 +56,7 @@ test "a removed id keeps its name, and no new id takes it" {
   cartoon = volume.add_file(dee)
   alone = volume.add_group([dee])
   expect dee != bo and cartoon != english and alone != children
+  expect dee.slot == bo.slot and cartoon.slot == english.slot and alone.slot == children.slot
   expect not profile_names.has(dee)
   expect not file_names.has(cartoon)
   expect not group_names.has(alone)
