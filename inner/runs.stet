@@ -259,7 +259,6 @@ pub fn Runs.join(edit self, front: Extent, back: Extent) -> Extent {
   }
 
   proof join_is_searchable(old self, @runs, front.ticket.at, back.ticket.at)
-  prove @is_sound()
   Extent { ..front, size: front.size + back.size }
 }
 

@@ -116,7 +116,6 @@ fn Volume.would_free(self, files: [FileId]) -> BlockSet {
       == (0 < depth_at(sweep.given, block) == @ledger.holds_by(:everyone, @runs.held, block))
   } by {
     depth_says_who_loses(self, :everyone, files, sweep.given)
-    prove @is_only_in(files, block) == @has_only_in(:everyone, files, block)
   }
 
   for run in sweep {

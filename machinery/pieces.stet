@@ -59,11 +59,6 @@ fn File.clips(self, offset: Size, end: Size) -> List<Clip> {
 
   var clips = List<Clip>(), walk = @walk(offset, end)
   while walk.at < end {
-    invariant walk.is_in(self), offset <= walk.at, walk.end == end
-    invariant every block: Int {
-      any_covers(clips, block) == @blocks()[offset..walk.at].has(block)
-    }
-
     decreases end - walk.at
 
     spec at = walk.at

@@ -200,7 +200,6 @@ proof fn ranges_have_blocks(ranges: [BlockRange], pieces: [Piece]) {
     == blocks_in(pieces)
 
   if pieces.size > 0 {
-    blocks_split(pieces)
     ranges_have_blocks(ranges[..ranges.size - 1], pieces[..pieces.size - 1])
   }
 }
