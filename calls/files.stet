@@ -96,14 +96,17 @@ pub fn Volume.share_part(edit self, file: FileId, source: FileId, offset: Size, 
   end = offset + blocks
   var walk = @files.at(source).walk(offset, end)
   while walk.at < end {
+    invariant @has_lengthened(old self, file), @free_blocks() == (old self).free_blocks()
     invariant walk.is_in(@files.at(source)), offset <= walk.at, walk.end == end
     invariant @files.at(file).size == (old @files).at(file).size + walk.at - offset
-
-    // Even if the source is this file, its first blocks are still those that it had.
     invariant @blocks_of(file) == (old self).blocks_of(file) + wanted[offset..walk.at]
     decreases end - walk.at
 
+    spec at = walk.at
     clip = walk.next(@files.at(source))
+
+    // Even if the source is this file, these blocks are still those that it had.
+    prove @blocks_of(source)[at..walk.at] == wanted[at..walk.at]
     _ = @share_clip(file, clip)
   }
 
